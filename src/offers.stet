@@ -1,0 +1,18 @@
+// What an application announces when something is copied in it.
+
+pub const max_formats = 128
+pub const max_name_size = 255
+
+// A format's name, such as image/png. It's in lower case, so that each format has one spelling.
+pub type Name = Text where is_name(it)
+
+fn is_name(text: Str) -> Bool {
+  1 <= text.size <= max_name_size
+    and text.bytes.all(byte => byte is '!'..='~' and byte is not 'A'..='Z')
+}
+
+// One format that an owner can supply, with the size and CRC-32 of all of its bytes.
+pub data Offer { name: Name, size: Size, checksum: u32 }
+
+pub type ClientId = Int
+pub type SelectionId = Int

@@ -1,0 +1,25 @@
+test "COPY takes a name, a size and a checksum for each format" {
+  expect parse_command("COPY Image/PNG 12 00C0ffee x 0 0") == :announce([
+    Offer { name: "image/png", size: 12, checksum: 0xc0ffee },
+    Offer { name: "x", size: 0, checksum: 0 },
+  ])
+}
+
+test "a malformed COPY isn't a command" {
+  offers =
+    each("a", "a 1", "a -1 0", "a 1 100000000", "a 99999999999999999999 0", "é 1 0", "a 1 0 A 2 0")
+  expect parse_command("COPY {offers}") is none
+}
+
+fn longest_copy(formats: Size) -> Text {
+  "COPY " + List.filled_by(formats, i => "{i.zero_pad(255)} {1 << 56} ffffffff").join(" ")
+}
+
+test "the largest COPY fits on a line" {
+  expect longest_copy(128).size <= max_line_size
+  expect parse_command(longest_copy(128)) is :announce(offers) and offers.size == 128
+  expect parse_command(longest_copy(129)) is none
+  expect parse_command("COPY {"a".repeat(256)} 1 0") is none
+}
+
+test "no line makes the parser panic" (line: List<u8>) { _ = parse_command(line) }
