@@ -1,44 +1,168 @@
 // The state that all connections share. A change runs on a draft, so if it fails or panics, the
 // state stays as it was and the other connections carry on.
-import shared_state { SharedState, Table, Visitor }
+import shared_state { SharedState, Table, Tx, Visitor }
+import tasks
+import ./fetching { Answer, Failure, Fetch, Piece, PieceSize, Ticket }
 import ./offers { ClientId, Name, Offer, SelectionId }
+
+const news = tasks.Notify.new()
 
 pub shared port Shared = SharedState<Clipboard>
 
 // `owner` is none once the application has left.
 data Selection { owner: ClientId?, offers: List<Offer> }
 
+// How far the piece at a reader's offset has got.
+type Stage = not_asked | queued | sent(Ticket) | answered(Answer)
+
+// A client's place in the format that it's reading. It stays with one selection to the end.
+data Reader { selection: SelectionId, offer: Offer, offset: Size = 0, stage: Stage = :not_asked }
+
 pub type Clipboard {
+  piece_size: PieceSize,
   last_client: ClientId = 0,
-  pub readonly current: SelectionId = 0,  // It's 0 until something is copied.
-  selections: Table<SelectionId, Selection> = Table(),
+  last_ticket: Ticket = 0,
+  pub readonly current: SelectionId = 0,                // It's 0 until something is copied.
+  selections: Table<SelectionId, Selection> = Table(),  // the current one, and any still being read
+  readers: Table<ClientId, Reader> = Table(),
+  has_news: Table<ClientId, Bool> = Table(),  // for each client that's connected
 }
 
-fn Clipboard.visit_tables(edit self, edit visitor: Visitor) { @selections.visit(edit visitor) }
+fn Clipboard.visit_tables(edit self, edit visitor: Visitor) {
+  @selections.visit(edit visitor)
+  @readers.visit(edit visitor)
+  @has_news.visit(edit visitor)
+}
 
-pub fn new() -> SharedState<Clipboard> { shared_state.new(Clipboard {}, Clipboard.visit_tables) }
+pub fn new(piece_size: PieceSize) -> SharedState<Clipboard> {
+  shared_state.new(Clipboard { piece_size }, Clipboard.visit_tables)
+}
+
+// ## Clients
 
 pub fn Clipboard.join(edit self) -> ClientId {
   @last_client += 1
+  @has_news.put(@last_client, false)
   @last_client
 }
 
-pub fn Clipboard.leave(edit self, client: ClientId) {
+pub fn Clipboard.leave(edit self, edit tx: Tx, client: ClientId) {
+  @stop_reading(client)
+  for reader in @readers_of(client) { @wake(edit tx, reader) }
   for id in @selections.keys_where((_, selection) => selection.owner == client) {
     @selections.at_to_edit(id).owner = none
   }
+
+  @has_news.remove(client)
 }
+
+// What a client's task waits on, until `has_news_for` is true.
+pub fn news_for(client: ClientId) -> tasks.Notify { news.derive(client) }
+
+pub fn Clipboard.has_news_for(self, client: ClientId) -> Bool { @has_news.at(client) }
+
+fn Clipboard.wake(edit self, edit tx: Tx, client: ClientId) {
+  @has_news.put(client, true)
+  tx.wake_all(news_for(client))
+}
+
+// ## Selections
 
 // Makes a new selection the current one.
 pub fn Clipboard.announce(edit self, owner: ClientId, offers: [Offer]) -> SelectionId {
-  @selections.remove(@current)
+  previous = @current
   @current += 1
   @selections.put(@current, Selection { owner, offers })
+  @forget_if_unused(previous)
   @current
 }
 
+fn Clipboard.forget_if_unused(edit self, id: SelectionId) {
+  if id == @current or @readers.any((_, reader) => reader.selection == id) { return }
+  @selections.remove(id)
+}
+
 // The formats in which the current selection can be pasted.
-pub fn Clipboard.formats(self) -> List<Name> {
+pub fn Clipboard.formats(self) -> List<Offer> {
   selection = @selections.get(@current) else return []
-  if selection.owner is none { [] } else { selection.offers.map(offer => offer.name) }
+  if selection.owner is none { [] } else { selection.offers }
+}
+
+// ## Reading
+
+// Starts the client on a format of the current selection.
+pub fn Clipboard.start_paste(edit self, client: ClientId, name: Name) -> Offer fails Failure {
+  offer = @formats().first_where(each => each.name == name) else fail Failure.unavailable
+  @readers.put(client, Reader { selection: @current, offer })
+  offer
+}
+
+// Returns the reader's next piece, or none if it has to wait for news from the owner.
+pub fn Clipboard.next_piece(edit self, edit tx: Tx, client: ClientId) -> Piece? fails Failure {
+  edit reader = @readers.at_to_edit(client)
+  if reader.stage is :answered(answer) {
+    piece = match answer {
+      :piece(piece) => copy piece
+      :failed(failure) => fail failure
+    }
+
+    reader.offset += piece.value.size
+    reader.stage = :not_asked
+    return piece
+  }
+
+  owner = @selections.at(reader.selection).owner else fail Failure.gone
+  if reader.stage is :not_asked {
+    reader.stage = :queued
+    @wake(edit tx, owner)
+  }
+
+  none
+}
+
+pub fn Clipboard.stop_reading(edit self, client: ClientId) {
+  selection = @readers.get(client)?.selection else return
+  @readers.remove(client)
+  @forget_if_unused(selection)
+}
+
+fn Reader.next_size(self, piece_size: PieceSize) -> Size { min(piece_size, @offer.size - @offset) }
+
+// ## Fetching from owners
+
+// The clients that are reading any of the owner's selections.
+fn Clipboard.readers_of(self, owner: ClientId) -> List<ClientId> {
+  @readers.keys_where((_, reader) => @selections.at(reader.selection).owner == owner)
+}
+
+// Returns what to ask of the client, and marks its news as seen.
+pub fn Clipboard.take_fetches(edit self, owner: ClientId) -> List<Fetch> {
+  @has_news.put(owner, false)
+  var fetches = List<Fetch>()
+  for client in @readers_of(owner).sorted() {
+    if @readers.at(client).stage is not :queued { continue }
+    @last_ticket += 1
+    edit reader = @readers.at_to_edit(client)
+    reader.stage = :sent(@last_ticket)
+    fetches.push(Fetch {
+      ticket: @last_ticket,
+      selection: reader.selection,
+      name: reader.offer.name,
+      offset: reader.offset,
+      size: reader.next_size(@piece_size),
+    })
+  }
+
+  fetches
+}
+
+// Passes an owner's answer to its reader. It's dropped if the reader has stopped waiting, or if the
+// ticket was sent to someone else.
+pub fn Clipboard.deliver(edit self, edit tx: Tx, owner: ClientId, ticket: Ticket, answer: Answer) {
+  client =
+    @readers_of(owner).first_where(each => @readers.at(each).stage == :sent(ticket)) else return
+  edit reader = @readers.at_to_edit(client)
+  has_wrong_size = answer is :piece(piece) and piece.value.size != reader.next_size(@piece_size)
+  reader.stage = :answered(if has_wrong_size { :failed(:corrupt) } else { answer })
+  @wake(edit tx, client)
 }

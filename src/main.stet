@@ -4,17 +4,19 @@ import net
 import tasks
 import server/listener
 import ./clipboard { Shared }
+import ./fetching { PieceSize }
 import ./talk
 
 // Serves a clipboard to the programs on this machine.
 data Options is cli.Cli {
-  port: net.Port,  // where to listen, on 127.0.0.1
+  port: net.Port,                   // where to listen, on 127.0.0.1
+  piece_size: PieceSize = 262_144,  // how many bytes to fetch at a time
 }
 
 // The exit code is 2 for a bad option, and 1 for any other failure.
 fn main() {
   options = cli.read<Options>("clipboard")
-  with Shared = clipboard.new() {
+  with Shared = clipboard.new(options.piece_size) {
     has_listened = listener.serve(
       "127.0.0.1",
       options.port,

@@ -1,13 +1,41 @@
 // These tests run the real main on a simulated network and clock.
+import crc
 import tasks
 import server/scenarios { checkpoint, close, send_sigterm, wait, write_bytes }
 
-fn with_server(scenario: fn()) { scenarios.run(main, settings: ["--port", "8090"], scenario) }
+fn with_server(scenario: fn()) {
+  scenarios.run(main, settings: ["--port", "8090", "--piece-size", "4"], scenario)
+}
 
 // Sends text on the named connection, which stays open, and returns what arrives within a second.
 fn send(connection: Str, text: Str) -> Text {
   write_bytes(connection, text, 1s).bytes().utf8_lossy()
 }
+
+fn receive(connection: Str) -> Text { send(connection, "") }
+
+fn size_and_checksum(contents: Str) -> Text { "{contents.size} {crc.crc32(0, contents).hex(8)}" }
+
+fn offer(name: Str, contents: Str) -> Text { "{name} {size_and_checksum(contents)}" }
+
+fn piece(ticket: Int, contents: Str) -> Text {
+  "PIECE {ticket} {size_and_checksum(contents)}\n{contents}"
+}
+
+fn chunk(contents: Str) -> Text { "DATA {size_and_checksum(contents)}\n{contents}" }
+
+fn end(contents: Str) -> Text { "END {size_and_checksum(contents)}\n" }
+
+// "app" copies "abcdef", and "viewer" pastes the first of its two pieces.
+fn paste_first_piece() {
+  expect send("app", "COPY {offer("a", "abcdef")}\n") == "COPIED 1\n"
+  expect send("viewer", "PASTE a\n") == "BEGIN 1 a original\n"
+  expect receive("app") == "FETCH 1 1 a 0 4\n"
+  expect send("app", piece(1, "abcd")) == "FETCH 2 1 a 4 2\n"
+  expect receive("viewer") == chunk("abcd")
+}
+
+// ## Connections and copying
 
 test "the latest selection is on offer until its owner disconnects" with scenarios {
   with_server(() => {
@@ -46,5 +74,70 @@ test "a shutdown doesn't wait for an idle owner" with scenarios {
     send_sigterm()
     expect since.exit_codes() == [0]
     expect checkpoint().at - since.at < 1000
+  })
+}
+
+// ## Pasting
+
+test "a paste is fetched a piece at a time" with scenarios {
+  with_server(() => {
+    paste_first_piece()
+    expect send("viewer", "PASTE a\n") == "ERROR busy\n"
+    expect send("app", piece(2, "ef")) == ""
+    expect receive("viewer") == chunk("ef") + end("abcdef")
+    expect send("viewer", "PASTE b\n") == "FAILED unavailable\n"
+  })
+}
+
+test "an owner can paste its own selection" with scenarios {
+  with_server(() => {
+    _ = send("app", "COPY {offer("a", "abc")} {offer("empty", "")}\n")
+    expect send("app", "PASTE A\n") == "BEGIN 1 a original\nFETCH 1 1 a 0 3\n"
+    expect send("app", piece(1, "abc")) == chunk("abc") + end("abc")
+    expect send("app", "PASTE empty\n") == "BEGIN 1 empty original\nEND 0 00000000\n"
+  })
+}
+
+test "a paste keeps its selection when something new is copied" with scenarios {
+  with_server(() => {
+    paste_first_piece()
+    expect send(each("app", "other"), "COPY {offer("a", "uvwxyz")}\n") == "COPIED 2\n"
+    _ = send("app", piece(2, "ef"))
+    expect receive("viewer") == chunk("ef") + end("abcdef")
+  })
+}
+
+test "a paste fails plainly if its owner's answer is no good" with scenarios {
+  with_server(() => {
+    paste_first_piece()
+    (answer, outcome) = each(
+      ("REFUSE 2\n", "FAILED refused\n"),
+      ("PIECE 2 2 0\nef", "FAILED corrupt\n"),
+      (piece(2, "e"), "FAILED corrupt\n"),
+      (piece(2, "efg"), "FAILED corrupt\n"),
+      (piece(2, "yz"), chunk("yz") + "FAILED changed\n"),
+    )
+    _ = send("app", answer)
+    expect receive("viewer") == outcome
+  })
+}
+
+test "a paste fails plainly if its owner disconnects" with scenarios {
+  with_server(() => {
+    paste_first_piece()
+    _ = send("app", each("", "PIECE 2 2 0\ne"))
+    close("app")
+    expect receive("viewer") == "FAILED gone\n"
+  })
+}
+
+test "only the owner can answer a ticket, and only once" with scenarios {
+  with_server(() => {
+    paste_first_piece()
+    _ = send("stranger", piece(2, "yz"))
+    _ = send("app", piece(1, "yz"))
+    expect receive("viewer") == ""
+    _ = send("app", piece(2, "ef"))
+    expect receive("viewer") == chunk("ef") + end("abcdef")
   })
 }

@@ -1,12 +1,27 @@
 // What clients and the server say to each other, and how it's written.
+import crc
+import ./fetching { Failure, Fetch, Piece, Ticket, max_piece_size }
 import ./offers { Name, Offer, SelectionId, max_formats, max_name_size }
 
 // This has room for a COPY with the most formats, each with the longest name and size.
 pub const max_line_size = max_formats * (max_name_size + 32)
 
-pub type Command = announce(List<Offer>) | list_formats
+pub type Command =
+  | announce(List<Offer>)
+  | list_formats
+  | paste(Name)
+  | piece(Ticket, size: Size, checksum: u32)
+  | refuse(Ticket)
 
-pub type Message = copied(SelectionId) | formats(SelectionId, List<Name>)
+pub type Message =
+  | copied(SelectionId)
+  | formats(SelectionId, List<Offer>)
+  | begin(SelectionId, Name)
+  | data(Piece)
+  | end(size: Size, checksum: u32)
+  | failed(Failure)
+  | fetch(Fetch)
+  | busy
 
 // Returns none if the line isn't a valid command.
 pub fn parse_command(line: [u8]) -> Command? {
@@ -14,8 +29,20 @@ pub fn parse_command(line: [u8]) -> Command? {
   match words {
     ["COPY", ..] => :announce(try parse_offers(words[1..]))
     ["FORMATS"] => :list_formats
+    ["PASTE", name] => :paste(try parse_name(name))
+    ["PIECE", ticket, size, checksum] => {
+      body_size = try parse_size(size)
+      if body_size > max_piece_size { return none }
+      :piece(try parse_ticket(ticket), body_size, try parse_checksum(checksum))
+    }
+    ["REFUSE", ticket] => :refuse(try parse_ticket(ticket))
     else => none
   }
+}
+
+// How many bytes follow the command's line.
+pub fn Command.body_size(self) -> Size {
+  if self is :piece(_, size, _) { size } else { 0 }
 }
 
 fn parse_offers(words: [Str]) -> List<Offer>? {
@@ -39,15 +66,27 @@ fn parse_name(word: Str) -> Name? { Name.of(word.lower_ascii()) }
 
 fn parse_size(word: Str) -> Size? { Size.of(try word.parse_digits(10)) }
 
+fn parse_ticket(word: Str) -> Ticket? { word.parse_digits(10) }
+
 fn parse_checksum(word: Str) -> u32? { u32.of(try word.parse_digits(16)) }
 
 pub fn Message.write(self, edit out: List<u8>) {
   match self {
     :copied(selection) => out.extend("COPIED {selection}\n")
-    :formats(selection, names) => {
+    :formats(selection, offers) => {
       out.extend("FORMATS {selection}")
-      for name in names { out.extend(" {name} original") }
+      for offer in offers { out.extend(" {offer.name} original") }
       out.push('\n')
     }
+    :begin(selection, name) => out.extend("BEGIN {selection} {name} original\n")
+    :data(piece) => {
+      out.extend("DATA {piece.value.size} {crc.crc32(0, piece.value).hex(8)}\n")
+      out.extend(piece.value)
+    }
+    :end(size, checksum) => out.extend("END {size} {checksum.hex(8)}\n")
+    :failed(failure) => out.extend("FAILED {failure.name}\n")
+    :fetch(Fetch { ticket, selection, name, offset, size }) =>
+      out.extend("FETCH {ticket} {selection} {name} {offset} {size}\n")
+    :busy => out.extend("ERROR busy\n")
   }
 }

@@ -23,3 +23,8 @@ test "the largest COPY fits on a line" {
 }
 
 test "no line makes the parser panic" (line: List<u8>) { _ = parse_command(line) }
+
+test "a piece can have up to a mebibyte" {
+  expect parse_command("PIECE 7 1048576 ff") == :piece(7, 1 << 20, 0xff)
+  expect parse_command("PIECE 7 1048577 ff") is none
+}

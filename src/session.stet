@@ -1,31 +1,105 @@
 // One client's side of the server. Nothing here waits, or knows about sockets.
+import crc
 import shared_state
 import ./clipboard { Shared }
-import ./offers { ClientId }
+import ./fetching { Answer, Failure, Ticket }
+import ./offers { ClientId, Name }
+import ./paste { Paste }
 import ./protocol { Command, Message }
 
 // However a connection ends, even in a panic, its Member is dropped, and that runs the cleanup.
 unique type Member { id: ClientId } cleanup leave(id)
 
 fn leave(client: ClientId) {
-  shared_state.change(Shared, (clipboard, _) => clipboard.leave(client))
+  shared_state.change(Shared, (clipboard, tx) => clipboard.leave(edit tx, client))
 }
 
-pub type Session { member: Member }
+type Activity = idle | pasting(Paste)
+
+pub type Session { member: Member, activity: Activity = :idle }
 
 pub fn Session.new() -> Session {
   Session { member: Member { id: shared_state.change(Shared, (clipboard, _) => clipboard.join()) } }
 }
 
-// Carries out a command, and returns its reply.
-pub fn Session.run(self, command: Command) -> Message {
-  client = @member.id
+pub fn Session.id(self) -> ClientId { @member.id }
+
+// Carries out a command. `body` is the bytes that followed its line.
+pub fn Session.run(edit self, command: Command, take body: List<u8>, edit out: List<Message>) {
+  client = @id()
   match command {
-    :announce(offers) =>
+    :announce(offers) => out.push(
       :copied(shared_state.change(Shared, (clipboard, _) => clipboard.announce(client, offers)))
-    :list_formats => shared_state.read(
-      Shared,
-      clipboard => Message.formats(clipboard.current, clipboard.formats()),
     )
+    :list_formats => out.push(
+      shared_state.read(
+        Shared,
+        clipboard => Message.formats(clipboard.current, clipboard.formats()),
+      )
+    )
+    :paste(name) => out.push(@start_paste(name))
+    :piece(ticket, _, checksum) => {
+      is_sound = crc.crc32(0, body) == checksum
+      @deliver(ticket, if is_sound { :piece(Frozen.of(body)) } else { :failed(:corrupt) })
+    }
+    :refuse(ticket) => @deliver(ticket, :failed(:refused))
   }
+}
+
+fn Session.start_paste(edit self, name: Name) -> Message {
+  if @activity is not :idle { return :busy }
+  client = @id()
+  (selection, offer) = shared_state.change(
+    Shared,
+    (clipboard, _) => (clipboard.current, clipboard.start_paste(client, name)),
+  ) catch failure {
+    return :failed(failure)
+  }
+
+  @activity = :pasting(Paste.new(offer))
+  :begin(selection, name)
+}
+
+fn Session.deliver(self, ticket: Ticket, answer: Answer) {
+  client = @id()
+  shared_state.change(Shared, (clipboard, tx) => clipboard.deliver(edit tx, client, ticket, answer))
+}
+
+// Does up to a piece's worth of work. Returns how long the session may wait for news or a command
+// before it has to be advanced again.
+pub fn Session.advance(edit self, edit out: List<Message>) -> Duration {
+  client = @id()
+  for fetch in shared_state.change(Shared, (clipboard, _) => clipboard.take_fetches(client)) {
+    out.push(:fetch(fetch))
+  }
+
+  match @activity {
+    :idle => forever
+    :pasting(_) => @advance_paste(edit out) catch failure {
+      out.push(:failed(failure))
+      @end_paste()
+      0s
+    }
+  }
+}
+
+fn Session.advance_paste(edit self, edit out: List<Message>) -> Duration fails Failure {
+  client = @id()
+  :pasting(paste) = edit @activity else panic("there's no paste")
+  if paste.has_read_all() {
+    paste.finish(edit out)
+    @end_paste()
+    return 0s
+  }
+
+  piece = shared_state.change(Shared, (clipboard, tx) => clipboard.next_piece(edit tx, client))
+    else return forever
+  paste.add(piece, edit out)
+  0s
+}
+
+fn Session.end_paste(edit self) {
+  client = @id()
+  shared_state.change(Shared, (clipboard, _) => clipboard.stop_reading(client))
+  @activity = :idle
 }

@@ -1,12 +1,20 @@
 // Connects a Session to its socket.
 import net
+import shared_state
 import server/listener
-import ./protocol { max_line_size }
+import ./clipboard { Shared, news_for }
+import ./fetching { max_piece_size }
+import ./offers { ClientId }
+import ./protocol { Message, max_line_size }
 import ./session { Session }
+
+// An owner that also pastes may be writing pieces, and not reading, while the server writes to it.
+const max_unread_input = 16 * max_piece_size
 
 pub const options: listener.Options = listener.Options {
   max_connections: 1024,
   files_per_connection: 0,
+  memory_per_connection: 4 * max_piece_size,
   idle_timeout: forever,  // An owner may be silent for as long as nobody pastes.
   read_timeout: 30s,
   request_read_timeout: 30s,
@@ -14,17 +22,41 @@ pub const options: listener.Options = listener.Options {
 }
 
 pub fn handle_connection(edit connection: listener.Connection) {
-  session = Session.new()
+  var session = Session.new(), out = List<Message>()
   loop {
+    patience = session.advance(edit out)
+    send(edit connection, edit out)
     connection.mark_idle()
+    if not wait_for_command(edit connection, session.id(), patience) { continue }
 
     // A bad line closes the connection, since the client may be speaking some other protocol.
     command = protocol.parse_command(connection.read_line(max_line_size))
       else return connection.send("ERROR bad-request\n")
-    var out = List<u8>()
-    session.run(command).write(edit out)
-    connection.send(out)
+    session.run(command, connection.read_exact(command.body_size()), edit out)
   }
+}
+
+fn send(edit connection: listener.Connection, edit messages: List<Message>) {
+  if messages.is_empty() { return }
+  var bytes = List<u8>()
+  for message in messages { message.write(edit bytes) }
+
+  messages.clear()
+  connection.send_while_reading(bytes, max_unread_input)
+}
+
+// Returns false if there's news for the client, or time runs out, before a command begins to
+// arrive.
+fn wait_for_command(
+  edit connection: listener.Connection,
+  client: ClientId,
+  patience: Duration,
+) -> Bool {
+  connection.wait_for_input_or(
+    news_for(client),
+    patience,
+    () => shared_state.read(Shared, clipboard => clipboard.has_news_for(client)),
+  ) is :input
 }
 
 // The listener calls this whenever a connection ends, unless handle_connection returned normally.

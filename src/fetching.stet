@@ -1,0 +1,19 @@
+// The terms in which pieces are fetched from an owner.
+import ./offers { Name, SelectionId }
+
+pub const max_piece_size = 1 << 20
+
+pub type PieceSize = Int where 1 <= it <= max_piece_size
+pub type Piece = Frozen<List<u8>>
+
+// Pairs an owner's answer with its Fetch. No ticket is used twice, so a late answer can't be taken
+// for another.
+pub type Ticket = Int
+
+// Asks an owner for one piece.
+pub data Fetch { ticket: Ticket, selection: SelectionId, name: Name, offset: Size, size: Size }
+
+// Why a paste didn't finish. README.md explains each.
+pub type Failure = unavailable | gone | refused | corrupt | changed
+
+pub type Answer = piece(Piece) | failed(Failure)
