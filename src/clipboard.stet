@@ -2,7 +2,7 @@
 // state stays as it was and the other connections carry on.
 import shared_state { SharedState, Table, Tx, Visitor }
 import tasks
-import ./fetching { Answer, Failure, Fetch, Piece, PieceSize, Ticket }
+import ./fetching { Answer, Failure, Fetch, Notice, Piece, PieceSize, Ticket }
 import ./offers { ClientId, Name, Offer, SelectionId }
 
 const news = tasks.Notify.new()
@@ -47,10 +47,11 @@ pub fn Clipboard.join(edit self) -> ClientId {
 }
 
 pub fn Clipboard.leave(edit self, edit tx: Tx, client: ClientId) {
-  @stop_reading(client)
+  @stop_reading(edit tx, client)
   for reader in @readers_of(client) { @wake(edit tx, reader) }
   for id in @selections.keys_where((_, selection) => selection.owner == client) {
     @selections.at_to_edit(id).owner = none
+    @recheck_use(edit tx, id)
   }
 
   @has_news.remove(client)
@@ -61,6 +62,14 @@ pub fn news_for(client: ClientId) -> tasks.Notify { news.derive(client) }
 
 pub fn Clipboard.has_news_for(self, client: ClientId) -> Bool { @has_news.at(client) }
 
+// Returns what the client hasn't yet been told about its own selections, and marks its news as
+// seen.
+pub fn Clipboard.take_notices(edit self, client: ClientId) -> List<Notice> {
+  @has_news.put(client, false)
+  @take_fetches(client).map(fetch => Notice.fetch(fetch))
+    + @take_released(client).map(id => Notice.release(id))
+}
+
 fn Clipboard.wake(edit self, edit tx: Tx, client: ClientId) {
   @has_news.put(client, true)
   tx.wake_all(news_for(client))
@@ -69,17 +78,34 @@ fn Clipboard.wake(edit self, edit tx: Tx, client: ClientId) {
 // ## Selections
 
 // Makes a new selection the current one.
-pub fn Clipboard.announce(edit self, owner: ClientId, offers: [Offer]) -> SelectionId {
+pub fn Clipboard.announce(edit self, edit tx: Tx, owner: ClientId, offers: [Offer]) -> SelectionId {
   previous = @current
   @current += 1
   @selections.put(@current, Selection { owner, offers })
-  @forget_if_unused(previous)
+  if previous != 0 { @recheck_use(edit tx, previous) }
   @current
 }
 
-fn Clipboard.forget_if_unused(edit self, id: SelectionId) {
-  if id == @current or @readers.any((_, reader) => reader.selection == id) { return }
-  @selections.remove(id)
+fn Clipboard.is_in_use(self, id: SelectionId) -> Bool {
+  id == @current or @readers.any((_, reader) => reader.selection == id)
+}
+
+// Call this when a selection loses a use. If its owner is there, it's kept until they've been told.
+fn Clipboard.recheck_use(edit self, edit tx: Tx, id: SelectionId) {
+  if @selections.at(id).owner is some(owner) {
+    @wake(edit tx, owner)
+  } else if not @is_in_use(id) {
+    @selections.remove(id)
+  }
+}
+
+// Forgets the owner's selections that will never be fetched from again, and returns them.
+fn Clipboard.take_released(edit self, owner: ClientId) -> List<SelectionId> {
+  released =
+    @selections.keys_where((id, selection) => selection.owner == owner and not @is_in_use(id))
+  for id in released { @selections.remove(id) }
+
+  released.sorted()
 }
 
 // The formats in which the current selection can be pasted.
@@ -120,10 +146,10 @@ pub fn Clipboard.next_piece(edit self, edit tx: Tx, client: ClientId) -> Piece? 
   none
 }
 
-pub fn Clipboard.stop_reading(edit self, client: ClientId) {
+pub fn Clipboard.stop_reading(edit self, edit tx: Tx, client: ClientId) {
   selection = @readers.get(client)?.selection else return
   @readers.remove(client)
-  @forget_if_unused(selection)
+  @recheck_use(edit tx, selection)
 }
 
 fn Reader.next_size(self, piece_size: PieceSize) -> Size { min(piece_size, @offer.size - @offset) }
@@ -135,9 +161,7 @@ fn Clipboard.readers_of(self, owner: ClientId) -> List<ClientId> {
   @readers.keys_where((_, reader) => @selections.at(reader.selection).owner == owner)
 }
 
-// Returns what to ask of the client, and marks its news as seen.
-pub fn Clipboard.take_fetches(edit self, owner: ClientId) -> List<Fetch> {
-  @has_news.put(owner, false)
+fn Clipboard.take_fetches(edit self, owner: ClientId) -> List<Fetch> {
   var fetches = List<Fetch>()
   for client in @readers_of(owner).sorted() {
     if @readers.at(client).stage is not :queued { continue }

@@ -13,7 +13,10 @@ pub type Ticket = Int
 // Asks an owner for one piece.
 pub data Fetch { ticket: Ticket, selection: SelectionId, name: Name, offset: Size, size: Size }
 
+// What an owner is sent without asking. After `release`, it can free that selection.
+pub type Notice = fetch(Fetch) | release(SelectionId)
+
 // Why a paste didn't finish. README.md explains each.
-pub type Failure = unavailable | gone | refused | corrupt | changed
+pub type Failure = unavailable | gone | refused | corrupt | changed | canceled
 
 pub type Answer = piece(Piece) | failed(Failure)

@@ -141,3 +141,40 @@ test "only the owner can answer a ticket, and only once" with scenarios {
     expect receive("viewer") == chunk("ef") + end("abcdef")
   })
 }
+
+// ## Releasing and canceling
+
+test "a replaced selection is released at once if nobody is pasting it" with scenarios {
+  with_server(() => {
+    _ = send("app", "COPY a 1 0\n")
+    expect send("app", "COPY b 1 0\n") == "COPIED 2\nRELEASE 1\n"
+    _ = send("other", "COPY\n")
+    expect receive("app") == "RELEASE 2\n"
+  })
+}
+
+test "a replaced selection is released when its last paste ends" with scenarios {
+  with_server(() => {
+    paste_first_piece()
+    _ = send("other", "COPY b 1 0\n")
+    expect receive("app") == ""
+
+    var heard = ""
+    match each(0..3) {
+      0 => heard = send("app", piece(2, "ef"))
+      1 => expect send("viewer", "CANCEL\n") == "FAILED canceled\n"
+      else => close("viewer")
+    }
+
+    expect heard + receive("app") == "RELEASE 1\n"
+  })
+}
+
+test "a canceled paste's late piece doesn't reach the next paste" with scenarios {
+  with_server(() => {
+    paste_first_piece()
+    expect send("viewer", "CANCEL\nCANCEL\nPASTE a\n") == "FAILED canceled\nBEGIN 1 a original\n"
+    expect send("app", piece(2, "ef")) == "FETCH 3 1 a 0 4\n"
+    expect receive("viewer") == ""
+  })
+}

@@ -1,6 +1,6 @@
 // What clients and the server say to each other, and how it's written.
 import crc
-import ./fetching { Failure, Fetch, Piece, Ticket, max_piece_size }
+import ./fetching { Failure, Fetch, Notice, Piece, Ticket, max_piece_size }
 import ./offers { Name, Offer, SelectionId, max_formats, max_name_size }
 
 // This has room for a COPY with the most formats, each with the longest name and size.
@@ -10,6 +10,7 @@ pub type Command =
   | announce(List<Offer>)
   | list_formats
   | paste(Name)
+  | cancel
   | piece(Ticket, size: Size, checksum: u32)
   | refuse(Ticket)
 
@@ -20,7 +21,7 @@ pub type Message =
   | data(Piece)
   | end(size: Size, checksum: u32)
   | failed(Failure)
-  | fetch(Fetch)
+  | notice(Notice)
   | busy
 
 // Returns none if the line isn't a valid command.
@@ -30,6 +31,7 @@ pub fn parse_command(line: [u8]) -> Command? {
     ["COPY", ..] => :announce(try parse_offers(words[1..]))
     ["FORMATS"] => :list_formats
     ["PASTE", name] => :paste(try parse_name(name))
+    ["CANCEL"] => :cancel
     ["PIECE", ticket, size, checksum] => {
       body_size = try parse_size(size)
       if body_size > max_piece_size { return none }
@@ -85,8 +87,9 @@ pub fn Message.write(self, edit out: List<u8>) {
     }
     :end(size, checksum) => out.extend("END {size} {checksum.hex(8)}\n")
     :failed(failure) => out.extend("FAILED {failure.name}\n")
-    :fetch(Fetch { ticket, selection, name, offset, size }) =>
+    :notice(:fetch(Fetch { ticket, selection, name, offset, size })) =>
       out.extend("FETCH {ticket} {selection} {name} {offset} {size}\n")
+    :notice(:release(selection)) => out.extend("RELEASE {selection}\n")
     :busy => out.extend("ERROR busy\n")
   }
 }

@@ -28,22 +28,28 @@ pub fn Session.id(self) -> ClientId { @member.id }
 pub fn Session.run(edit self, command: Command, take body: List<u8>, edit out: List<Message>) {
   client = @id()
   match command {
-    :announce(offers) => out.push(
-      :copied(shared_state.change(Shared, (clipboard, _) => clipboard.announce(client, offers)))
-    )
-    :list_formats => out.push(
-      shared_state.read(
+    :announce(offers) => {
+      id = shared_state.change(
         Shared,
-        clipboard => Message.formats(clipboard.current, clipboard.formats()),
+        (clipboard, tx) => clipboard.announce(edit tx, client, offers),
       )
-    )
+      out.push(:copied(id))
+    }
+    :list_formats => out.push(list_formats())
     :paste(name) => out.push(@start_paste(name))
+
+    // A paste may end while its CANCEL is on the way, so one with no paste isn't an error.
+    :cancel => if @activity is :pasting(_) { @fail_paste(:canceled, edit out) }
     :piece(ticket, _, checksum) => {
       is_sound = crc.crc32(0, body) == checksum
       @deliver(ticket, if is_sound { :piece(Frozen.of(body)) } else { :failed(:corrupt) })
     }
     :refuse(ticket) => @deliver(ticket, :failed(:refused))
   }
+}
+
+fn list_formats() -> Message {
+  shared_state.read(Shared, clipboard => Message.formats(clipboard.current, clipboard.formats()))
 }
 
 fn Session.start_paste(edit self, name: Name) -> Message {
@@ -69,15 +75,14 @@ fn Session.deliver(self, ticket: Ticket, answer: Answer) {
 // before it has to be advanced again.
 pub fn Session.advance(edit self, edit out: List<Message>) -> Duration {
   client = @id()
-  for fetch in shared_state.change(Shared, (clipboard, _) => clipboard.take_fetches(client)) {
-    out.push(:fetch(fetch))
+  for notice in shared_state.change(Shared, (clipboard, _) => clipboard.take_notices(client)) {
+    out.push(:notice(notice))
   }
 
   match @activity {
     :idle => forever
     :pasting(_) => @advance_paste(edit out) catch failure {
-      out.push(:failed(failure))
-      @end_paste()
+      @fail_paste(failure, edit out)
       0s
     }
   }
@@ -98,8 +103,13 @@ fn Session.advance_paste(edit self, edit out: List<Message>) -> Duration fails F
   0s
 }
 
+fn Session.fail_paste(edit self, failure: Failure, edit out: List<Message>) {
+  out.push(:failed(failure))
+  @end_paste()
+}
+
 fn Session.end_paste(edit self) {
   client = @id()
-  shared_state.change(Shared, (clipboard, _) => clipboard.stop_reading(client))
+  shared_state.change(Shared, (clipboard, tx) => clipboard.stop_reading(edit tx, client))
   @activity = :idle
 }
