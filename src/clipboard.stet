@@ -2,7 +2,9 @@
 // state stays as it was and the other connections carry on.
 import shared_state { SharedState, Table, Tx, Visitor }
 import tasks
-import ./fetching { Answer, Failure, Fetch, Notice, Piece, PieceSize, Ticket }
+import ./fetching {
+  Answer, Failure, Fetch, Notice, Piece, PieceSize, Ticket, fetch_timeout, max_open_fetches,
+}
 import ./offers { ClientId, Name, Offer, SelectionId }
 
 const news = tasks.Notify.new()
@@ -13,10 +15,17 @@ pub shared port Shared = SharedState<Clipboard>
 data Selection { owner: ClientId?, offers: List<Offer> }
 
 // How far the piece at a reader's offset has got.
-type Stage = not_asked | queued | sent(Ticket) | answered(Answer)
+type Stage =
+  | not_asked
+  | queued(Ticket, deadline: MonotonicTime)
+  | sent(Ticket, deadline: MonotonicTime)
+  | answered(Answer)
 
 // A client's place in the format that it's reading. It stays with one selection to the end.
 data Reader { selection: SelectionId, offer: Offer, offset: Size = 0, stage: Stage = :not_asked }
+
+// A reader either gets its piece, or waits up to so long for news of it.
+pub type Progress = ready(Piece) | wait(Duration)
 
 pub type Clipboard {
   piece_size: PieceSize,
@@ -123,27 +132,34 @@ pub fn Clipboard.start_paste(edit self, client: ClientId, name: Name) -> Offer f
   offer
 }
 
-// Returns the reader's next piece, or none if it has to wait for news from the owner.
-pub fn Clipboard.next_piece(edit self, edit tx: Tx, client: ClientId) -> Piece? fails Failure {
+// Returns the reader's next piece if it has arrived, and otherwise sees that it's been asked for.
+pub fn Clipboard.next_piece(
+  edit self,
+  edit tx: Tx,
+  client: ClientId,
+  now: MonotonicTime,
+) -> Progress fails Failure {
   edit reader = @readers.at_to_edit(client)
-  if reader.stage is :answered(answer) {
-    piece = match answer {
-      :piece(piece) => copy piece
-      :failed(failure) => fail failure
+  owner = @selections.at(reader.selection).owner
+  match copy reader.stage {
+    :answered(:piece(piece)) => {
+      reader.offset += piece.value.size
+      reader.stage = :not_asked
+      :ready(piece)
     }
-
-    reader.offset += piece.value.size
-    reader.stage = :not_asked
-    return piece
+    :answered(:failed(failure)) => fail failure
+    :queued(_, deadline) | :sent(_, deadline) => {
+      if owner is none { fail Failure.gone }
+      if now >= deadline { fail Failure.timeout }
+      :wait(deadline - now)
+    }
+    :not_asked => {
+      @last_ticket += 1
+      reader.stage = :queued(@last_ticket, now + fetch_timeout)
+      @wake(edit tx, owner else fail Failure.gone)
+      :wait(fetch_timeout)
+    }
   }
-
-  owner = @selections.at(reader.selection).owner else fail Failure.gone
-  if reader.stage is :not_asked {
-    reader.stage = :queued
-    @wake(edit tx, owner)
-  }
-
-  none
 }
 
 pub fn Clipboard.stop_reading(edit self, edit tx: Tx, client: ClientId) {
@@ -161,15 +177,24 @@ fn Clipboard.readers_of(self, owner: ClientId) -> List<ClientId> {
   @readers.keys_where((_, reader) => @selections.at(reader.selection).owner == owner)
 }
 
+// Returns the fetches whose turn has come, oldest first.
 fn Clipboard.take_fetches(edit self, owner: ClientId) -> List<Fetch> {
+  var queue = List<(Ticket, ClientId, MonotonicTime)>(), open_fetches = 0
+  for client in @readers_of(owner) {
+    match @readers.at(client).stage {
+      :queued(ticket, deadline) => queue.push((ticket, client, deadline))
+      :sent(_, _) => open_fetches += 1
+      :not_asked | :answered(_) => {}
+    }
+  }
+
+  queue.sort_by(((ticket, _, _)) => ticket)
   var fetches = List<Fetch>()
-  for client in @readers_of(owner).sorted() {
-    if @readers.at(client).stage is not :queued { continue }
-    @last_ticket += 1
+  for (ticket, client, deadline) in queue.first_items(max_open_fetches - open_fetches) {
     edit reader = @readers.at_to_edit(client)
-    reader.stage = :sent(@last_ticket)
+    reader.stage = :sent(ticket, deadline)
     fetches.push(Fetch {
-      ticket: @last_ticket,
+      ticket,
       selection: reader.selection,
       name: reader.offer.name,
       offset: reader.offset,
@@ -183,8 +208,9 @@ fn Clipboard.take_fetches(edit self, owner: ClientId) -> List<Fetch> {
 // Passes an owner's answer to its reader. It's dropped if the reader has stopped waiting, or if the
 // ticket was sent to someone else.
 pub fn Clipboard.deliver(edit self, edit tx: Tx, owner: ClientId, ticket: Ticket, answer: Answer) {
-  client =
-    @readers_of(owner).first_where(each => @readers.at(each).stage == :sent(ticket)) else return
+  client = @readers_of(owner)
+      .first_where(each => @readers.at(each).stage is :sent(sent, _) and sent == ticket)
+    else return
   edit reader = @readers.at_to_edit(client)
   has_wrong_size = answer is :piece(piece) and piece.value.size != reader.next_size(@piece_size)
   reader.stage = :answered(if has_wrong_size { :failed(:corrupt) } else { answer })

@@ -3,6 +3,12 @@ import ./offers { Name, SelectionId }
 
 pub const max_piece_size = 1 << 20
 
+// How long a reader waits for one piece.
+pub const fetch_timeout: Duration = 30s
+
+// How many unanswered fetches an owner is sent. The rest wait their turn.
+pub const max_open_fetches = 8
+
 pub type PieceSize = Int where 1 <= it <= max_piece_size
 pub type Piece = Frozen<List<u8>>
 
@@ -17,6 +23,6 @@ pub data Fetch { ticket: Ticket, selection: SelectionId, name: Name, offset: Siz
 pub type Notice = fetch(Fetch) | release(SelectionId)
 
 // Why a paste didn't finish. README.md explains each.
-pub type Failure = unavailable | gone | refused | corrupt | changed | canceled
+pub type Failure = unavailable | gone | refused | corrupt | changed | timeout | canceled
 
 pub type Answer = piece(Piece) | failed(Failure)

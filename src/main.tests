@@ -178,3 +178,37 @@ test "a canceled paste's late piece doesn't reach the next paste" with scenarios
     expect receive("viewer") == ""
   })
 }
+
+// ## Slow owners
+
+test "a paste fails plainly after 30 seconds without its piece, whatever else is said"
+    with scenarios {
+  with_server(() => {
+    paste_first_piece()
+    wait(25s)
+    expect send("viewer", "FORMATS\n") == "FORMATS 1 a original\n"
+    wait(5s)
+    expect receive("viewer") == "FAILED timeout\n"
+  })
+}
+
+test "an owner is asked for eight pieces at a time, in the order they were wanted" with scenarios {
+  with_server(() => {
+    _ = send("app", "COPY {offer("a", "abcdef")}\n")
+    for i in 1..=10 { _ = send("viewer-{i}", "PASTE a\n") }
+
+    expect receive("app") == List.filled_by(8, i => "FETCH {i + 1} 1 a 0 4\n").join("")
+    expect send("app", piece(1, "abcd")) == "FETCH 9 1 a 0 4\n"
+    _ = send("viewer-2", "CANCEL\n")
+    expect receive("app") == "FETCH 10 1 a 0 4\n"
+    expect send("app", "REFUSE 3\n") == "FETCH 11 1 a 4 2\n"
+  })
+}
+
+test "a shutdown tells a paste that it's over" with scenarios {
+  with_server(() => {
+    paste_first_piece()
+    send_sigterm()
+    expect receive("viewer") == "ERROR stopping\n"
+  })
+}

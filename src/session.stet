@@ -1,7 +1,7 @@
 // One client's side of the server. Nothing here waits, or knows about sockets.
 import crc
 import shared_state
-import ./clipboard { Shared }
+import ./clipboard { Progress, Shared }
 import ./fetching { Answer, Failure, Ticket }
 import ./offers { ClientId, Name }
 import ./paste { Paste }
@@ -97,10 +97,18 @@ fn Session.advance_paste(edit self, edit out: List<Message>) -> Duration fails F
     return 0s
   }
 
-  piece = shared_state.change(Shared, (clipboard, tx) => clipboard.next_piece(edit tx, client))
-    else return forever
-  paste.add(piece, edit out)
-  0s
+  match next_piece(client) {
+    :ready(piece) => {
+      paste.add(piece, edit out)
+      0s
+    }
+    :wait(patience) => patience
+  }
+}
+
+fn next_piece(client: ClientId) -> Progress fails Failure {
+  now = Clock.monotonic()
+  shared_state.change(Shared, (clipboard, tx) => clipboard.next_piece(edit tx, client, now))
 }
 
 fn Session.fail_paste(edit self, failure: Failure, edit out: List<Message>) {

@@ -3,13 +3,13 @@ import net
 import shared_state
 import server/listener
 import ./clipboard { Shared, news_for }
-import ./fetching { max_piece_size }
+import ./fetching { max_open_fetches, max_piece_size }
 import ./offers { ClientId }
 import ./protocol { Message, max_line_size }
 import ./session { Session }
 
 // An owner that also pastes may be writing pieces, and not reading, while the server writes to it.
-const max_unread_input = 16 * max_piece_size
+const max_unread_input = 2 * max_open_fetches * max_piece_size
 
 pub const options: listener.Options = listener.Options {
   max_connections: 1024,
@@ -64,6 +64,7 @@ pub fn send_goodbye(socket: net.Conn, reason: listener.EndReason) {
   match reason {
     :full => _ = Net.write(socket, "ERROR full\n")
     :too_long => _ = Net.write(socket, "ERROR bad-request\n")
-    :draining | :idle | :stopped(_) | :closed | :aborted => {}
+    :draining => _ = Net.write(socket, "ERROR stopping\n")
+    :idle | :stopped(_) | :closed | :aborted => {}
   }
 }
