@@ -1,10 +1,12 @@
 // The formats that can be derived from one another, and the conversions, a piece at a time.
+import ./html_text { TextExtractor }
 
 // Where two sources are equally good, the earlier is used. Latin-1 is last because an application
 // has often lost characters in making it.
 pub table TextFormat | media_type: Str {
   utf8               | "text/plain;charset=utf-8"
   utf16              | "text/plain;charset=utf-16le"
+  html               | "text/html"
   latin1             | "text/plain;charset=iso-8859-1"
 }
 
@@ -14,15 +16,19 @@ pub type Fidelity = original | lossless | lossy
 pub table fidelity_between(from: TextFormat, to: TextFormat) -> Fidelity? {
   :utf8   | :utf8           => :original
   :utf16  | :utf16          => :original
+  :html   | :html           => :original
   :latin1 | :latin1         => :original
-  _       | :utf8 or :utf16 => :lossless
+  _       | :html           => none
+  :html   | _               => :lossy
   _       | :latin1         => :lossy
+  _       | :utf8 or :utf16 => :lossless
 }
 
 pub type Converter {
   from: TextFormat,
   to: TextFormat,
-  unfinished: List<u8> = [],                // the start of a character that the last piece cut off
+  unfinished: List<u8> = [],  // the start of a character that the last piece cut off
+  extractor: TextExtractor = TextExtractor.new(),
   pub readonly is_malformed: Bool = false,  // whether any input had to be replaced by U+FFFD
 }
 
@@ -37,22 +43,26 @@ pub fn Converter.add(edit self, piece: [u8]) -> List<u8> {
   input = concat([@unfinished, piece])
   whole = whole_characters(@from, input)
   @unfinished = copy input[whole..]
-  @convert(input[..whole])
+  encode(@to, @plain_text(input[..whole]))
 }
 
 // Returns the rest of the output.
-pub fn Converter.finish(edit self) -> List<u8> { @convert(replace(edit @unfinished, [])) }
+pub fn Converter.finish(edit self) -> List<u8> {
+  var text = @plain_text(replace(edit @unfinished, []))
+  if @from is :html { text.add(@extractor.finish()) }
+  encode(@to, text)
+}
 
-fn Converter.convert(edit self, input: [u8]) -> List<u8> {
+fn Converter.plain_text(edit self, input: [u8]) -> Text {
   (text, is_well_formed) = decode(@from, input)
   if not is_well_formed { @is_malformed = true }
-  encode(@to, text)
+  if @from is :html { @extractor.add(text) } else { text }
 }
 
 // The size of the input, less any character that's cut off at its end.
 fn whole_characters(format: TextFormat, input: [u8]) -> Size {
   match format {
-    :utf8 => input.trim_partial_char().size
+    :utf8 | :html => input.trim_partial_char().size
     :utf16 => {
       even = input.size - input.size % 2
       if input.le16(even - 2) is some(0xd800..=0xdbff) { even - 2 } else { even }
@@ -64,7 +74,11 @@ fn whole_characters(format: TextFormat, input: [u8]) -> Size {
 // Returns the text, and whether the input was well formed.
 fn decode(format: TextFormat, input: [u8]) -> (Text, Bool) {
   match format {
-    :utf8 => if input.utf8() is some(text) { (text, true) } else { (input.utf8_lossy(), false) }
+    :utf8 | :html => if input.utf8() is some(text) {
+      (text, true)
+    } else {
+      (input.utf8_lossy(), false)
+    }
     :utf16 => {
       units = List.filled_by(input.size / 2, i => u16(input[2 * i]) | u16(input[2 * i + 1]) << 8)
       text = Text.from_utf16(units)
@@ -84,6 +98,7 @@ fn encode(format: TextFormat, text: Str) -> List<u8> {
     :utf8 => output.extend(text)
     :utf16 => for unit in utf16_units(text) { output.put_le16(unit) }
     :latin1 => for char in text.chars { output.push(u8.of(Int(char)) else '?') }
+    :html => panic("nothing is converted to HTML")
   }
 
   output

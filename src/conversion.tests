@@ -17,6 +17,7 @@ test "text is converted, wherever the pieces are cut" {
   expect convert(:utf8, :latin1, utf8, piece_size) == (latin1, false)
   expect convert(:utf16, :latin1, utf16, piece_size) == (latin1, false)
   expect convert(:latin1, :utf8, latin1, piece_size).0 == "aé??"
+  expect convert(:html, :utf16, "<b>aé</b>&euro;&#x1f600", piece_size) == (utf16, false)
 }
 
 test "malformed text is converted to its end, and noticed" {
