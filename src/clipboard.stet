@@ -6,13 +6,14 @@ import ./fetching {
   Answer, Failure, Fetch, Notice, Piece, PieceSize, Ticket, fetch_timeout, max_open_fetches,
 }
 import ./offers { ClientId, Name, Offer, SelectionId }
+import ./routes { Route, Source }
 
 const news = tasks.Notify.new()
 
 pub shared port Shared = SharedState<Clipboard>
 
 // `owner` is none once the application has left.
-data Selection { owner: ClientId?, offers: List<Offer> }
+data Selection { owner: ClientId?, sources: List<Source> }
 
 // How far the piece at a reader's offset has got.
 type Stage =
@@ -90,7 +91,7 @@ fn Clipboard.wake(edit self, edit tx: Tx, client: ClientId) {
 pub fn Clipboard.announce(edit self, edit tx: Tx, owner: ClientId, offers: [Offer]) -> SelectionId {
   previous = @current
   @current += 1
-  @selections.put(@current, Selection { owner, offers })
+  @selections.put(@current, Selection { owner, sources: offers.map(offer => Source { offer }) })
   if previous != 0 { @recheck_use(edit tx, previous) }
   @current
 }
@@ -117,19 +118,22 @@ fn Clipboard.take_released(edit self, owner: ClientId) -> List<SelectionId> {
   released.sorted()
 }
 
-// The formats in which the current selection can be pasted.
-pub fn Clipboard.formats(self) -> List<Offer> {
+// The current selection's originals that can be read.
+fn Clipboard.available(self) -> List<Source> {
   selection = @selections.get(@current) else return []
-  if selection.owner is none { [] } else { selection.offers }
+  if selection.owner is none { [] } else { selection.sources }
 }
+
+// The formats in which the current selection can be pasted.
+pub fn Clipboard.formats(self) -> List<Route> { routes.all_routes(@available()) }
 
 // ## Reading
 
 // Starts the client on a format of the current selection.
-pub fn Clipboard.start_paste(edit self, client: ClientId, name: Name) -> Offer fails Failure {
-  offer = @formats().first_where(each => each.name == name) else fail Failure.unavailable
-  @readers.put(client, Reader { selection: @current, offer })
-  offer
+pub fn Clipboard.start_paste(edit self, client: ClientId, name: Name) -> Route fails Failure {
+  route = routes.best_route(@available(), name) else fail Failure.unavailable
+  @readers.put(client, Reader { selection: @current, offer: route.source })
+  route
 }
 
 // Returns the reader's next piece if it has arrived, and otherwise sees that it's been asked for.

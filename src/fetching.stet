@@ -23,6 +23,6 @@ pub data Fetch { ticket: Ticket, selection: SelectionId, name: Name, offset: Siz
 pub type Notice = fetch(Fetch) | release(SelectionId)
 
 // Why a paste didn't finish. README.md explains each.
-pub type Failure = unavailable | gone | refused | corrupt | changed | timeout | canceled
+pub type Failure = unavailable | gone | refused | corrupt | changed | malformed | timeout | canceled
 
 pub type Answer = piece(Piece) | failed(Failure)

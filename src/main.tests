@@ -3,6 +3,10 @@ import crc
 import tasks
 import server/scenarios { checkpoint, close, send_sigterm, wait, write_bytes }
 
+const utf8 = "text/plain;charset=utf-8"
+const utf16 = "text/plain;charset=utf-16le"
+const latin1 = "text/plain;charset=iso-8859-1"
+
 fn with_server(scenario: fn()) {
   scenarios.run(main, settings: ["--port", "8090", "--piece-size", "4"], scenario)
 }
@@ -210,5 +214,39 @@ test "a shutdown tells a paste that it's over" with scenarios {
     paste_first_piece()
     send_sigterm()
     expect receive("viewer") == "ERROR stopping\n"
+  })
+}
+
+// ## Conversions
+
+test "a derived format is converted as its source arrives" with scenarios {
+  with_server(() => {
+    _ = send("app", "COPY {offer("text/html", "<b>a&lt;b")}\n")
+    expect send("viewer", "FORMATS\n")
+      == "FORMATS 1 text/html original {utf8} lossy {utf16} lossy {latin1} lossy\n"
+    expect send("viewer", "PASTE {utf8}\n") == "BEGIN 1 {utf8} lossy\n"
+    expect receive("app") == "FETCH 1 1 text/html 0 4\n"
+    for i, part in ["<b>a", "&lt;", "b"] { _ = send("app", piece(i + 1, part)) }
+
+    expect receive("viewer") == chunk("a") + chunk("<") + chunk("b") + end("a<b")
+  })
+}
+
+test "an original is used however it's spelled, and a failed one isn't replaced" with scenarios {
+  with_server(() => {
+    _ = send("app", "COPY {offer("text/html", "a")} {offer("text/plain;charset=UTF-8", "*a*")}\n")
+    expect send("viewer", "PASTE {utf8}\n") == "BEGIN 1 {utf8} original\n"
+    expect receive("app") == "FETCH 1 1 {utf8} 0 3\n"
+    expect send("app", "REFUSE 1\n") == ""
+    expect receive("viewer") == "FAILED refused\n"
+  })
+}
+
+test "a lossless paste fails rather than lose anything" with scenarios {
+  with_server(() => {
+    _ = send("app", "COPY {offer(utf16, "a\0b")}\n")
+    expect send("viewer", "PASTE {utf8}\n") == "BEGIN 1 {utf8} lossless\n"
+    _ = send("app", piece(1, "a\0b"))
+    expect receive("viewer") == chunk("a") + "FAILED malformed\n"
   })
 }

@@ -2,6 +2,7 @@
 import crc
 import ./fetching { Failure, Fetch, Notice, Piece, Ticket, max_piece_size }
 import ./offers { Name, Offer, SelectionId, max_formats, max_name_size }
+import ./routes { Route }
 
 // This has room for a COPY with the most formats, each with the longest name and size.
 pub const max_line_size = max_formats * (max_name_size + 32)
@@ -16,8 +17,8 @@ pub type Command =
 
 pub type Message =
   | copied(SelectionId)
-  | formats(SelectionId, List<Offer>)
-  | begin(SelectionId, Name)
+  | formats(SelectionId, List<Route>)
+  | begin(SelectionId, Route)
   | data(Piece)
   | end(size: Size, checksum: u32)
   | failed(Failure)
@@ -75,12 +76,12 @@ fn parse_checksum(word: Str) -> u32? { u32.of(try word.parse_digits(16)) }
 pub fn Message.write(self, edit out: List<u8>) {
   match self {
     :copied(selection) => out.extend("COPIED {selection}\n")
-    :formats(selection, offers) => {
+    :formats(selection, formats) => {
       out.extend("FORMATS {selection}")
-      for offer in offers { out.extend(" {offer.name} original") }
+      for route in formats { out.extend(" {route.name} {route.fidelity.name}") }
       out.push('\n')
     }
-    :begin(selection, name) => out.extend("BEGIN {selection} {name} original\n")
+    :begin(selection, route) => out.extend("BEGIN {selection} {route.name} {route.fidelity.name}\n")
     :data(piece) => {
       out.extend("DATA {piece.value.size} {crc.crc32(0, piece.value).hex(8)}\n")
       out.extend(piece.value)

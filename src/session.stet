@@ -55,15 +55,15 @@ fn list_formats() -> Message {
 fn Session.start_paste(edit self, name: Name) -> Message {
   if @activity is not :idle { return :busy }
   client = @id()
-  (selection, offer) = shared_state.change(
+  (selection, route) = shared_state.change(
     Shared,
     (clipboard, _) => (clipboard.current, clipboard.start_paste(client, name)),
   ) catch failure {
     return :failed(failure)
   }
 
-  @activity = :pasting(Paste.new(offer))
-  :begin(selection, name)
+  @activity = :pasting(Paste.new(route))
+  :begin(selection, route)
 }
 
 fn Session.deliver(self, ticket: Ticket, answer: Answer) {

@@ -1,0 +1,68 @@
+// Decides which formats can be pasted from those that are available, and from which.
+import ./conversion { Fidelity, TextFormat, fidelity_between }
+import ./offers { Name, Offer }
+
+// An original that can be read. It's unfaithful once a conversion that should be lossless has been
+// found not to be, and then all that's derived from it counts as lossy.
+pub data Source { offer: Offer, is_faithful: Bool = true }
+
+// How the format `name` is supplied.
+pub data Route { name: Name, source: Offer, fidelity: Fidelity }
+
+pub fn text_format(name: Name) -> TextFormat? {
+  TextFormat.all.first_where(format => format.media_type == name)
+}
+
+pub fn name_of(format: TextFormat) -> Name {
+  Name.of(format.media_type) else panic("it's a valid name")
+}
+
+// Returns none if the format can't be had from this source.
+fn Source.fidelity_for(self, name: Name) -> Fidelity? {
+  claim (result is some(:original)) == (@offer.name == name)
+  claim if result is some(:lossless) { @is_faithful }
+
+  if @offer.name == name { return :original }
+  fidelity = try fidelity_between(try text_format(@offer.name), try text_format(name))
+  if fidelity is :lossless and @is_faithful { :lossless } else { :lossy }
+}
+
+pub fn best_route(sources: [Source], name: Name) -> Route? {
+  // An available original is never replaced by a conversion.
+  claim if sources.any(source => source.offer.name == name) {
+    result is some(route) and route.source.name == name and route.fidelity is :original
+  }
+
+  // A lossy conversion is the last resort.
+  claim if result is some(route) and route.fidelity is :lossy {
+    every source in sources { source.fidelity_for(name) is not some(:lossless) }
+  }
+
+  claim if result is some(route) {
+    route.name == name
+      and sources.any(
+        source => source.offer == route.source and source.fidelity_for(name) == route.fidelity
+      )
+  }
+
+  claim (result is none) == sources.all(source => source.fidelity_for(name) is none)
+
+  best = try sources.min_by(source => source.rank_for(name))
+  Route { name, source: best.offer, fidelity: try best.fidelity_for(name) }
+}
+
+// The best source has the lowest rank.
+fn Source.rank_for(self, name: Name) -> (Int, Int) {
+  fidelity = @fidelity_for(name) else return (Fidelity.all.size, 0)
+  (Int(fidelity), if text_format(@offer.name) is some(format) { Int(format) } else { 0 })
+}
+
+// Every format that can be pasted: the originals in their owner's order, and then the derived ones.
+pub fn all_routes(sources: [Source]) -> List<Route> {
+  claim every route in result { sources.any(source => source.offer == route.source) }
+
+  var names = sources.map(source => source.offer.name)
+  for format in TextFormat.all { _ = names.push_unique(name_of(format)) }
+
+  names.filter_map(name => best_route(sources, name))
+}
