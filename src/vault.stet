@@ -1,0 +1,79 @@
+// Holds the formats that have been saved, or are being saved, within a limit on their size.
+import crc
+import shared_state { Queue, Visitor }
+import ./fetching { Piece }
+import ./offers { Offer, SelectionId }
+import ./tally { Tally }
+
+// One format of one selection. All of its size is set aside before its first piece arrives.
+pub type SavedCopy {
+  pub readonly selection: SelectionId,
+  pub readonly offer: Offer,
+  pieces: Queue<Piece> = Queue(),
+  tally: Tally = Tally.new(),  // of the pieces
+}
+  claim @tally.size <= @offer.size
+
+fn SavedCopy.is_of(self, selection: SelectionId, offer: Offer) -> Bool {
+  @selection == selection and @offer == offer
+}
+
+fn SavedCopy.append(edit self, piece: Piece) {
+  require @tally.size + piece.value.size <= @offer.size
+
+  @tally.add(piece.value)
+  @pieces.push_back(piece)
+}
+
+pub type Vault { pub readonly limit: Size, copies: List<SavedCopy> = [] }
+  // Neither what's set aside nor what's held is ever over the limit.
+  claim @copies.sum(each => each.offer.size) <= @limit
+  claim @copies.sum(each => each.tally.size) <= @limit
+
+pub fn Vault.new(limit: Size) -> Vault { Vault { limit } }
+
+pub fn Vault.visit_tables(edit self, edit visitor: Visitor) {
+  for edit each in @copies { each.pieces.visit(edit visitor) }
+}
+
+fn Vault.room(self) -> Size { @limit - @copies.sum(each => each.offer.size) }
+
+// Starts a copy. To make room, it drops the copies of other selections, oldest first.
+pub fn Vault.start(edit self, selection: SelectionId, offer: Offer) {
+  while offer.size > @room() {
+    oldest =
+      @copies.find_where(each => each.selection != selection) else panic("a plan fits the limit")
+    _ = @copies.remove(oldest)
+  }
+
+  @copies.push(SavedCopy { selection, offer })
+}
+
+// Adds the next piece to a copy that has been started.
+pub fn Vault.append(edit self, selection: SelectionId, offer: Offer, piece: Piece) {
+  index = @copies.find_where(each => each.is_of(selection, offer)) else panic("it wasn't started")
+  @copies[index].append(piece)
+}
+
+pub fn Vault.has_whole(self, selection: SelectionId, offer: Offer) -> Bool {
+  claim result == @copies.any(
+    each => each.selection == selection
+      and each.offer == offer
+      and each.tally.bytes.size == offer.size
+      and crc.crc32_of(0, each.tally.bytes) == offer.checksum
+  )
+
+  @copies.any(each => each.is_of(selection, offer) and each.tally.matches(offer))
+}
+
+// Returns none unless the copy is whole.
+pub fn Vault.piece(self, selection: SelectionId, offer: Offer, index: Size) -> Piece? {
+  found =
+    try @copies.first_where(each => each.is_of(selection, offer) and each.tally.matches(offer))
+  found.pieces.get(index) else panic("a reader stops at the end")
+}
+
+// Drops the selection's copies, apart from those of these formats.
+pub fn Vault.keep_only(edit self, selection: SelectionId, formats: [Offer]) {
+  @copies.retain(each => each.selection != selection or formats.has(each.offer))
+}

@@ -1,0 +1,48 @@
+fn offer(name: Str, contents: Str) -> Offer {
+  Offer { name, size: contents.size, checksum: crc.crc32(0, contents) }
+}
+
+fn piece(contents: Str) -> Piece { Frozen.of(copy contents.bytes) }
+
+fn Vault.save(edit self, selection: SelectionId, contents: Str) {
+  @start(selection, offer(contents, contents))
+  @append(selection, offer(contents, contents), piece(contents))
+}
+
+fn Vault.has(self, selection: SelectionId, contents: Str) -> Bool {
+  @has_whole(selection, offer(contents, contents))
+}
+
+test "a copy can't be read until it's whole and as announced" {
+  var vault = Vault.new(6)
+  format = offer("a", "abcdef")
+  vault.start(1, format)
+  vault.append(1, format, piece("abcd"))
+  expect not vault.has_whole(1, format) and vault.piece(1, format, 0) is none
+
+  rest = each("ef", "yz")
+  vault.append(1, format, piece(rest))
+  expect vault.has_whole(1, format) == (rest == "ef")
+  expect vault.piece(1, format, 1) == if rest == "ef" { some(piece("ef")) } else { none }
+  expect not vault.has_whole(2, format)
+}
+
+test "older selections give up only as much room as is needed" {
+  var vault = Vault.new(6)
+  vault.save(1, "aa")
+  vault.save(2, "bb")
+  vault.save(3, "cc")
+  expect vault.has(1, "aa")
+
+  vault.save(3, "d")
+  expect not vault.has(1, "aa") and vault.has(2, "bb") and vault.has(3, "cc") and vault.has(3, "d")
+}
+
+test "dropping one selection's copies leaves the others" {
+  var vault = Vault.new(6)
+  vault.save(1, "aa")
+  vault.save(2, "aa")
+  vault.save(2, "bb")
+  vault.keep_only(2, [offer("bb", "bb")])
+  expect vault.has(1, "aa") and not vault.has(2, "aa") and vault.has(2, "bb")
+}
