@@ -1,19 +1,21 @@
 // The state that all connections share. A change runs on a draft, so if it fails or panics, the
 // state stays as it was and the other connections carry on.
+part rescuing
+
 import shared_state { SharedState, Table, Tx, Visitor }
 import tasks
 import ./fetching {
   Answer, Failure, Fetch, Notice, Piece, PieceSize, Ticket, fetch_timeout, max_open_fetches,
 }
 import ./offers { ClientId, Name, Offer, SelectionId }
+import ./plan
 import ./routes { Route, Source }
+import ./selection { Selection }
+import ./vault { Vault }
 
 const news = tasks.Notify.new()
 
 pub shared port Shared = SharedState<Clipboard>
-
-// `owner` is none once the application has left.
-data Selection { owner: ClientId?, sources: List<Source> }
 
 // How far the piece at a reader's offset has got.
 type Stage =
@@ -30,6 +32,7 @@ pub type Progress = ready(Piece) | wait(Duration)
 
 pub type Clipboard {
   piece_size: PieceSize,
+  vault: Vault,
   last_client: ClientId = 0,
   last_ticket: Ticket = 0,
   pub readonly current: SelectionId = 0,                // It's 0 until something is copied.
@@ -39,13 +42,14 @@ pub type Clipboard {
 }
 
 fn Clipboard.visit_tables(edit self, edit visitor: Visitor) {
+  @vault.visit_tables(edit visitor)
   @selections.visit(edit visitor)
   @readers.visit(edit visitor)
   @has_news.visit(edit visitor)
 }
 
-pub fn new(piece_size: PieceSize) -> SharedState<Clipboard> {
-  shared_state.new(Clipboard { piece_size }, Clipboard.visit_tables)
+pub fn new(piece_size: PieceSize, memory: Size) -> SharedState<Clipboard> {
+  shared_state.new(Clipboard { piece_size, vault: Vault.new(memory) }, Clipboard.visit_tables)
 }
 
 // ## Clients
@@ -56,11 +60,13 @@ pub fn Clipboard.join(edit self) -> ClientId {
   @last_client
 }
 
+// This does nothing if the client has already left.
 pub fn Clipboard.leave(edit self, edit tx: Tx, client: ClientId) {
   @stop_reading(edit tx, client)
   for reader in @readers_of(client) { @wake(edit tx, reader) }
   for id in @selections.keys_where((_, selection) => selection.owner == client) {
     @selections.at_to_edit(id).owner = none
+    @vault.drop_unfinished(id)
     @recheck_use(edit tx, id)
   }
 
@@ -91,7 +97,12 @@ fn Clipboard.wake(edit self, edit tx: Tx, client: ClientId) {
 pub fn Clipboard.announce(edit self, edit tx: Tx, owner: ClientId, offers: [Offer]) -> SelectionId {
   previous = @current
   @current += 1
-  @selections.put(@current, Selection { owner, sources: offers.map(offer => Source { offer }) })
+  @selections.put(@current, Selection {
+    id: @current,
+    owner,
+    sources: offers.map(offer => Source { offer }),
+  })
+
   if previous != 0 { @recheck_use(edit tx, previous) }
   @current
 }
@@ -102,6 +113,11 @@ fn Clipboard.is_in_use(self, id: SelectionId) -> Bool {
 
 // Call this when a selection loses a use. If its owner is there, it's kept until they've been told.
 fn Clipboard.recheck_use(edit self, edit tx: Tx, id: SelectionId) {
+  if id != @current {
+    clients = @readers.keys_where((_, reader) => reader.selection == id)
+    @vault.keep_only(id, clients.map(client => @readers.at(client).offer))
+  }
+
   if @selections.at(id).owner is some(owner) {
     @wake(edit tx, owner)
   } else if not @is_in_use(id) {
@@ -118,25 +134,24 @@ fn Clipboard.take_released(edit self, owner: ClientId) -> List<SelectionId> {
   released.sorted()
 }
 
-// The current selection's originals that can be read.
-fn Clipboard.available(self) -> List<Source> {
-  selection = @selections.get(@current) else return []
-  if selection.owner is none { [] } else { selection.sources }
-}
-
 // The formats in which the current selection can be pasted.
-pub fn Clipboard.formats(self) -> List<Route> { routes.all_routes(@available()) }
+pub fn Clipboard.formats(self) -> List<Route> {
+  selection = @selections.get(@current) else return []
+  selection.formats(@vault)
+}
 
 // ## Reading
 
 // Starts the client on a format of the current selection.
 pub fn Clipboard.start_paste(edit self, client: ClientId, name: Name) -> Route fails Failure {
-  route = routes.best_route(@available(), name) else fail Failure.unavailable
+  selection = @selections.get(@current) else fail Failure.unavailable
+  route = selection.route_for(@vault, name) else fail Failure.unavailable
   @readers.put(client, Reader { selection: @current, offer: route.source })
   route
 }
 
-// Returns the reader's next piece if it has arrived, and otherwise sees that it's been asked for.
+// Returns the reader's next piece if it's saved or has arrived, and otherwise sees that it's been
+// asked for.
 pub fn Clipboard.next_piece(
   edit self,
   edit tx: Tx,
@@ -145,10 +160,16 @@ pub fn Clipboard.next_piece(
 ) -> Progress fails Failure {
   edit reader = @readers.at_to_edit(client)
   owner = @selections.at(reader.selection).owner
+  if @vault.piece(reader.selection, reader.offer, reader.offset / @piece_size) is some(piece) {
+    frees_a_turn = reader.stage is :sent(_, _)
+    reader.move_past(piece)
+    if frees_a_turn and owner is some(id) { @wake(edit tx, id) }
+    return :ready(piece)
+  }
+
   match copy reader.stage {
     :answered(:piece(piece)) => {
-      reader.offset += piece.value.size
-      reader.stage = :not_asked
+      reader.move_past(piece)
       :ready(piece)
     }
     :answered(:failed(failure)) => fail failure
@@ -170,6 +191,11 @@ pub fn Clipboard.stop_reading(edit self, edit tx: Tx, client: ClientId) {
   selection = @readers.get(client)?.selection else return
   @readers.remove(client)
   @recheck_use(edit tx, selection)
+}
+
+fn Reader.move_past(edit self, piece: Piece) {
+  @offset += piece.value.size
+  @stage = :not_asked
 }
 
 fn Reader.next_size(self, piece_size: PieceSize) -> Size { min(piece_size, @offer.size - @offset) }

@@ -2,6 +2,7 @@
 import cli
 import net
 import tasks
+import server/config
 import server/listener
 import ./clipboard { Shared }
 import ./fetching { PieceSize }
@@ -10,13 +11,18 @@ import ./talk
 // Serves a clipboard to the programs on this machine.
 data Options is cli.Cli {
   port: net.Port,                   // where to listen, on 127.0.0.1
+  memory: Size = 268_435_456,       // how many bytes to keep for applications that have quit
   piece_size: PieceSize = 262_144,  // how many bytes to fetch at a time
 }
 
 // The exit code is 2 for a bad option, and 1 for any other failure.
 fn main() {
   options = cli.read<Options>("clipboard")
-  with Shared = clipboard.new(options.piece_size) {
+  if not config.has_memory_for_growth(options.memory) {
+    fail config.exit_error(2, "--memory is more than this process can hold")
+  }
+
+  with Shared = clipboard.new(options.piece_size, options.memory) {
     has_listened = listener.serve(
       "127.0.0.1",
       options.port,

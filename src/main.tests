@@ -8,17 +8,17 @@ const utf16 = "text/plain;charset=utf-16le"
 const latin1 = "text/plain;charset=iso-8859-1"
 
 fn with_server(scenario: fn()) {
-  scenarios.run(main, settings: ["--port", "8090", "--piece-size", "4"], scenario)
+  scenarios.run(main, settings: ["--port", "8090", "--piece-size", "4", "--memory", "10"], scenario)
 }
 
 // Sends text on the named connection, which stays open, and returns what arrives within a second.
-fn send(connection: Str, text: Str) -> Text {
+fn send(connection: Str, text: [u8]) -> Text {
   write_bytes(connection, text, 1s).bytes().utf8_lossy()
 }
 
 fn receive(connection: Str) -> Text { send(connection, "") }
 
-fn size_and_checksum(contents: Str) -> Text { "{contents.size} {crc.crc32(0, contents).hex(8)}" }
+fn size_and_checksum(contents: [u8]) -> Text { "{contents.size} {crc.crc32(0, contents).hex(8)}" }
 
 fn offer(name: Str, contents: Str) -> Text { "{name} {size_and_checksum(contents)}" }
 
@@ -248,5 +248,127 @@ test "a lossless paste fails rather than lose anything" with scenarios {
     expect send("viewer", "PASTE {utf8}\n") == "BEGIN 1 {utf8} lossless\n"
     _ = send("app", piece(1, "a\0b"))
     expect receive("viewer") == chunk("a") + "FAILED malformed\n"
+  })
+}
+
+// ## Quitting
+
+// Sends a line as an owner of these formats, and answers fetches until they stop. It refuses any
+// other format. Returns the other lines that arrive.
+fn serve(connection: Str, line: Str, formats: [(Str, Str)]) -> Text {
+  var heard = "", next = copy line.bytes
+  while not next.is_empty() {
+    for reply in send(connection, replace(edit next, [])).lines() {
+      ["FETCH", ticket, _, name, offset, size] = reply.words().list() else {
+        heard.add("{reply}\n")
+        continue
+      }
+
+      if formats.first_where(format => format.0 == name) is some((_, contents)) {
+        part = contents.bytes[number(offset)..][..number(size)]
+        next.extend(concat(["PIECE {ticket} {size_and_checksum(part)}\n", part]))
+      } else {
+        next.extend("REFUSE {ticket}\n")
+      }
+    }
+  }
+
+  heard
+}
+
+fn number(word: Str) -> Int { word.to_int() else panic("not a number") }
+
+fn announce(connection: Str, formats: [(Str, Str)]) {
+  offers = formats.map(((name, contents)) => offer(name, contents)).join(" ")
+  expect send(connection, "COPY {offers}\n").starts_with("COPIED")
+}
+
+test "the most formats that fit outlive their owner, and no others are offered" with scenarios {
+  with_server(() => {
+    formats = [("big", "0123456789"), ("a", "abcdef"), ("b", "xyz"), ("empty", "")]
+    announce("app", formats)
+    expect serve("app", "QUIT\n", formats) == "SAVED a b empty\nBYE\n"
+    expect send("viewer", "FORMATS\n") == "FORMATS 1 a original b original empty original\n"
+    expect send("viewer", "PASTE a\n")
+      == "BEGIN 1 a original\n" + chunk("abcd") + chunk("ef") + end("abcdef")
+    expect send("viewer", "PASTE big\n") == "FAILED unavailable\n"
+  })
+}
+
+test "a format that isn't handed over gives its room to another" with scenarios {
+  with_server(() => {
+    announce("app", [("a", "abcdef"), ("b", "0123456")])
+    supplied = [(each("a", "not a"), "ABCDEF"), ("b", "0123456")]
+    expect serve("app", "QUIT\n", supplied) == "SAVED b\nBYE\n"
+  })
+}
+
+test "Latin-1 stands in for UTF-8 only if it gives the same text" with scenarios {
+  with_server(() => {
+    (text, saved) = each(("cost 5?", latin1), ("cost 5€", utf8))
+    formats = [(latin1, "cost 5?"), (utf8, text)]
+    announce("app", formats)
+    expect serve("app", "QUIT\n", formats) == "SAVED {saved}\nBYE\n"
+    expect send("viewer", "PASTE {utf8}\n").ends_with(end(text))
+  })
+}
+
+test "a stand-in for an original that didn't fit is labeled lossy" with scenarios {
+  with_server(() => {
+    formats = [(latin1, "????"), (utf8, "€€€€")]
+    announce("app", formats)
+    expect serve("app", "QUIT\n", formats) == "SAVED {latin1}\nBYE\n"
+    expect send("viewer", "FORMATS\n") == "FORMATS 1 {latin1} original {utf8} lossy {utf16} lossy\n"
+  })
+}
+
+test "an owner that dies while it quits leaves only the formats that are whole" with scenarios {
+  with_server(() => {
+    announce("app", [("a", "abcdef"), ("b", "xyz")])
+    expect send("app", "QUIT\n") == "FETCH 1 1 b 0 3\n"
+    expect send("app", "QUIT\nCOPY\nPASTE a\n") == "ERROR busy\n".repeat(3)
+    expect send("app", piece(1, "xyz")) == "FETCH 2 1 a 0 4\n"
+    expect send("app", piece(2, "abcd")) == "FETCH 3 1 a 4 2\n"
+    close("app")
+    wait(1s)
+    expect send("viewer", "FORMATS\n") == "FORMATS 1 b original\n"
+  })
+}
+
+test "a paste that's under way carries on from the saved copy" with scenarios {
+  with_server(() => {
+    paste_first_piece()
+    expect serve("app", "QUIT\n", [("a", "abcdef")]) == "SAVED a\nBYE\n"
+    expect receive("viewer") == chunk("ef") + end("abcdef")
+  })
+}
+
+test "an owner is kept until a paste that's too big to save has finished" with scenarios {
+  with_server(() => {
+    formats = [("big", "0123456789a")]
+    announce("app", formats)
+    _ = send("viewer", "PASTE big\n")
+    expect send("app", "QUIT\n") == "FETCH 1 1 big 0 4\nSAVED\n"
+    expect serve("app", piece(1, "0123"), formats) == "BYE\n"
+    expect receive("viewer").ends_with(end("0123456789a"))
+    expect send("viewer", "FORMATS\n") == "FORMATS 1\n"
+  })
+}
+
+test "a new copy ends the rescue of the old one" with scenarios {
+  with_server(() => {
+    announce("app", [("a", "abcdef")])
+    _ = send("app", "QUIT\n")
+    announce("other", [("b", "0123456789")])
+    expect receive("app") == "SAVED\nRELEASE 1\nBYE\n"
+    expect serve("other", "QUIT\n", [("b", "0123456789")]) == "SAVED b\nBYE\n"
+  })
+}
+
+test "a client that owns nothing quits at once, which cancels its paste" with scenarios {
+  with_server(() => {
+    paste_first_piece()
+    reply = write_bytes("viewer", "QUIT\n", 1s)
+    expect reply.bytes() == "FAILED canceled\nSAVED\nBYE\n" and reply.is_closed()
   })
 }

@@ -12,6 +12,7 @@ pub type Command =
   | list_formats
   | paste(Name)
   | cancel
+  | quit
   | piece(Ticket, size: Size, checksum: u32)
   | refuse(Ticket)
 
@@ -23,6 +24,8 @@ pub type Message =
   | end(size: Size, checksum: u32)
   | failed(Failure)
   | notice(Notice)
+  | saved(List<Offer>)
+  | bye
   | busy
 
 // Returns none if the line isn't a valid command.
@@ -33,6 +36,7 @@ pub fn parse_command(line: [u8]) -> Command? {
     ["FORMATS"] => :list_formats
     ["PASTE", name] => :paste(try parse_name(name))
     ["CANCEL"] => :cancel
+    ["QUIT"] => :quit
     ["PIECE", ticket, size, checksum] => {
       body_size = try parse_size(size)
       if body_size > max_piece_size { return none }
@@ -91,6 +95,13 @@ pub fn Message.write(self, edit out: List<u8>) {
     :notice(:fetch(Fetch { ticket, selection, name, offset, size })) =>
       out.extend("FETCH {ticket} {selection} {name} {offset} {size}\n")
     :notice(:release(selection)) => out.extend("RELEASE {selection}\n")
+    :saved(offers) => {
+      out.extend("SAVED")
+      for offer in offers { out.extend(" {offer.name}") }
+
+      out.push('\n')
+    }
+    :bye => out.extend("BYE\n")
     :busy => out.extend("ERROR busy\n")
   }
 }

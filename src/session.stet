@@ -1,6 +1,7 @@
 // One client's side of the server. Nothing here waits, or knows about sockets.
 import crc
 import shared_state
+import ./audit { Audit }
 import ./clipboard { Progress, Shared }
 import ./fetching { Answer, Failure, Ticket }
 import ./offers { ClientId, Name }
@@ -14,7 +15,8 @@ fn leave(client: ClientId) {
   shared_state.change(Shared, (clipboard, tx) => clipboard.leave(edit tx, client))
 }
 
-type Activity = idle | pasting(Paste)
+// After QUIT, a session is saving, then waiting for the pastes that need it, and then it has left.
+type Activity = idle | pasting(Paste) | saving(Audit) | lingering | left
 
 pub type Session { member: Member, activity: Activity = :idle }
 
@@ -24,10 +26,15 @@ pub fn Session.new() -> Session {
 
 pub fn Session.id(self) -> ClientId { @member.id }
 
+pub fn Session.has_left(self) -> Bool { @activity is :left }
+
+fn Session.is_quitting(self) -> Bool { @activity is not :idle | :pasting(_) }
+
 // Carries out a command. `body` is the bytes that followed its line.
 pub fn Session.run(edit self, command: Command, take body: List<u8>, edit out: List<Message>) {
   client = @id()
   match command {
+    :announce(_) | :quit if @is_quitting() => out.push(:busy)
     :announce(offers) => {
       id = shared_state.change(
         Shared,
@@ -40,6 +47,10 @@ pub fn Session.run(edit self, command: Command, take body: List<u8>, edit out: L
 
     // A paste may end while its CANCEL is on the way, so one with no paste isn't an error.
     :cancel => if @activity is :pasting(_) { @fail_paste(:canceled, edit out) }
+    :quit => {
+      if @activity is :pasting(_) { @fail_paste(:canceled, edit out) }
+      @continue_rescue(edit out)
+    }
     :piece(ticket, _, checksum) => {
       is_sound = crc.crc32(0, body) == checksum
       @deliver(ticket, if is_sound { :piece(Frozen.of(body)) } else { :failed(:corrupt) })
@@ -50,20 +61,6 @@ pub fn Session.run(edit self, command: Command, take body: List<u8>, edit out: L
 
 fn list_formats() -> Message {
   shared_state.read(Shared, clipboard => Message.formats(clipboard.current, clipboard.formats()))
-}
-
-fn Session.start_paste(edit self, name: Name) -> Message {
-  if @activity is not :idle { return :busy }
-  client = @id()
-  (selection, route) = shared_state.change(
-    Shared,
-    (clipboard, _) => (clipboard.current, clipboard.start_paste(client, name)),
-  ) catch failure {
-    return :failed(failure)
-  }
-
-  @activity = :pasting(Paste.new(route))
-  :begin(selection, route)
 }
 
 fn Session.deliver(self, ticket: Ticket, answer: Answer) {
@@ -80,12 +77,40 @@ pub fn Session.advance(edit self, edit out: List<Message>) -> Duration {
   }
 
   match @activity {
-    :idle => forever
+    :idle | :left => forever
+    :saving(_) => @advance_rescue(edit out)
+    :lingering => {
+      if shared_state.change(
+        Shared,
+        (clipboard, tx) => clipboard.leave_if_unneeded(edit tx, client),
+      ) {
+        out.push(:bye)
+        @activity = :left
+      }
+
+      forever
+    }
     :pasting(_) => @advance_paste(edit out) catch failure {
       @fail_paste(failure, edit out)
       0s
     }
   }
+}
+
+// ## Pasting
+
+fn Session.start_paste(edit self, name: Name) -> Message {
+  if @activity is not :idle { return :busy }
+  client = @id()
+  (selection, route) = shared_state.change(
+    Shared,
+    (clipboard, _) => (clipboard.current, clipboard.start_paste(client, name)),
+  ) catch failure {
+    return :failed(failure)
+  }
+
+  @activity = :pasting(Paste.new(route))
+  :begin(selection, route)
 }
 
 fn Session.advance_paste(edit self, edit out: List<Message>) -> Duration fails Failure {
@@ -120,4 +145,46 @@ fn Session.end_paste(edit self) {
   client = @id()
   shared_state.change(Shared, (clipboard, tx) => clipboard.stop_reading(edit tx, client))
   @activity = :idle
+}
+
+// ## Quitting
+
+fn Session.continue_rescue(edit self, edit out: List<Message>) {
+  client = @id()
+  match shared_state.change(Shared, (clipboard, _) => clipboard.continue_rescue(client)) {
+    :save(offer, announced) => @activity = :saving(Audit.new(offer, announced))
+    :done(saved) => {
+      out.push(:saved(saved))
+      @activity = :lingering
+    }
+  }
+}
+
+fn Session.advance_rescue(edit self, edit out: List<Message>) -> Duration {
+  client = @id()
+  :saving(audit) = edit @activity else panic("nothing is being saved")
+  if not audit.has_read_all() {
+    progress = save_piece(client) catch _ { return @end_format(false, edit out) }
+    match progress {
+      :ready(piece) => audit.add(piece.value)
+      :wait(patience) => return patience
+    }
+  }
+
+  if audit.has_read_all() { @end_format(audit.finish(), edit out) } else { 0s }
+}
+
+fn save_piece(client: ClientId) -> Progress fails Failure {
+  now = Clock.monotonic()
+  shared_state.change(Shared, (clipboard, tx) => clipboard.save_piece(edit tx, client, now))
+}
+
+fn Session.end_format(edit self, is_faithful: Bool, edit out: List<Message>) -> Duration {
+  client = @id()
+  shared_state.change(
+    Shared,
+    (clipboard, tx) => clipboard.stop_saving(edit tx, client, is_faithful),
+  )
+  @continue_rescue(edit out)
+  0s
 }

@@ -26,6 +26,7 @@ pub fn handle_connection(edit connection: listener.Connection) {
   loop {
     patience = session.advance(edit out)
     send(edit connection, edit out)
+    if session.has_left() { return }
     connection.mark_idle()
     if not wait_for_command(edit connection, session.id(), patience) { continue }
 

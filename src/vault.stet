@@ -11,18 +11,27 @@ pub type SavedCopy {
   pub readonly offer: Offer,
   pieces: Queue<Piece> = Queue(),
   tally: Tally = Tally.new(),  // of the pieces
+  is_sealed: Bool = false,
 }
   claim @tally.size <= @offer.size
+  claim if @is_sealed {
+    @tally.bytes.size == @offer.size and crc.crc32_of(0, @tally.bytes) == @offer.checksum
+  }
 
 fn SavedCopy.is_of(self, selection: SelectionId, offer: Offer) -> Bool {
   @selection == selection and @offer == offer
 }
 
 fn SavedCopy.append(edit self, piece: Piece) {
-  require @tally.size + piece.value.size <= @offer.size
+  require not @is_sealed, @tally.size + piece.value.size <= @offer.size
 
   @tally.add(piece.value)
   @pieces.push_back(piece)
+}
+
+fn SavedCopy.seal(edit self) -> Bool {
+  @is_sealed = @tally.matches(@offer)
+  @is_sealed
 }
 
 pub type Vault { pub readonly limit: Size, copies: List<SavedCopy> = [] }
@@ -55,25 +64,36 @@ pub fn Vault.append(edit self, selection: SelectionId, offer: Offer, piece: Piec
   @copies[index].append(piece)
 }
 
-pub fn Vault.has_whole(self, selection: SelectionId, offer: Offer) -> Bool {
-  claim result == @copies.any(
-    each => each.selection == selection
-      and each.offer == offer
-      and each.tally.bytes.size == offer.size
-      and crc.crc32_of(0, each.tally.bytes) == offer.checksum
-  )
+// Makes a copy readable, and returns true, if it's there and is all that was announced.
+pub fn Vault.seal(edit self, selection: SelectionId, offer: Offer) -> Bool {
+  index = @copies.find_where(each => each.is_of(selection, offer)) else return false
+  @copies[index].seal()
+}
 
-  @copies.any(each => each.is_of(selection, offer) and each.tally.matches(offer))
+pub fn Vault.has_whole(self, selection: SelectionId, offer: Offer) -> Bool {
+  claim if result {
+    @copies.any(
+      each => each.selection == selection
+        and each.offer == offer
+        and each.tally.bytes.size == offer.size
+        and crc.crc32_of(0, each.tally.bytes) == offer.checksum
+    )
+  }
+
+  @copies.any(each => each.is_of(selection, offer) and each.is_sealed)
 }
 
 // Returns none unless the copy is whole.
 pub fn Vault.piece(self, selection: SelectionId, offer: Offer, index: Size) -> Piece? {
-  found =
-    try @copies.first_where(each => each.is_of(selection, offer) and each.tally.matches(offer))
+  found = try @copies.first_where(each => each.is_of(selection, offer) and each.is_sealed)
   found.pieces.get(index) else panic("a reader stops at the end")
 }
 
 // Drops the selection's copies, apart from those of these formats.
 pub fn Vault.keep_only(edit self, selection: SelectionId, formats: [Offer]) {
   @copies.retain(each => each.selection != selection or formats.has(each.offer))
+}
+
+pub fn Vault.drop_unfinished(edit self, selection: SelectionId) {
+  @copies.retain(each => each.selection != selection or each.is_sealed)
 }

@@ -7,21 +7,25 @@ fn piece(contents: Str) -> Piece { Frozen.of(copy contents.bytes) }
 fn Vault.save(edit self, selection: SelectionId, contents: Str) {
   @start(selection, offer(contents, contents))
   @append(selection, offer(contents, contents), piece(contents))
+  expect @seal(selection, offer(contents, contents))
 }
 
 fn Vault.has(self, selection: SelectionId, contents: Str) -> Bool {
   @has_whole(selection, offer(contents, contents))
 }
 
-test "a copy can't be read until it's whole and as announced" {
+test "a copy can't be read until it's been sealed as whole and as announced" {
   var vault = Vault.new(6)
   format = offer("a", "abcdef")
   vault.start(1, format)
   vault.append(1, format, piece("abcd"))
+  expect not vault.seal(1, format)
   expect not vault.has_whole(1, format) and vault.piece(1, format, 0) is none
 
   rest = each("ef", "yz")
   vault.append(1, format, piece(rest))
+  expect not vault.has_whole(1, format)
+  expect vault.seal(1, format) == (rest == "ef")
   expect vault.has_whole(1, format) == (rest == "ef")
   expect vault.piece(1, format, 1) == if rest == "ef" { some(piece("ef")) } else { none }
   expect not vault.has_whole(2, format)

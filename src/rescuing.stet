@@ -1,0 +1,64 @@
+// Saves the current selection's formats, one at a time, as its owner quits. The owner is the reader
+// of each.
+part of clipboard
+
+pub type RescueStep = save(Offer, announced: List<Offer>) | done(saved: List<Offer>)
+
+// Starts on the next format. It plans afresh each time, since the last one may have failed or
+// turned out unfaithful. Neither is ever undone, so the plans come to an end.
+pub fn Clipboard.continue_rescue(edit self, owner: ClientId) -> RescueStep {
+  if not @owns_current(owner) { return :done([]) }
+  selection = @selections.at(@current)
+  announced = selection.offers()
+  candidates = selection.sources.filter(source => not selection.given_up.has(source.offer))
+  chosen = plan.choose(announced, candidates, @vault.limit)
+  @vault.keep_only(@current, chosen)
+
+  next = chosen.first_where(offer => not @vault.has_whole(@current, offer))
+    else return :done(announced.filter(offer => chosen.has(offer)))
+  @vault.start(@current, next)
+  @readers.put(owner, Reader { selection: @current, offer: next })
+  :save(next, announced)
+}
+
+fn Clipboard.owns_current(self, client: ClientId) -> Bool {
+  @selections.get(@current)?.owner == client
+}
+
+// Like `next_piece`, but it also saves the piece.
+pub fn Clipboard.save_piece(edit self, edit tx: Tx, owner: ClientId, now: MonotonicTime) -> Progress
+    fails Failure {
+  if not @owns_current(owner) { fail Failure.canceled }
+  progress = @next_piece(edit tx, owner, now)
+  if progress is :ready(piece) { @vault.append(@current, @readers.at(owner).offer, piece) }
+  progress
+}
+
+// Ends the saving of a format, whether or not it all arrived.
+pub fn Clipboard.stop_saving(edit self, edit tx: Tx, owner: ClientId, is_faithful: Bool) {
+  Reader { selection: id, offer, .. } = copy @readers.at(owner)
+  edit selection = @selections.at_to_edit(id)
+  if @vault.seal(id, offer) {
+    edit source =
+      selection.sources.first_where(each => each.offer == offer) else panic("it was announced")
+    source.is_faithful = is_faithful
+  } else {
+    selection.given_up.push(offer)
+  }
+
+  @stop_reading(edit tx, owner)
+
+  // Any that are waiting for this format's pieces can now use the copy.
+  for reader in @readers_of(owner) { @wake(edit tx, reader) }
+}
+
+// Lets the owner go, unless a paste still needs something that only the owner has.
+pub fn Clipboard.leave_if_unneeded(edit self, edit tx: Tx, owner: ClientId) -> Bool {
+  for client in @readers_of(owner) {
+    reader = @readers.at(client)
+    if not @vault.has_whole(reader.selection, reader.offer) { return false }
+  }
+
+  @leave(edit tx, owner)
+  true
+}

@@ -1,0 +1,40 @@
+// What was copied, and in which formats it can be pasted.
+import ./offers { ClientId, Name, Offer, SelectionId }
+import ./routes { Route, Source }
+import ./vault { Vault }
+
+pub data Selection {
+  id: SelectionId,
+  owner: ClientId?,  // It's none once the application has left.
+  sources: List<Source>,
+  given_up: List<Offer> = [],  // the formats that the owner failed to hand over as it quit
+}
+
+pub fn Selection.offers(self) -> List<Offer> { @sources.map(source => source.offer) }
+
+// The originals that can be read.
+fn Selection.available(self, vault: Vault) -> List<Source> {
+  @sources.filter(source => @owner is not none or vault.has_whole(@id, source.offer))
+}
+
+pub fn Selection.formats(self, vault: Vault) -> List<Route> {
+  // Once the owner has left, every format on offer comes from a whole copy.
+  claim if @owner is none {
+    every route in result { vault.has_whole(@id, route.source) }
+  }
+
+  routes.all_routes(@available(vault))
+}
+
+pub fn Selection.route_for(self, vault: Vault, name: Name) -> Route? {
+  claim if @owner is none and result is some(route) { vault.has_whole(@id, route.source) }
+
+  // An original is used whenever its owner is there or it has been saved.
+  claim every source in @sources {
+    if source.offer.name == name and (@owner is not none or vault.has_whole(@id, source.offer)) {
+      result is some(route) and route.source.name == name and route.fidelity is :original
+    }
+  }
+
+  routes.best_route(@available(vault), name)
+}
