@@ -1,0 +1,301 @@
+// Three applications copy, paste, quit, crash and misbehave in any order, and all that they're told
+// is checked against NOTES.md's rules. A session only runs when the server would have woken it.
+import crc
+import ./protocol { Command, Message }
+import ./session { Session }
+
+const memory = 12
+const utf8 = "text/plain;charset=utf-8"
+const latin1 = "text/plain;charset=iso-8859-1"
+const names: List<Text> = [utf8, latin1, "text/html", "small", "large"]
+
+type Who = Int where 0 <= it < 3
+type Which = Int where 0 <= it < 5
+type Manner = honest | refusing | garbled | from_other_contents
+
+type Step =
+  | announce(Who, formats: [Bool; 5], has_euro: Bool)
+  | paste(Who, Which)
+  | cancel(Who)
+  | quit(Who)
+  | crash(Who)
+  | run(Who)
+  | answer(Who, Manner)
+  | everyone_works
+
+data Copied { id: SelectionId, contents: Map<Text, List<u8>>, is_released: Bool = false }
+
+// `may_fail` is set once something has happened that excuses a failure.
+data Pasting { selection: SelectionId, route: Route, bytes: List<u8> = [], may_fail: Bool = false }
+
+type App {
+  session: Session,
+  has_work: Bool = false,
+  fetches: Deque<Fetch> = Deque(),
+  pasting: Pasting? = none,
+  owned: List<SelectionId> = [],
+  is_quitting: Bool = false,
+}
+
+fn App.new() -> App { App { session: Session.new() } }
+
+type World { apps: List<App>, copies: List<Copied> = [] }
+
+fn World.new() -> World { World { apps: List.filled_by(3, _ => App.new()) } }
+
+// Every selection's contents are different.
+fn contents_of(name: Str, id: SelectionId, has_euro: Bool) -> List<u8> {
+  text = match name {
+    "text/html" => "<b>{id}"
+    "small" => "s{id}"
+    "large" => "{id}".pad_end(memory + 1, '.')
+    else => if has_euro and name == utf8 { "{id} €" } else { "{id} ?" }
+  }
+
+  text.into_bytes()
+}
+
+fn offer_of(name: Str, contents: [u8]) -> Offer {
+  Offer { name, size: contents.size, checksum: crc.crc32(0, contents) }
+}
+
+fn World.take_step(edit self, step: Step) {
+  match step {
+    :announce(who, formats, has_euro) => @announce(who, formats, has_euro)
+    :paste(who, which) => @command(who, :paste(names[which]))
+    :cancel(who) => @command(who, :cancel)
+    :quit(who) => {
+      // A rescue may need the memory of a selection that has been replaced.
+      current = @copies.size
+      @excuse_pastes(pasting => pasting.selection != current)
+      @apps[who].is_quitting = true
+      @command(who, :quit)
+    }
+    :crash(who) => {
+      owned = copy @apps[who].owned
+      @excuse_pastes(pasting => owned.has(pasting.selection))
+      @apps[who] = App.new()
+    }
+    :run(who) => _ = @run_if_woken(who)
+    :answer(who, manner) => _ = @answer(who, manner)
+    :everyone_works => _ = @work()
+  }
+
+  expect @saved_size() <= memory
+}
+
+fn World.announce(edit self, who: Who, formats: [Bool; 5], has_euro: Bool) {
+  if @apps[who].is_quitting { return }
+  var copied = Copied { id: @copies.size + 1, contents: Map() }
+  for which, name in names {
+    if formats[which] {
+      copied.contents[name] = contents_of(name, copied.id, has_euro)
+    }
+  }
+
+  @apps[who].owned.push(copied.id)
+  @copies.push(copied)
+  @command(who, :announce(copied.contents.map((name, contents) => offer_of(name, contents))))
+}
+
+fn World.answer(edit self, who: Who, manner: Manner) -> Bool {
+  fetch = @apps[who].fetches.pop_front() else return false
+  if manner is not :honest {
+    @excuse_pastes(pasting => pasting.selection == fetch.selection)
+  }
+
+  contents = @copies[fetch.selection - 1].contents.get(fetch.name) else panic("not announced")
+  var body = copy contents[fetch.offset..][..fetch.size]
+  var checksum = crc.crc32(0, body)
+  if manner is :garbled | :from_other_contents { body[0] ^= 1 }
+  if manner is :from_other_contents { checksum = crc.crc32(0, body) }
+  if manner is :refusing {
+    @command(who, :refuse(fetch.ticket))
+  } else {
+    @command(who, :piece(fetch.ticket, body.size, checksum), body)
+  }
+
+  true
+}
+
+fn World.excuse_pastes(edit self, is_excused: fn(Pasting) -> Bool) {
+  for edit app in @apps {
+    if edit app.pasting is some(pasting) and is_excused(pasting) { pasting.may_fail = true }
+  }
+}
+
+fn World.command(edit self, who: Who, command: Command, take body: List<u8> = []) {
+  var out = List<Message>()
+  @apps[who].session.run(command, body, edit out)
+  for message in out { @hear(who, message) }
+
+  @run(who)
+}
+
+fn World.run_if_woken(edit self, who: Who) -> Bool {
+  id = @apps[who].session.id()
+  is_woken = @apps[who].has_work or shared_state.read(Shared, state => state.has_news_for(id))
+  if is_woken { @run(who) }
+  is_woken
+}
+
+fn World.run(edit self, who: Who) {
+  var out = List<Message>()
+  @apps[who].has_work = @apps[who].session.advance(edit out) == 0s
+  for message in out { @hear(who, message) }
+}
+
+// Gives everyone a turn, and returns whether anyone had anything to do.
+fn World.work(edit self) -> Bool {
+  var was_busy = false
+  for who in 0..3 {
+    if @run_if_woken(who) { was_busy = true }
+    if @answer(who, :honest) { was_busy = true }
+  }
+
+  was_busy
+}
+
+fn World.hear(edit self, who: Who, message: Message) {
+  match message {
+    :begin(selection, route) => {
+      expect selection == @copies.size and @apps[who].pasting is none
+      is_announced = @copies[selection - 1].contents.has(route.name)
+      if is_announced and @has_owner(selection) { expect route.fidelity is :original }
+      @apps[who].pasting = Pasting { selection, route }
+    }
+    :data(piece) => {
+      edit pasting = @apps[who].pasting else panic("data outside a paste")
+      pasting.bytes.extend(piece.value)
+    }
+    :end(size, checksum) => {
+      pasting = @apps[who].pasting.take() else panic("an end outside a paste")
+      expect (size, checksum) == (pasting.bytes.size, crc.crc32(0, pasting.bytes))
+      @check_contents(pasting)
+    }
+    :failed(:unavailable) => expect @apps[who].pasting is none
+    :failed(failure) => {
+      pasting = @apps[who].pasting.take() else panic("a failure outside a paste")
+      expect failure is :canceled or pasting.may_fail
+    }
+    :notice(:fetch(fetch)) => {
+      expect @apps[who].owned.has(fetch.selection) and not @copies[fetch.selection - 1].is_released
+      expect @apps[who].is_quitting or @is_being_pasted(fetch.selection)
+      @apps[who].fetches.push_back(fetch)
+    }
+    :notice(:release(id)) => {
+      expect id != @copies.size and not @is_being_pasted(id)
+      @copies[id - 1].is_released = true
+    }
+    :bye => @apps[who] = App.new()
+    :copied(id) => expect id == @copies.size
+    :formats(_, _) | :saved(_) | :busy => {}
+  }
+}
+
+fn World.check_contents(self, pasting: Pasting) {
+  original = @copies[pasting.selection - 1].contents.get(pasting.route.name)
+  if original is some(contents) and pasting.route.fidelity is not :lossy {
+    expect pasting.bytes == contents
+  } else {
+    expect pasting.bytes.words().first() == "{pasting.selection}".bytes
+  }
+}
+
+fn World.has_owner(self, id: SelectionId) -> Bool { @apps.any(app => app.owned.has(id)) }
+
+fn World.is_being_pasted(self, id: SelectionId) -> Bool {
+  @apps.any(app => app.pasting?.selection == id)
+}
+
+fn saved_size_of(copied: Copied) -> Int {
+  offers = copied.contents.map((name, contents) => offer_of(name, contents))
+  shared_state.read(
+    Shared,
+    state => offers.sum(offer => if state.vault.has_whole(copied.id, offer) {
+      offer.size
+    } else {
+      0
+    }),
+  )
+}
+
+fn World.saved_size(self) -> Int { @copies.sum(copied => saved_size_of(copied)) }
+
+// Lets all that's under way finish, which it has to do without any timeout.
+fn World.settle(edit self) {
+  while @work() {}
+
+  expect @apps.all(app => app.pasting is none and not app.is_quitting)
+}
+
+fn play(steps: [Step]) {
+  with Shared = new(2, memory) {
+    var world = World.new()
+    for step in steps { world.take_step(step) }
+
+    world.settle()
+
+    // Whatever is on offer can be had whole, before everyone leaves and after.
+    for _ in 0..2 {
+      for route in shared_state.read(Shared, state => state.formats()) {
+        if not names.has(route.name) { continue }
+        world.command(0, :paste(route.name))
+        expect world.apps[0].pasting is not none
+        world.settle()
+      }
+
+      for who in 0..3 { world.take_step(:quit(who)) }
+
+      world.settle()
+    }
+
+    // Nothing is left over but the current selection.
+    expect shared_state.read(
+      Shared,
+      state => state.readers.is_empty() and state.selections.size() <= 1,
+    )
+    expect world.copies.all(copied => copied.id == world.copies.size or saved_size_of(copied) == 0)
+  }
+}
+
+test "the rules hold, whatever applications do" (steps: List<Step>) { play(steps) }
+
+const everything: [Bool; 5] = [true; 5]
+
+test "the rules hold, whatever happens in the middle of a rescue" (
+  steps: List<Step>,
+  has_euro: Bool,
+) {
+  start: List<Step> = [:announce(0, everything, has_euro), :paste(1, 0), :paste(2, 4), :quit(0)]
+  play(start + steps)
+}
+
+test "the rules hold, whatever happens while a replaced selection is pasted from its copy" (
+  steps: List<Step>,
+) {
+  saving: List<Step> = [:announce(0, everything, true), :quit(0)]
+  replacing: List<Step> = [:paste(1, 0), :announce(2, everything, false)]
+  play(saving + List.filled(50, Step.everyone_works) + replacing + steps)
+}
+
+test "a paste from a replaced selection's copy fails only if a rescue needs that room" {
+  with Shared = new(2, memory) {
+    var world = World.new()
+    world.announce(0, [true, false, false, false, false], true)
+    world.take_step(:quit(0))
+    world.settle()
+    world.command(1, :paste(utf8))
+
+    needs_room = each(false, true)
+    world.announce(2, [needs_room, false, needs_room, true, false], true)
+    world.take_step(:quit(2))
+    while world.run_if_woken(2) or world.answer(2, :honest) {}
+
+    var out = List<Message>()
+    for _ in 0..5 { _ = world.apps[1].session.advance(edit out) }
+
+    expect out.last() is some(last)
+      and if needs_room { last is :failed(:gone) } else { last is :end(5, _) }
+  }
+}
