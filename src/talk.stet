@@ -33,8 +33,20 @@ pub fn handle_connection(edit connection: listener.Connection) {
     // A bad line closes the connection, since the client may be speaking some other protocol.
     command = protocol.parse_command(connection.read_line(max_line_size))
       else return connection.send("ERROR bad-request\n")
-    session.run(command, connection.read_exact(command.body_size()), edit out)
+    session.run(command, read_body(edit connection, command.body_size()), edit out)
   }
+}
+
+// One large `read_exact` would reserve its memory, which can cost a millisecond for each piece.
+// `memory_per_connection` has already allowed for it.
+fn read_body(edit connection: listener.Connection, size: Size) -> List<u8> {
+  var body = List<u8>()
+  body.reserve(size)
+  while body.size < size {
+    body.extend(connection.read_exact(min(size - body.size, 64 << 10)))
+  }
+
+  body
 }
 
 fn send(edit connection: listener.Connection, edit messages: List<Message>) {
