@@ -1,7 +1,7 @@
 // These tests run the real main on a simulated network and clock.
 import crc
 import tasks
-import server/scenarios { checkpoint, close, send_sigterm, wait, write_bytes }
+import server/scenarios { checkpoint, close, send_sigterm, wait, write_bytes, write_bytes_until }
 
 const utf8 = "text/plain;charset=utf-8"
 const utf16 = "text/plain;charset=utf-16le"
@@ -370,5 +370,34 @@ test "a client that owns nothing quits at once, which cancels its paste" with sc
     paste_first_piece()
     reply = write_bytes("viewer", "QUIT\n", 1s)
     expect reply.bytes() == "FAILED canceled\nSAVED\nBYE\n" and reply.is_closed()
+  })
+}
+
+// ## Races
+
+// Returns all that the paste is sent, however long its owner takes.
+fn paste_whole(connection: Str) -> Text {
+  write_bytes_until(connection, "PASTE a\n", 10s, reply => reply.bytes().contains("END"))
+    .bytes()
+    .utf8_lossy()
+}
+
+test "pastes that race a quit and a new copy each get one selection whole" with scenarios {
+  with_server(() => {
+    announce("app", [("a", "abcdef")])
+    (farewell, _, pastes) = simulate(
+      only: [],
+      () => tasks.all(
+        () => serve("app", "QUIT\n", [("a", "abcdef")]),
+        () => serve("other", "COPY {offer("a", "uvwxyz")}\n", [("a", "uvwxyz")]),
+        () => tasks.map_index(2, i => paste_whole("viewer-{i}")),
+      ),
+    )
+
+    expect farewell.ends_with("BYE\n")
+    for paste in pastes {
+      expect paste == "BEGIN 1 a original\n" + chunk("abcd") + chunk("ef") + end("abcdef")
+        or paste == "BEGIN 2 a original\n" + chunk("uvwx") + chunk("yz") + end("uvwxyz")
+    }
   })
 }

@@ -1,7 +1,148 @@
-// Runs the built server over real sockets. Its path is in PROGRAM, and a free port in PORT.
+// Runs the built server over real sockets, at its default sizes. Its path is in PROGRAM, and a free
+// port in PORT.
+import crc
 import exec
 import net
+import random
 import settings
+import tasks
+import server/listener
+
+const memory = 256 << 20
+
+// A format's contents are the same block of noise over and over. Its size is odd, so that pieces
+// differ.
+const block_size = 1_000_003
+
+data Format { name: Text, size: Size }
+type Client { socket: net.Conn, connection: listener.Connection }
+
+fn noise() -> List<u8> {
+  var rng = random.new(1)
+  block = List.filled_by(block_size, _ => u8(rng.below(256)))
+  block + block
+}
+
+fn contents(blocks: [u8], offset: Size, size: Size) -> [u8] {
+  blocks[offset % block_size..][..size]
+}
+
+fn checksum_of(blocks: [u8], size: Size) -> u32 {
+  var checksum: u32 = 0
+  for offset in 0..size by block_size {
+    checksum = crc.crc32(checksum, contents(blocks, offset, min(block_size, size - offset)))
+  }
+
+  checksum
+}
+
+fn number(word: Str) -> Size { Size(word.to_int() else panic("not a number: {word}")) }
+
+fn check(actual: Str, expected: Str) {
+  if actual != expected { panic("expected {expected}, but got {actual}") }
+}
+
+fn Client.new(port: net.Port) -> Client {
+  socket = net.connect("127.0.0.1", port)
+  connection = listener.wrap_outgoing(socket.id(), 60s)
+  Client { socket, connection }
+}
+
+fn Client.say(edit self, line: Str) {
+  @connection.send("{line}\n")
+  @connection.flush()
+}
+
+// Answers fetches, and returns the next other line.
+fn Client.hear(edit self, blocks: [u8]) -> Text {
+  loop {
+    line = @connection.read_line(1 << 16).utf8_lossy()
+    ["FETCH", ticket, _, _, offset, size] = line.words().list() else return line
+    piece = contents(blocks, number(offset), number(size))
+    @connection.send(concat(["PIECE {ticket} {size} {crc.crc32(0, piece).hex(8)}\n", piece]))
+  }
+}
+
+fn Client.announce(edit self, blocks: [u8], formats: [Format]) {
+  offers =
+    formats.map(format => "{format.name} {format.size} {checksum_of(blocks, format.size).hex(8)}")
+  @say("COPY {offers.join(" ")}")
+  check(@hear(blocks).first_bytes(6), "COPIED")
+}
+
+fn Client.quit(edit self, blocks: [u8], saved: Str) {
+  @say("QUIT")
+  check(@hear(blocks), "SAVED {saved}")
+  check(@hear(blocks), "BYE")
+}
+
+fn Client.start_paste(edit self, blocks: [u8], name: Str) {
+  @say("PASTE {name}")
+  check(@hear(blocks).first_bytes(5), "BEGIN")
+}
+
+// Checks each byte that arrives, and returns the line that ends the paste.
+fn Client.finish_paste(edit self, blocks: [u8]) -> Text {
+  var offset = 0
+  loop {
+    line = @hear(blocks)
+    ["DATA", size, _] = line.words().list() else return line
+    piece = @connection.read_exact(number(size))
+    if piece != contents(blocks, offset, piece.size) { panic("wrong bytes at {offset}") }
+    offset += piece.size
+  }
+}
+
+fn Client.paste(edit self, blocks: [u8], format: Format) {
+  @start_paste(blocks, format.name)
+  check(@finish_paste(blocks), "END {format.size} {checksum_of(blocks, format.size).hex(8)}")
+}
+
+fn hand_over_a_full_memory(port: net.Port, blocks: [u8]) {
+  too_big = Format { name: "too-big", size: memory + 1 }
+  full = Format { name: "full", size: memory }
+  var owner = Client.new(port), viewer = Client.new(port)
+  owner.announce(blocks, [too_big, full])
+  owner.paste(blocks, too_big)
+  owner.quit(blocks, "full")
+  viewer.paste(blocks, full)
+
+  // A paste that never has to wait still notices a CANCEL.
+  viewer.start_paste(blocks, "full")
+  viewer.say("CANCEL")
+  check(viewer.finish_paste(blocks), "FAILED canceled")
+
+  // One that isn't being read holds up nobody, and can't keep the memory from the next rescue.
+  viewer.start_paste(blocks, "full")
+  var next_owner = Client.new(port)
+  next_owner.announce(blocks, [full])
+  next_owner.quit(blocks, "full")
+  check(viewer.finish_paste(blocks), "FAILED gone")
+}
+
+fn hand_over_the_most_formats(port: net.Port, blocks: [u8]) {
+  formats = List.filled_by(128, i => Format { name: i.zero_pad(255), size: i * 1000 })
+  var owner = Client.new(port), viewer = Client.new(port)
+  owner.announce(blocks, formats)
+  owner.quit(blocks, formats.map(format => format.name).join(" "))
+  for format in formats { viewer.paste(blocks, format) }
+}
+
+// The owner quits as soon as the pastes have begun, and is kept until they can all finish.
+fn paste_in_a_crowd(port: net.Port, blocks: [u8]) {
+  format = Format { name: "shared", size: 2 << 20 }
+  var owner = Client.new(port), viewers = List<Client>()
+  owner.announce(blocks, [format])
+  for _ in 0..200 {
+    var viewer = Client.new(port)
+    viewer.start_paste(blocks, format.name)
+    viewers.push(viewer)
+  }
+
+  owner.quit(blocks, format.name)
+  ending = "END {format.size} {checksum_of(blocks, format.size).hex(8)}"
+  tasks.each(edit viewers, (_, viewer) => check(viewer.finish_paste(blocks), ending))
+}
 
 fn main() {
   program = Env.get("PROGRAM") else panic("PROGRAM isn't set")
@@ -11,9 +152,10 @@ fn main() {
     else panic("the server didn't start")
   if Exec.stream(server, :output)?.next() is none { panic("the server didn't start") }
 
-  client = net.connect("127.0.0.1", port)
-  client.add("COPY image/png 1 0\n".bytes)
-  if (client.next() else []) != "COPIED 1\n" { panic("wrong reply") }
+  blocks = noise()
+  hand_over_a_full_memory(port, blocks)
+  hand_over_the_most_formats(port, blocks)
+  paste_in_a_crowd(port, blocks)
 
   if exec.stop(server, :term, 10s) is not :exited(0) { panic("the server didn't stop cleanly") }
 }
