@@ -17,3 +17,23 @@
 4. When an application quits, no other choice that fits in memory would have preserved more formats.
 5. What's saved never takes more than the memory limit.
 6. My application isn't asked for data until someone pastes it or I quit.
+
+## Other rules
+- An owner that disconnects without QUIT has nothing saved. One that disconnects partway through
+  keeps the formats that had arrived whole, and those are fetched smallest first.
+- Of choices that preserve equally many formats, the one with the most originals is saved. Formats
+  that aren't converted go by size, and then by their owner's order.
+- Only the current selection is saved. A new COPY ends a rescue that's under way, and its owner gets
+  an empty SAVED.
+- A replaced selection's copy is kept while it's being pasted, unless a newer rescue needs its
+  memory. Then that paste fails with `gone`.
+- A paste isn't cached, so each one fetches from the owner afresh until the format has been saved.
+- A paste never switches to another format or source, even if its own fails.
+- `--memory` counts the saved bytes alone, and not bookkeeping or the pieces on their way to
+  clients. The server won't start if the process can't hold that much.
+- Nothing is written to disk, so the clipboard is empty after a restart.
+- A client that closes its sending side has disconnected, which ends its paste.
+- A client is disconnected if a message of its takes 30 seconds to arrive, or if it reads nothing
+  for 60 seconds while the server writes to it.
+- A byte order mark is converted like any other character. A `lossy` conversion turns malformed text
+  into U+FFFD, or `?` in Latin-1.

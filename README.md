@@ -1,6 +1,97 @@
 # Large Clipboard Handover
 
-A TCP clipboard server that pulls selections from their owners in pieces, only when they're needed.
+A TCP clipboard server. An application announces the formats that it can supply, and the server
+fetches them from it in checked pieces only as others paste. When the application quits, the server
+saves the set of formats that preserves the most within its memory limit.
 
     stet build
     tmp/main --port 7070
+
+It listens on 127.0.0.1. `--memory` is how many bytes it may save (256 MiB by default), and
+`--piece-size` how many it fetches at a time (256 KiB by default, and 1 MiB at most).
+
+## An example
+An editor copies some HTML and quits, and then a terminal pastes it as plain text. `>` marks what a
+client sends, and `<` what it receives. No newline follows the bytes of a PIECE or a DATA.
+
+    editor   > COPY text/html 9 2b5d94e0
+    editor   < COPIED 1
+    editor   > QUIT
+    editor   < FETCH 1 1 text/html 0 9
+    editor   > PIECE 1 9 2b5d94e0
+    editor   > <b>hi</b>
+    editor   < SAVED text/html
+    editor   < BYE
+    terminal > PASTE text/plain;charset=utf-8
+    terminal < BEGIN 1 text/plain;charset=utf-8 lossy
+    terminal < DATA 2 d8932aac
+    terminal < hi
+    terminal < END 2 d8932aac
+
+## The protocol
+A message is a line of words. Sizes are in bytes, and a `crc` is zlib's CRC-32 in hex. A format's
+`name` is up to 255 visible ASCII characters, which the server turns to lower case.
+
+| Send | Receive |
+|-|-|
+| `COPY`, then `name size crc` for each of up to 128 formats | `COPIED selection`, the number of the new selection. With no formats, this clears the clipboard |
+| `FORMATS` | `FORMATS selection`, then `name fidelity` for each format on offer. The selection is 0 until the first COPY |
+| `PASTE name` | `BEGIN selection name fidelity`, any number of `DATA size crc` that are each followed by their bytes, and `END size crc`. Or `FAILED reason` at any point |
+| `CANCEL` | `FAILED canceled` if a paste was running, and otherwise nothing |
+| `QUIT` | FETCHes for what's to be saved, and then `SAVED` with the names of those formats. `BYE` follows once no paste needs you, and the connection closes. You can leave sooner, but then those pastes fail |
+
+An owner keeps its connection open, and can be sent these between any two messages, even in a paste
+of its own:
+
+| Receive | Do |
+|-|-|
+| `FETCH ticket selection name offset size` | Send `PIECE ticket size crc` followed by those bytes, or `REFUSE ticket`. The selection may be one that has since been replaced |
+| `RELEASE selection` | Free that selection. It has been replaced, and nobody is pasting it |
+
+**A paste has only succeeded when END arrives.** Otherwise, discard its data.
+
+| FAILED | Because |
+|-|-|
+| `unavailable` | The format isn't on offer. There's no BEGIN |
+| `gone` | The owner has left, and there's no saved copy, or no longer one |
+| `refused` | The owner sent REFUSE |
+| `corrupt` | A piece had the wrong size or crc |
+| `changed` | The pieces together don't have the crc that was announced |
+| `malformed` | The source of a `lossless` conversion isn't valid text |
+| `timeout` | A piece didn't arrive within 30 seconds |
+| `canceled` | You sent CANCEL or QUIT |
+
+`ERROR busy` answers a PASTE during a paste, or a COPY, PASTE or QUIT after QUIT. The connection is
+closed after `ERROR bad-request`, `ERROR full` (there's room for up to 1,024 clients) and
+`ERROR stopping`.
+
+## Conversions
+A format's `fidelity` is `original`, `lossless` or `lossy`, and the server uses the best there is.
+
+| From | To `text/plain;charset=utf-8` or `text/plain;charset=utf-16le` | To `text/plain;charset=iso-8859-1` |
+|-|-|-|
+| UTF-8 or UTF-16 text | lossless | lossy: `?` replaces what it lacks |
+| Latin-1 text | lossless | |
+| `text/html`, in UTF-8 | lossy: the markup is dropped | lossy |
+
+A format is *preserved* if it's still on offer after its owner quits, and hasn't become lossy. As
+the server saves a text, it tries that text's lossless conversions. If the text is malformed, or a
+result differs from the owner's own version of that format, then all that's derived from it counts
+as lossy. The server then chooses again, as it does if the owner fails to hand a format over.
+
+## What's proved and what's tested
+Proved:
+- When a format's owner is there or its original has been saved, the original is chosen. A lossy
+  conversion is chosen only if there's no lossless one.
+- Once the owner has left, each format on offer comes from a saved copy that was given bytes with
+  the announced size and crc. That a paste gets those same bytes back is only tested.
+- The saved copies' bytes never add up to more than `--memory`.
+- Given what each set of text formats preserves, the choice of what to save fits, and no other that
+  fits preserves more. Working out what each set preserves, and turning the choice back into
+  formats, are only tested, against a model that tries every set.
+
+Checked on every paste: END is sent only if what was read has the size and crc that were announced
+for the selection that the paste began with.
+
+The rest is only tested. That includes the conversions and their labels, the protocol, that nothing
+is fetched until it's needed, and that pastes finish while others copy, quit and crash.
