@@ -12,14 +12,12 @@ pub type Tally {
 pub fn Tally.new() -> Tally {
   claim result.bytes == []
 
-  proof crc.crc32_of_concatenation(0, [], [])
   Tally {}
 }
 
 pub fn Tally.add(edit self, piece: [u8]) {
   claim @bytes == old @bytes + piece
 
-  proof crc.crc32_of_concatenation(0, @bytes, piece)
   @size += piece.size
   @checksum = crc.crc32(@checksum, piece)
   @bytes = proof_only(@bytes + piece)
