@@ -50,3 +50,12 @@ test "dropping one selection's copies leaves the others" {
   vault.keep_only(2, [offer("bb", "bb")])
   expect vault.has(1, "aa") and not vault.has(2, "aa") and vault.has(2, "bb")
 }
+
+test "an unfinished copy's room is given back, and a sealed one is kept" {
+  var vault = Vault.new(6)
+  vault.save(1, "aa")
+  vault.start(1, offer("b", "bbbb"))
+  expect vault.room() == 0
+  vault.drop_unfinished(1)
+  expect vault.room() == 4 and vault.has(1, "aa")
+}
