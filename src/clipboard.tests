@@ -299,3 +299,46 @@ test "a paste from a replaced selection's copy fails only if a rescue needs that
       and if needs_room { last is :failed(:gone) } else { last is :end(5, _) }
   }
 }
+
+// ## Turns
+
+// Starts a new client on a format, and asks for its first piece.
+fn Clipboard.add_waiting_paste(edit self, edit tx: Tx, name: Str) -> ClientId {
+  client = @join()
+  _ = @start_paste(client, name)
+  expect @next_piece(edit tx, client, Clock.monotonic()) is :wait(_)
+  client
+}
+
+fn Clipboard.take_only_fetch(edit self, owner: ClientId) -> Fetch {
+  notices = @take_notices(owner)
+  [:fetch(fetch)] = notices else panic("expected one fetch")
+  fetch
+}
+
+// Its end would wake the owner too, but a paste whose client is slow to read may be far from that.
+test "a waiting paste that switches to the saved copy gives its turn to the next at once" {
+  var state = Clipboard { piece_size: 2, vault: Vault.new(2) }, tx = Tx.for_test()
+  now = Clock.monotonic()
+  owner = state.join()
+  _ = state.announce(edit tx, owner, [offer_of("small", "ab"), offer_of("large", "abc")])
+  viewers = List.filled_by(max_open_fetches - 1, _ => state.add_waiting_paste(edit tx, "small"))
+  expect state.take_notices(owner).size == viewers.size
+
+  // The owner answers only the rescue's fetch.
+  expect state.continue_rescue(owner) is :save(_, _)
+  expect state.save_piece(edit tx, owner, now) is :wait(_)
+  ticket = state.take_only_fetch(owner).ticket
+  state.deliver(edit tx, owner, ticket, :piece(Frozen.of(copy "ab".bytes)))
+  expect state.save_piece(edit tx, owner, now) is :ready(_)
+  state.stop_saving(edit tx, owner, true)
+
+  // There's one turn left for two more pastes.
+  for _ in 0..2 { _ = state.add_waiting_paste(edit tx, "large") }
+
+  expect state.take_only_fetch(owner).name == "large" and not state.has_news_for(owner)
+
+  expect state.next_piece(edit tx, viewers[0], now) is :ready(_)
+  expect state.has_news_for(owner)
+  expect state.take_only_fetch(owner).name == "large"
+}
