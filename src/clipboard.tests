@@ -1,12 +1,11 @@
 // Three applications copy, paste, quit, crash and misbehave in any order, and all that they're told
 // is checked against NOTES.md's rules. A session only runs when the server would have woken it.
 import crc
+import ./model { latin1, utf8 }
 import ./protocol { Command, Message }
 import ./session { Session }
 
 const memory = 12
-const utf8 = "text/plain;charset=utf-8"
-const latin1 = "text/plain;charset=iso-8859-1"
 const names: List<Text> = [utf8, latin1, "text/html", "small", "large"]
 
 type Who = Int where 0 <= it < 3
@@ -23,7 +22,21 @@ type Step =
   | answer(Who, Manner)
   | everyone_works
 
-data Copied { id: SelectionId, contents: Map<Text, List<u8>>, is_released: Bool = false }
+data Copied {
+  id: SelectionId,
+  contents: Map<Text, List<u8>>,
+  is_released: Bool = false,
+  spoiled: List<Text> = [],    // the formats with a piece that wasn't honestly supplied after QUIT
+  saved: List<Offer>? = none,  // what SAVED named
+}
+
+// Only Latin-1 can be unfaithful here, by lacking the euro sign of the UTF-8.
+fn Copied.sources(self) -> List<Source> {
+  @contents.map((name, contents) => Source {
+    offer: offer_of(name, contents),
+    is_faithful: name != latin1 or (@contents.get(utf8) else contents) == contents,
+  })
+}
 
 // `may_fail` is set once something has happened that excuses a failure.
 data Pasting { selection: SelectionId, route: Route, bytes: List<u8> = [], may_fail: Bool = false }
@@ -82,6 +95,22 @@ fn World.take_step(edit self, step: Step) {
   }
 
   expect @saved_size() <= memory
+  @check_formats()
+}
+
+// The originals on offer are all that were announced until their owner leaves, and then all that
+// SAVED named.
+fn World.check_formats(self) {
+  copied = @copies.last() else return
+  originals = shared_state
+    .read(Shared, state => state.formats())
+    .filter(route => route.fidelity is :original)
+    .map(route => route.source)
+  if @has_owner(copied.id) {
+    expect originals == copied.sources().map(source => source.offer)
+  } else if copied.saved is some(saved) {
+    expect originals == saved
+  }
 }
 
 fn World.announce(edit self, who: Who, formats: [Bool; 5], has_euro: Bool) {
@@ -102,6 +131,7 @@ fn World.answer(edit self, who: Who, manner: Manner) -> Bool {
   fetch = @apps[who].fetches.pop_front() else return false
   if manner is not :honest {
     @excuse_pastes(pasting => pasting.selection == fetch.selection)
+    if @apps[who].is_quitting { @copies[fetch.selection - 1].spoiled.push(fetch.name) }
   }
 
   contents = @copies[fetch.selection - 1].contents.get(fetch.name) else panic("not announced")
@@ -189,8 +219,25 @@ fn World.hear(edit self, who: Who, message: Message) {
     }
     :bye => @apps[who] = App.new()
     :copied(id) => expect id == @copies.size
-    :formats(_, _) | :saved(_) | :busy => {}
+    :saved(offers) => @check_saved(who, offers)
+    :formats(_, _) | :busy => {}
   }
+}
+
+// Only the current selection is saved, and no set of what its owner would supply is better.
+fn World.check_saved(edit self, who: Who, offers: [Offer]) {
+  if not @apps[who].owned.has(@copies.size) {
+    expect offers.is_empty()
+    return
+  }
+
+  edit copied = @copies[@copies.size - 1]
+  announced = copied.sources()
+  kept = announced.filter(source => offers.has(source.offer))
+  expect kept.size == offers.size and copied.saved is none
+  supplied = announced.filter(source => not copied.spoiled.has(source.offer.name))
+  model.expect_best(announced, supplied, kept, memory)
+  copied.saved = copy offers
 }
 
 fn World.check_contents(self, pasting: Pasting) {

@@ -1,7 +1,4 @@
-const utf8 = "text/plain;charset=utf-8"
-const utf16 = "text/plain;charset=utf-16le"
-const latin1 = "text/plain;charset=iso-8859-1"
-const html = "text/html"
+import ./model { html, latin1, utf16, utf8 }
 
 fn source(name: Str, size: Size, is_faithful: Bool = true) -> Source {
   Source { offer: Offer { name, size, checksum: 0 }, is_faithful }
@@ -43,25 +40,9 @@ test "the largest sizes don't overflow" {
   expect saved(sources, 0) == ""
 }
 
-// ## A slow model, written from README.md
+// ## Against the model
 
 const names: List<Text> = [utf8, utf16, latin1, html, "a", "b", "c"]
-
-// 2 if the format can be had without loss, 1 if it can only be had lossily, and otherwise 0.
-fn quality(sources: [Source], name: Str) -> Int {
-  qualities = sources.map(each => {
-    from = each.offer.name
-    if from == name { return 2 }
-    if not from.starts_with("text/") or not name.starts_with("text/plain") { return 0 }
-    if from == html or name == latin1 or not each.is_faithful { 1 } else { 2 }
-  })
-
-  qualities.max() else 0
-}
-
-fn preserved(announced: [Source], kept: [Source]) -> Int {
-  names.count(name => 0 < quality(announced, name) <= quality(kept, name))
-}
 
 type SmallSize = Int where 0 <= it <= 9
 type Room = Int where 0 <= it <= 30
@@ -85,14 +66,5 @@ test "no set that fits preserves more, and no original that fits is left out" (
   left = room - kept.sum(each => each.offer.size)
   expect kept.size == chosen.size and left >= 0
   expect candidates.all(each => kept.has(each) or each.offer.size > left)
-
-  best = preserved(announced, kept)
-  for bits in 0..1 << candidates.size {
-    var other = List<Source>()
-    for i, each in candidates {
-      if (bits >> i) % 2 == 1 { other.push(each) }
-    }
-
-    if other.sum(each => each.offer.size) <= room { expect preserved(announced, other) <= best }
-  }
+  model.expect_best(announced, candidates, kept, room)
 }

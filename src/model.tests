@@ -1,0 +1,62 @@
+// A slow model of which formats are worth saving, written from README.md and NOTES.md. It tries
+// every set, and calls none of the server's code.
+import ./routes { Source }
+
+pub const utf8 = "text/plain;charset=utf-8"
+pub const utf16 = "text/plain;charset=utf-16le"
+pub const latin1 = "text/plain;charset=iso-8859-1"
+pub const html = "text/html"
+
+// 2 if the format can be had without loss, 1 if it can only be had lossily, and otherwise 0.
+pub fn quality(sources: [Source], name: Str) -> Int {
+  qualities = sources.map(each => {
+    from = each.offer.name
+    if from == name { return 2 }
+    if not from.starts_with("text/") or not name.starts_with("text/plain") { return 0 }
+    if from == html or name == latin1 or not each.is_faithful { 1 } else { 2 }
+  })
+
+  qualities.max() else 0
+}
+
+// The formats that are announced, and those that might be derived.
+pub fn names_for(sources: [Source]) -> List<Text> {
+  var names = sources.map(each => "{each.offer.name}")
+  for name in [utf8, utf16, latin1] { _ = names.push_unique(name) }
+
+  names
+}
+
+// Nothing has been found unfaithful when formats are announced.
+pub fn preserved(announced: [Source], kept: [Source]) -> Int {
+  before = announced.map(each => Source { offer: each.offer })
+  names_for(before).count(name => 0 < quality(before, name) <= quality(kept, name))
+}
+
+// A better set preserves more formats, or as many with more originals.
+pub fn merit(announced: [Source], kept: [Source]) -> (Int, Int) {
+  (preserved(announced, kept), kept.size)
+}
+
+pub fn size_of(sources: [Source]) -> Int { sources.sum(each => each.offer.size) }
+
+pub fn sets_that_fit(candidates: [Source], room: Size) -> List<List<Source>> {
+  var sets = List<List<Source>>()
+  for bits in 0..1 << candidates.size {
+    var set = List<Source>()
+    for i, each in candidates {
+      if (bits >> i) % 2 == 1 { set.push(each) }
+    }
+
+    if size_of(set) <= room { sets.push(set) }
+  }
+
+  sets
+}
+
+// Expects that `kept` fits, and that no set of the candidates that fits is better.
+pub fn expect_best(announced: [Source], candidates: [Source], kept: [Source], room: Size) {
+  expect size_of(kept) <= room
+  best = merit(announced, kept)
+  for other in sets_that_fit(candidates, room) { expect merit(announced, other) <= best }
+}
