@@ -1,0 +1,207 @@
+// Whole rescues, as their owner and a later viewer see them, checked against model.tests.
+import tasks
+import ./fetching { Fetch, fetch_timeout }
+import ./model { html, latin1, utf16, utf8 }
+import ./offers { Offer }
+import ./routes { Route, Source }
+
+// ## An owner's formats
+
+// Versions of a text that differ in this make each other unfaithful.
+type Wording = plain | euro | byte_order_mark | malformed
+
+// How an owner fails to supply the last piece of a format.
+type Fault = refuses | garbles | changes | is_silent | refuses_second_time
+
+// `text` is what the contents say, and is none if they're malformed.
+data Format { name: Text, contents: List<u8>, text: Text?, fault: Fault? = none }
+
+fn Format.new(name: Str, length: Size, wording: Wording, fault: Fault? = none) -> Format {
+  text = "abcdefghi"[..length] + match wording {
+    :plain | :malformed => ""
+    :euro => if name == latin1 { "?" } else { "€" }
+    :byte_order_mark => if name == utf16 or name == utf8 { "\u{feff}" } else { "" }
+  }
+
+  is_malformed = wording is :malformed and (name == utf8 or name == utf16)
+  contents = encoded(name, text) + if is_malformed { [0xff] } else { [] }
+  Format { name, contents, text: if is_malformed { none } else { text }, fault }
+}
+
+fn encoded(name: Str, text: Str) -> List<u8> {
+  if name != utf16 { return copy text.bytes }
+  text.char_list().flat_map(char => copy u16(Int(char)).le_bytes()[..])
+}
+
+fn Format.offer(self) -> Offer {
+  Offer { name: @name, size: @contents.size, checksum: crc.crc32(0, @contents) }
+}
+
+// A text is faithful if it's well formed, and its owner's UTF-8 and UTF-16 say the same.
+fn sources_of(formats: [Format]) -> List<Source> {
+  unicode = formats.filter(format => format.name == utf8 or format.name == utf16)
+  formats.map(format => Source {
+    offer: format.offer(),
+    is_faithful: format.text is not none and unicode.all(other => other.text == format.text),
+  })
+}
+
+// ## Playing the owner and a viewer
+
+// Runs a command, and returns all that's sent until the session has to wait.
+fn Session.ask(edit self, command: Command, take body: List<u8> = []) -> List<Message> {
+  var out = List<Message>()
+  @run(command, body, edit out)
+  out + @catch_up()
+}
+
+fn Session.catch_up(edit self) -> List<Message> {
+  var out = List<Message>()
+  while @advance(edit out) == 0s or @has_news() {}
+
+  out
+}
+
+fn Session.has_news(self) -> Bool {
+  id = @id()
+  not @has_left() and shared_state.read(Shared, state => state.has_news_for(id))
+}
+
+// What an owner has done in a rescue, and been told.
+data Handover {
+  supplied: List<Text> = [],  // the formats that it has supplied whole, in order
+  failed: List<Text> = [],
+  saved: List<Offer>? = none,
+}
+
+fn Handover.answer(edit self, edit owner: Session, fetch: Fetch, format: Format) -> List<Message> {
+  var body = copy format.contents[fetch.offset..][..fetch.size]
+  checksum = crc.crc32(0, body)
+  is_last = fetch.offset + fetch.size == format.contents.size
+  is_spared = format.fault is some(:refuses_second_time) and not @supplied.has(format.name)
+  fault = (if is_last and not is_spared { format.fault } else { none }) else {
+    if is_last { @supplied.push(format.name) }
+    return owner.ask(:piece(fetch.ticket, body.size, checksum), body)
+  }
+
+  @failed.push(format.name)
+  body[0] ^= 1
+  match fault {
+    :refuses | :refuses_second_time => owner.ask(:refuse(fetch.ticket))
+    :garbles => owner.ask(:piece(fetch.ticket, body.size, checksum), body)
+    :changes => owner.ask(:piece(fetch.ticket, body.size, crc.crc32(0, body)), body)
+    :is_silent => {
+      _ = tasks.sleep(fetch_timeout)
+      owner.catch_up()
+    }
+  }
+}
+
+// An owner copies the formats, quits and answers each fetch.
+fn hand_over(formats: [Format]) -> Handover {
+  var owner = Session.new(), handover = Handover {}
+  expect owner.ask(:announce(formats.map(format => format.offer()))) is [:copied(_)]
+  var heard = owner.ask(:quit)
+  while heard is [:notice(:fetch(fetch))] {
+    // What has failed isn't asked for again, and nothing is fetched without end.
+    expect not handover.failed.has(fetch.name) and handover.supplied.size < formats.size.pow(2)
+    format = formats.first_where(each => each.name == fetch.name) else panic("not announced")
+    heard = handover.answer(edit owner, copy fetch, format)
+  }
+
+  [:saved(saved), :bye] = heard else panic("expected SAVED and BYE")
+  handover.saved = copy saved
+  handover
+}
+
+fn routes_on_offer() -> List<Route> {
+  heard = Session.new().ask(:list_formats)
+  [:formats(_, routes)] = heard else panic("expected FORMATS")
+  copy routes
+}
+
+// The paste has to begin as FORMATS said that it would, and succeed.
+fn pasted(route: Route) -> List<u8> {
+  heard = Session.new().ask(:paste(route.name))
+  expect heard.first() is some(:begin(_, begun)) and begun == route
+  bytes = heard.flat_map(message => if message is :data(piece) { copy piece.value } else { [] })
+  expect heard.last() is some(:end(size, checksum))
+    and (size, checksum) == (bytes.size, crc.crc32(0, bytes))
+  bytes
+}
+
+// Exactly what can be had from the saved formats is on offer, is truly labeled and can be pasted.
+fn check_offers(formats: [Format], kept: [Source]) {
+  routes = routes_on_offer()
+  names = model.names_for(kept).filter(name => model.quality(kept, name) > 0)
+  expect routes.map(route => "{route.name}").sorted() == names.sorted()
+  for route in routes {
+    expect (route.fidelity is :original) == kept.any(source => source.offer.name == route.name)
+    expect (route.fidelity is :lossy) == (model.quality(kept, route.name) == 1)
+    bytes = pasted(route)
+    if route.fidelity is :lossy { continue }
+    if formats.first_where(format => format.name == route.name) is some(original) {
+      expect bytes == original.contents
+    } else {
+      expect formats.any(format => format.text is some(text) and bytes == encoded(route.name, text))
+    }
+  }
+}
+
+// Returns the names that SAVED gave.
+fn check_rescue(formats: [Format], memory: Size) -> List<Text> {
+  with Shared = clipboard.new(4, memory) {
+    handover = hand_over(formats)
+    saved = handover.saved else panic("the rescue didn't end")
+    announced = sources_of(formats)
+    kept = announced.filter(source => saved.has(source.offer))
+    expect kept.map(source => source.offer) == saved
+    candidates = announced.filter(source => not handover.failed.has(source.offer.name))
+    model.expect_best(announced, candidates, kept, memory)
+    check_offers(formats, kept)
+    saved.map(offer => "{offer.name}")
+  }
+}
+
+// ## The set that a rescue ends with
+
+type Length = Int where 0 <= it <= 6
+type Memory = Int where 0 <= it <= 30
+
+data TextSlot { wording: Wording, fault: Fault? }
+data OtherSlot { length: Length, fault: Fault? }
+
+// What an owner has. Its plain texts are versions of one, so they're often faithful.
+data Stock { length: Length, texts: [TextSlot?; 3], others: [OtherSlot?; 4] }
+
+fn Stock.formats(self) -> List<Format> {
+  var formats = List<Format>()
+  for i, name in [utf8, utf16, latin1] {
+    slot = @texts[i] else continue
+    formats.push(Format.new(name, @length, slot.wording, slot.fault))
+  }
+
+  for i, name in [html, "a", "b", "c"] {
+    slot = @others[i] else continue
+    formats.push(Format.new(name, slot.length, :plain, slot.fault))
+  }
+
+  formats
+}
+
+test "a rescue ends with the best set of what its owner would supply" (
+  stock: Stock,
+  memory: Memory,
+) {
+  _ = check_rescue(stock.formats(), memory)
+}
+
+test "a rescue can choose again after an unfaithful text, and again after a refusal" {
+  fault = each(Fault.refuses, :garbles, :changes, :is_silent)
+  formats = [
+    Format.new(latin1, 3, :euro),
+    Format.new(utf8, 3, :euro, fault),
+    Format.new(utf16, 3, :euro),
+  ]
+  expect check_rescue(formats, 8) == [utf16]
+}
