@@ -20,9 +20,12 @@
 
 ## Other rules
 - An owner that disconnects without QUIT has nothing saved. One that disconnects partway through
-  keeps the formats that had arrived whole, and those are fetched smallest first.
-- Of choices that preserve equally many formats, the one with the most originals is saved. Formats
-  that aren't converted go by size, and then by their owner's order.
+  keeps the formats that had arrived whole and haven't given way. They're fetched smallest first.
+- One set is *better* than another if it preserves more formats, or as many with more originals. Of
+  the best sets, the server chooses one that keeps the most whole copies. Formats that aren't
+  converted go by size, and then by their owner's order.
+- A whole copy gives way when the server chooses again, and the new set leaves it out. So that set
+  is better, as far as the server knows, than any that keeps all the whole copies.
 - Only the current selection is saved. A new COPY ends a rescue that's under way, and its owner gets
   an empty SAVED.
 - A replaced selection's copy is kept while it's being pasted, unless a newer rescue needs its

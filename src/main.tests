@@ -335,6 +335,30 @@ test "an owner that dies while it quits leaves only the formats that are whole" 
   })
 }
 
+// Each of these preserves three formats until it's found to differ from the other, and then two.
+const marked_utf16: [u8] = [0xff, 0xfe, 'a', 0, 'b', 0, 'c', 0, 'd', 0]
+
+test "a whole copy gives way to a better set, and not to one that's only as good" with scenarios {
+  with_server(() => {
+    _ = send("app", "COPY {offer(utf8, "abcd")} {utf16} {size_and_checksum(marked_utf16)}\n")
+    expect send("app", "QUIT\n") == "FETCH 1 1 {utf8} 0 4\n"
+    expect send("app", piece(1, "abcd")) == "FETCH 2 1 {utf16} 0 4\n"
+    if each(true, false) {
+      close("app")
+      wait(1s)
+      expect send("viewer", "FORMATS\n") == "FORMATS 1\n"
+      return
+    }
+
+    var heard = ""
+    for i, part in marked_utf16.chunks(4) {
+      heard = send("app", concat(["PIECE {i + 2} {size_and_checksum(part)}\n", part]))
+    }
+
+    expect heard == "SAVED {utf16}\nBYE\n"
+  })
+}
+
 test "a paste that's under way carries on from the saved copy" with scenarios {
   with_server(() => {
     paste_first_piece()

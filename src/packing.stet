@@ -1,8 +1,8 @@
 // Packs the most worth into a given room: one bundle out of several, and any number of single
 // items that are worth 1 each. Once the bundle is chosen, it's best to take the smallest singles.
 
-// A bundle of `count` items, whose worth has been judged as a whole.
-pub data Bundle { size: i128, count: Size, worth: Size } where size >= 0
+// A bundle of `count` items, whose worth has been judged as a whole. `held` of them are in hand.
+pub data Bundle { size: i128, count: Size, worth: Size, held: Size = 0 } where size >= 0
 
 // The bundle at this index, and the first `singles` single items.
 pub data Packing { bundle: Size, singles: Size }
@@ -18,9 +18,10 @@ spec fn fits(sizes: [Size], picks: [Bool], room: Int) -> Bool {
   picks.size == sizes.size and picked_size(sizes, picks) <= room
 }
 
-// Of packings that are worth the same, this takes the one with the most items, and then the one
-// with the earliest bundle. The first bundle has to be empty, so that there's always an answer.
-pub fn best_packing(bundles: [Bundle], sizes: [Size], room: Size) -> Packing {
+// Of packings that are worth the same, this takes the one with the most items, then the one with
+// the most in hand, and then the one with the earliest bundle. The first `held` singles are in
+// hand. The first bundle has to be empty, so that there's always an answer.
+pub fn best_packing(bundles: [Bundle], sizes: [Size], room: Size, held: Size = 0) -> Packing {
   require bundles.size > 0 and bundles[0].size == 0, sizes.is_sorted()
 
   // It fits.
@@ -40,14 +41,15 @@ pub fn best_packing(bundles: [Bundle], sizes: [Size], room: Size) -> Packing {
   for index, bundle in bundles {
     if bundle.size > room { continue }
     packing = Packing { bundle: index, singles: most_that_fit(sizes, Size(room - bundle.size)) }
-    if packing.score(bundles) > best.score(bundles) { best = packing }
+    if packing.score(bundles, held) > best.score(bundles, held) { best = packing }
   }
 
   best
 }
 
-fn Packing.score(self, bundles: [Bundle]) -> (Int, Int) {
-  (bundles[@bundle].worth + @singles, bundles[@bundle].count + @singles)
+fn Packing.score(self, bundles: [Bundle], held: Size) -> (Int, Int, Int) {
+  bundle = bundles[@bundle]
+  (bundle.worth + @singles, bundle.count + @singles, bundle.held + min(@singles, held))
 }
 
 fn most_that_fit(sizes: [Size], room: Size) -> Size {

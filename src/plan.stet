@@ -8,14 +8,15 @@ import ./packing { Bundle }
 import ./routes { Source, best_route, name_of, text_format }
 
 // Returns the candidates to save, smallest first, so that an owner who dies halfway leaves the
-// most.
-pub fn choose(announced: [Offer], candidates: [Source], room: Size) -> List<Offer> {
+// most. Of equally good sets, it takes one that keeps the most of the copies that are `whole`.
+pub fn choose(announced: [Offer], candidates: [Source], whole: [Offer], room: Size) -> List<Offer> {
   before = announced.filter(offer => is_text(offer)).map(offer => Source { offer })
   text_sets = subsets(candidates.filter(source => is_text(source.offer)))
   bundles = text_sets.map(sources => Bundle {
     size: sources.sum(source => i128(source.offer.size)),
     count: sources.size,
     worth: TextFormat.all.count(format => is_preserved(format, before, sources)),
+    held: sources.count(source => whole.has(source.offer)),
   })
 
   singles = candidates
@@ -23,7 +24,9 @@ pub fn choose(announced: [Offer], candidates: [Source], room: Size) -> List<Offe
     .filter(offer => not is_text(offer))
     .sorted_by(offer => offer.size)
 
-  best = packing.best_packing(bundles, singles.map(offer => offer.size), room)
+  // Singles are saved in this order, so the whole ones are the first.
+  held = singles.count(offer => whole.has(offer))
+  best = packing.best_packing(bundles, singles.map(offer => offer.size), room, held)
   var chosen = text_sets[best.bundle].map(source => source.offer)
   chosen.extend(singles[..best.singles])
   chosen.sorted_by(offer => offer.size)

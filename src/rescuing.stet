@@ -11,10 +11,11 @@ pub fn Clipboard.continue_rescue(edit self, owner: ClientId) -> RescueStep {
   selection = @selections.at(@current)
   announced = selection.offers()
   candidates = selection.sources.filter(source => not selection.given_up.has(source.offer))
-  chosen = plan.choose(announced, candidates, @vault.limit)
+  whole = announced.filter(offer => @vault.has_whole(@current, offer))
+  chosen = plan.choose(announced, candidates, whole, @vault.limit)
   @vault.keep_only(@current, chosen)
 
-  next = chosen.first_where(offer => not @vault.has_whole(@current, offer))
+  next = chosen.first_where(offer => not whole.has(offer))
     else return :done(announced.filter(offer => chosen.has(offer)))
   @vault.start(@current, next)
   @readers.put(owner, Reader { selection: @current, offer: next })

@@ -72,6 +72,7 @@ data Handover {
   supplied: List<Text> = [],  // the formats that it has supplied whole, in order
   failed: List<Text> = [],
   saved: List<Offer>? = none,
+  unanswered: Fetch? = none,
 }
 
 fn Handover.answer(edit self, edit owner: Session, fetch: Fetch, format: Format) -> List<Message> {
@@ -97,14 +98,16 @@ fn Handover.answer(edit self, edit owner: Session, fetch: Fetch, format: Format)
   }
 }
 
-// An owner copies the formats, quits and answers each fetch.
-fn hand_over(formats: [Format]) -> Handover {
-  var owner = Session.new(), handover = Handover {}
+// An owner copies the formats and quits. It disconnects if it's asked for more than so many pieces.
+fn hand_over(formats: [Format], max_answers: Size? = none) -> Handover {
+  var owner = Session.new(), handover = Handover {}, answers = 0
   expect owner.ask(:announce(formats.map(format => format.offer()))) is [:copied(_)]
   var heard = owner.ask(:quit)
   while heard is [:notice(:fetch(fetch))] {
     // What has failed isn't asked for again, and nothing is fetched without end.
     expect not handover.failed.has(fetch.name) and handover.supplied.size < formats.size.pow(2)
+    if max_answers == answers { return Handover { ..handover, unanswered: fetch } }
+    answers += 1
     format = formats.first_where(each => each.name == fetch.name) else panic("not announced")
     heard = handover.answer(edit owner, copy fetch, format)
   }
@@ -204,4 +207,71 @@ test "a rescue can choose again after an unfaithful text, and again after a refu
     Format.new(utf16, 3, :euro),
   ]
   expect check_rescue(formats, 8) == [utf16]
+}
+
+// ## An owner that disconnects partway
+
+// What an owner had done when it disconnected, and the originals that were then on offer.
+data Cut { handover: Handover, kept: List<Source> }
+
+fn cut_after(formats: [Format], memory: Size, answers: Size) -> Cut {
+  with Shared = clipboard.new(4, memory) {
+    handover = hand_over(formats, answers)
+    originals = routes_on_offer().filter(route => route.fidelity is :original)
+    kept = sources_of(formats).filter(each => originals.any(route => route.source == each.offer))
+    check_offers(formats, kept)
+    Cut { handover, kept }
+  }
+}
+
+// Holds one answer's effect to NOTES.md's rule on when a whole copy gives way.
+fn check_losses(formats: [Format], memory: Size, before: Cut, after: Cut) {
+  // The server only knows that a text is unfaithful once it has had all of it, which takes no
+  // fetch if it's empty.
+  known = sources_of(formats).map(each => Source {
+    ..each,
+    is_faithful: each.is_faithful
+      or (each.offer.size > 0 and not after.handover.supplied.has(each.offer.name)),
+  })
+
+  arrived = after.handover.supplied[before.handover.supplied.size..]
+  had = known.filter(each => arrived.has(each.offer.name) or has_offer(before.kept, each))
+  lost = had.filter(each => not has_offer(after.kept, each))
+  if lost.is_empty() { return }
+
+  // Another format was being started.
+  fetch = after.handover.unanswered else panic("a copy was dropped with nothing left to fetch")
+  next = known.first_where(each => each.offer.name == fetch.name) else panic("not announced")
+  expect fetch.offset == 0 and not had.has(next)
+
+  // It's in a set that leaves them out. No set is better, and none as good keeps more whole copies.
+  candidates = known.filter(each => not after.handover.failed.has(each.offer.name))
+  sets = model.sets_that_fit(candidates, memory)
+  best = sets.map(set => rank(known, set, had)).max()
+  expect sets.any(
+    set => rank(known, set, had) == best and set.has(next) and lost.all(each => not set.has(each))
+  )
+}
+
+fn rank(announced: [Source], set: [Source], whole: [Source]) -> ((Int, Int), Int) {
+  (model.merit(announced, set), set.count(each => whole.has(each)))
+}
+
+fn has_offer(sources: [Source], source: Source) -> Bool {
+  sources.any(each => each.offer == source.offer)
+}
+
+// Returns the originals that are left by a disconnection at each FETCH, and then by none.
+fn check_cuts(formats: [Format], memory: Size) -> List<Text> {
+  var cuts: List<Cut> = [cut_after(formats, memory, 0)]
+  while cuts[cuts.size - 1].handover.saved is none {
+    cuts.push(cut_after(formats, memory, cuts.size))
+    check_losses(formats, memory, cuts[cuts.size - 2], cuts[cuts.size - 1])
+  }
+
+  cuts.map(cut => cut.kept.map(each => "{each.offer.name}").join(" "))
+}
+
+test "a whole copy only gives way to a better set" (stock: Stock, memory: Memory) {
+  _ = check_cuts(stock.formats(), memory)
 }
