@@ -24,8 +24,15 @@
 - One set is *better* than another if it preserves more formats, or as many with more originals. Of
   the best sets, the server chooses one that keeps the most whole copies. Formats that aren't
   converted go by size, and then by their owner's order.
-- A whole copy gives way when the server chooses again, and the new set leaves it out. So that set
-  is better, as far as the server knows, than any that keeps all the whole copies.
+- During a rescue, a whole copy gives way exactly when all of these are true. It isn't brought back
+  if the owner then disconnects, so there may be nothing left on offer.
+  - The server has chosen again, after a format wasn't handed over or a text turned out unfaithful,
+    and the new set leaves the copy out. So that set is better than any that keeps all the whole
+    copies, supposing that what hasn't been tried yet will arrive and be faithful.
+  - The server is about to ask for the first piece of a format in that set, and all of that format
+    doesn't fit in the memory that's free.
+  - It still doesn't fit once any larger copies that the set leaves out have gone. Of two that are
+    the same size, the later in their owner's order goes first.
 - Only the current selection is saved. A new COPY ends a rescue that's under way, and its owner gets
   an empty SAVED.
 - A replaced selection's copy is kept while it's being pasted, unless a newer rescue needs its

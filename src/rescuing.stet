@@ -13,11 +13,12 @@ pub fn Clipboard.continue_rescue(edit self, owner: ClientId) -> RescueStep {
   candidates = selection.sources.filter(source => not selection.given_up.has(source.offer))
   whole = announced.filter(offer => @vault.has_whole(@current, offer))
   chosen = plan.choose(announced, candidates, whole, @vault.limit)
-  @vault.keep_only(@current, chosen)
+  next = chosen.first_where(offer => not whole.has(offer)) else return :done(whole)
 
-  next = chosen.first_where(offer => not whole.has(offer))
-    else return :done(announced.filter(offer => chosen.has(offer)))
-  @vault.start(@current, next)
+  // A copy that the plan leaves out stays until its room is needed, in case the owner disconnects.
+  // They go in the opposite order to that in which a plan takes them.
+  spare = whole.filter(offer => not chosen.has(offer)).sorted_by(offer => offer.size).reversed()
+  @vault.start(@current, next, spare)
   @readers.put(owner, Reader { selection: @current, offer: next })
   :save(next, announced)
 }
@@ -45,6 +46,7 @@ pub fn Clipboard.stop_saving(edit self, edit tx: Tx, owner: ClientId, is_faithfu
     source.is_faithful = is_faithful
   } else {
     selection.given_up.push(offer)
+    @vault.drop_unfinished(id)
   }
 
   @stop_reading(edit tx, owner)

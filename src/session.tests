@@ -239,22 +239,29 @@ fn check_losses(formats: [Format], memory: Size, before: Cut, after: Cut) {
   lost = had.filter(each => not has_offer(after.kept, each))
   if lost.is_empty() { return }
 
-  // Another format was being started.
+  // Another format was being started, and there was no room to keep any one of them beside it.
   fetch = after.handover.unanswered else panic("a copy was dropped with nothing left to fetch")
   next = known.first_where(each => each.offer.name == fetch.name) else panic("not announced")
   expect fetch.offset == 0 and not had.has(next)
+  expect lost.all(each => model.size_of(after.kept + [each, next]) > memory)
 
-  // It's in a set that leaves them out. No set is better, and none as good keeps more whole copies.
+  // They're the largest that its set leaves out. No set is better than that one, and none that's as
+  // good keeps more whole copies.
   candidates = known.filter(each => not after.handover.failed.has(each.offer.name))
   sets = model.sets_that_fit(candidates, memory)
   best = sets.map(set => rank(known, set, had)).max()
   expect sets.any(
-    set => rank(known, set, had) == best and set.has(next) and lost.all(each => not set.has(each))
+    set => rank(known, set, had) == best and set.has(next) and are_largest_left_out(lost, had, set)
   )
 }
 
 fn rank(announced: [Source], set: [Source], whole: [Source]) -> ((Int, Int), Int) {
   (model.merit(announced, set), set.count(each => whole.has(each)))
+}
+
+fn are_largest_left_out(lost: [Source], whole: [Source], set: [Source]) -> Bool {
+  left_out = whole.filter(each => not set.has(each)).sorted_by(each => each.offer.size)
+  lost.all(each => left_out.last_items(lost.size).has(each))
 }
 
 fn has_offer(sources: [Source], source: Source) -> Bool {
@@ -272,6 +279,15 @@ fn check_cuts(formats: [Format], memory: Size) -> List<Text> {
   cuts.map(cut => cut.kept.map(each => "{each.offer.name}").join(" "))
 }
 
-test "a whole copy only gives way to a better set" (stock: Stock, memory: Memory) {
+test "a whole copy only gives way when a better set needs its room" (stock: Stock, memory: Memory) {
   _ = check_cuts(stock.formats(), memory)
+}
+
+test "a copy that a new plan leaves out stays while there's room, and may be wanted again" {
+  formats = [
+    Format.new(utf8, 0, :malformed),
+    Format.new(utf16, 0, :euro),
+    Format.new("a", 2, :plain),
+  ]
+  expect check_cuts(formats, 4) == ["", utf8, "{utf8} {utf16}"]
 }

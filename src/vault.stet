@@ -47,8 +47,13 @@ pub fn Vault.visit_tables(edit self, edit visitor: Visitor) {
 
 fn Vault.room(self) -> Size { @limit - @copies.sum(each => each.offer.size) }
 
-// Starts a copy. To make room, it drops the copies of other selections, oldest first.
-pub fn Vault.start(edit self, selection: SelectionId, offer: Offer) {
+// Starts a copy. Until there's room for it, it drops the selection's `spare` copies in that order,
+// and then the copies of other selections, oldest first.
+pub fn Vault.start(edit self, selection: SelectionId, offer: Offer, spare: [Offer] = []) {
+  for unwanted in spare {
+    if offer.size > @room() { @copies.retain(each => not each.is_of(selection, unwanted)) }
+  }
+
   while offer.size > @room() {
     oldest =
       @copies.find_where(each => each.selection != selection) else panic("a plan fits the limit")

@@ -42,6 +42,15 @@ test "older selections give up only as much room as is needed" {
   expect not vault.has(1, "aa") and vault.has(2, "bb") and vault.has(3, "cc") and vault.has(3, "d")
 }
 
+test "spare copies go before an older selection's, and only while room is needed" {
+  var vault = Vault.new(6)
+  vault.save(1, "aa")
+  vault.save(2, "bb")
+  vault.save(2, "c")
+  vault.start(2, offer("d", "ddd"), [offer("bb", "bb"), offer("c", "c")])
+  expect vault.has(1, "aa") and not vault.has(2, "bb") and vault.has(2, "c")
+}
+
 test "dropping one selection's copies leaves the others" {
   var vault = Vault.new(6)
   vault.save(1, "aa")
