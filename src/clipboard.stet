@@ -116,6 +116,7 @@ fn Clipboard.recheck_use(edit self, edit tx: Tx, id: SelectionId) {
   if id != @current {
     clients = @readers.keys_where((_, reader) => reader.selection == id)
     @vault.keep_only(id, clients.map(client => @readers.at(client).offer))
+    @vault.drop_unfinished(id)
   }
 
   if @selections.at(id).owner is some(owner) {

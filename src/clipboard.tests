@@ -389,3 +389,33 @@ test "a waiting paste that switches to the saved copy gives its turn to the next
   expect state.has_news_for(owner)
   expect state.take_only_fetch(owner).name == "large"
 }
+
+// ## Room for a rescue
+
+// A new client copies one format and quits, and the server starts on it.
+fn Clipboard.add_quitting_owner(edit self, edit tx: Tx, contents: Str) -> ClientId {
+  owner = @join()
+  _ = @announce(edit tx, owner, [offer_of("a", contents)])
+  expect @continue_rescue(owner) is :save(_, _)
+  owner
+}
+
+test "a rescue that was cut short holds no room that would cost an older paste its copy" {
+  var state = Clipboard { piece_size: 2, vault: Vault.new(4) }, tx = Tx.for_test()
+  now = Clock.monotonic()
+  first = state.add_quitting_owner(edit tx, "ab")
+  state.vault.append(1, offer_of("a", "ab"), Frozen.of(copy "ab".bytes))
+  state.stop_saving(edit tx, first, true)
+  expect state.leave_if_unneeded(edit tx, first)
+  viewer = state.join()
+  _ = state.start_paste(viewer, "a")
+
+  // The second selection is still being pasted when the third ends its rescue.
+  second = state.add_quitting_owner(edit tx, "cd")
+  _ = state.add_waiting_paste(edit tx, "a")
+  _ = state.add_quitting_owner(edit tx, "ef")
+  expect state.save_piece(edit tx, second, now) fails :canceled
+  state.stop_saving(edit tx, second, false)
+
+  expect state.next_piece(edit tx, viewer, now) is :ready(piece) and piece.value == "ab"
+}
