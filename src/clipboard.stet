@@ -145,6 +145,18 @@ pub fn Clipboard.formats(self) -> List<Route> {
 
 // Starts the client on a format of the current selection.
 pub fn Clipboard.start_paste(edit self, client: ClientId, name: Name) -> Route fails Failure {
+  // A paste begins exactly if FORMATS lists its format, and with the label that's listed.
+  spec listed = (old self).formats()
+  claim succeeds == listed.any(route => route.name == name)
+  claim if succeeds {
+    result.name == name and every route in listed { route.name != name or route == result }
+  }
+
+  // It reads that route's source in the current selection, from its start.
+  claim if succeeds {
+    @readers.get(client) == Reader { selection: old @current, offer: result.source }
+  }
+
   selection = @selections.get(@current) else fail Failure.unavailable
   route = selection.route_for(@vault, name) else fail Failure.unavailable
   @readers.put(client, Reader { selection: @current, offer: route.source })

@@ -39,6 +39,14 @@ pub fn best_packing(bundles: [Bundle], sizes: [Size], room: Size, held: Size = 0
 
   var best = Packing { bundle: 0, singles: most_that_fit(sizes, room) }
   for index, bundle in bundles {
+    invariant every earlier in bundles[..index] {
+      every picks: List<Bool> {
+        if fits(sizes, picks, room - earlier.size) {
+          earlier.worth + picks.count_of(true) <= bundles[best.bundle].worth + best.singles
+        }
+      }
+    }
+
     if bundle.size > room { continue }
     packing = Packing { bundle: index, singles: most_that_fit(sizes, Size(room - bundle.size)) }
     if packing.score(bundles, held) > best.score(bundles, held) { best = packing }

@@ -17,8 +17,25 @@ pub fn name_of(format: TextFormat) -> Name {
   Name.of(format.media_type) else panic("it's a valid name")
 }
 
+spec fn is_unicode(name: Str) -> Bool {
+  name == "text/plain;charset=utf-8" or name == "text/plain;charset=utf-16le"
+}
+
+spec fn is_plain_text(name: Str) -> Bool {
+  is_unicode(name) or name == "text/plain;charset=iso-8859-1"
+}
+
+// README.md's table of conversions.
+pub spec fn Source.label_for(self, name: Str) -> Fidelity? {
+  from = @offer.name
+  if from == name { return :original }
+  if not is_plain_text(name) or not (is_plain_text(from) or from == "text/html") { return none }
+  if is_plain_text(from) and is_unicode(name) and @is_faithful { :lossless } else { :lossy }
+}
+
 // Returns none if the format can't be had from this source.
 fn Source.fidelity_for(self, name: Name) -> Fidelity? {
+  claim result == @label_for(name)
   claim (result is some(:original)) == (@offer.name == name)
   claim if result is some(:lossless) { @is_faithful }
 
@@ -60,6 +77,10 @@ fn Source.rank_for(self, name: Name) -> (Int, Int) {
 // Every format that can be pasted: the originals in their owner's order, and then the derived ones.
 pub fn all_routes(sources: [Source]) -> List<Route> {
   claim every route in result { sources.any(source => source.offer == route.source) }
+  claim every route in result { best_route(sources, route.name) == route }
+  claim every name: Name {
+    if best_route(sources, name) is some(route) { result.has(route) }
+  }
 
   var names = sources.map(source => source.offer.name)
   for format in TextFormat.all { _ = names.push_unique(name_of(format)) }

@@ -23,6 +23,22 @@ pub fn Selection.formats(self, vault: Vault) -> List<Route> {
     every route in result { vault.has_whole(@id, route.source) }
   }
 
+  // It lists just what can be pasted, with the label and the source that its paste would have.
+  claim every route in result { @route_for(vault, route.name) == route }
+  claim every name: Name {
+    if @route_for(vault, name) is some(route) { result.has(route) }
+  }
+
+  // Nothing is missing that can be had from an original that's saved, or whose owner is there.
+  claim every source in @sources {
+    every name: Name {
+      if (@owner is not none or vault.has_whole(@id, source.offer))
+          and source.label_for(name) is not none {
+        result.any(route => route.name == name)
+      }
+    }
+  }
+
   routes.all_routes(@available(vault))
 }
 
