@@ -171,9 +171,28 @@ pub fn Clipboard.next_piece(
   client: ClientId,
   now: MonotonicTime,
 ) -> Progress fails Failure {
+  // A reader whose format has been saved is given the copy's next bytes, at once. Any other is only
+  // given the piece that was delivered to it.
+  claim if (old @readers).get(client) is some(was) {
+    if (old @vault).has_whole(was.selection, was.offer) {
+      succeeds
+        and result is :ready(piece)
+        and piece.value.size > 0
+        and appears_at((old @vault).contents(was.selection, was.offer), piece.value, was.offset)
+    } else {
+      if succeeds and result is :ready(piece) { was.stage == :answered(:piece(piece)) }
+    }
+  }
+
+  // It moves on by just what it's given.
+  claim if succeeds and (old @readers).get(client) is some(was) {
+    @readers.get(client) is some(reader)
+      and reader.offset == was.offset + if result is :ready(piece) { piece.value.size } else { 0 }
+  }
+
   edit reader = @readers.at_to_edit(client)
   owner = @selections.at(reader.selection).owner
-  if @vault.piece(reader.selection, reader.offer, reader.offset / @piece_size) is some(piece) {
+  if @vault.piece(reader.selection, reader.offer, reader.offset) is some(piece) {
     frees_a_turn = reader.stage is :sent(_, _)
     reader.move_past(piece)
     if frees_a_turn and owner is some(id) { @wake(edit tx, id) }

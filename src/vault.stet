@@ -1,6 +1,6 @@
 // Holds the formats that have been saved, or are being saved, within a limit on their size.
 import crc
-import shared_state { Queue, Visitor }
+import shared_state { Table, Visitor }
 import ./fetching { Piece }
 import ./offers { Offer, SelectionId }
 import ./tally { Tally }
@@ -9,13 +9,29 @@ import ./tally { Tally }
 pub type SavedCopy {
   pub readonly selection: SelectionId,
   pub readonly offer: Offer,
-  pieces: Queue<Piece> = Queue(),
-  tally: Tally = Tally.new(),  // of the pieces
+  pieces: Table<Size, Piece> = Table(),  // by offset
+  tally: Tally = Tally.new(),            // of the pieces
   is_sealed: Bool = false,
 }
   claim @tally.size <= @offer.size
   claim if @is_sealed {
     @tally.bytes.size == @offer.size and crc.crc32_of(0, @tally.bytes) == @offer.checksum
+  }
+  // The pieces are the tallied bytes, with no gap and no overlap.
+  claim @tally.size == 0 or @pieces.has(0)
+  claim every offset: Size {
+    if @pieces.get(offset) is some(piece) {
+      piece.value.size > 0
+        and appears_at(@tally.bytes, piece.value, offset)
+        and (offset + piece.value.size == @tally.size or @pieces.has(offset + piece.value.size))
+    }
+  }
+  claim every offset: Size {
+    every later: Size {
+      if @pieces.get(offset) is some(piece) and @pieces.has(later) and offset < later {
+        offset + piece.value.size <= later
+      }
+    }
   }
 
 fn SavedCopy.is_of(self, selection: SelectionId, offer: Offer) -> Bool {
@@ -23,10 +39,11 @@ fn SavedCopy.is_of(self, selection: SelectionId, offer: Offer) -> Bool {
 }
 
 fn SavedCopy.append(edit self, piece: Piece) {
-  require not @is_sealed, @tally.size + piece.value.size <= @offer.size
+  require not @is_sealed, 0 < piece.value.size <= @offer.size - @tally.size
+  claim @tally.bytes == old @tally.bytes + piece.value
 
+  @pieces.put(@tally.size, piece)
   @tally.add(piece.value)
-  @pieces.push_back(piece)
 }
 
 fn SavedCopy.seal(edit self) -> Bool {
@@ -75,6 +92,13 @@ pub fn Vault.seal(edit self, selection: SelectionId, offer: Offer) -> Bool {
   @copies[index].seal()
 }
 
+// The bytes of a whole copy.
+pub spec fn Vault.contents(self, selection: SelectionId, offer: Offer) -> [u8] {
+  found =
+    @copies.first_where(each => each.is_of(selection, offer) and each.is_sealed) else return []
+  found.tally.bytes
+}
+
 pub fn Vault.has_whole(self, selection: SelectionId, offer: Offer) -> Bool {
   claim if result {
     @copies.any(
@@ -85,13 +109,23 @@ pub fn Vault.has_whole(self, selection: SelectionId, offer: Offer) -> Bool {
     )
   }
 
+  spec contents = @contents(selection, offer)
+  claim if result {
+    contents.size == offer.size and crc.crc32_of(0, contents) == offer.checksum
+  }
+
   @copies.any(each => each.is_of(selection, offer) and each.is_sealed)
 }
 
-// Returns none unless the copy is whole.
-pub fn Vault.piece(self, selection: SelectionId, offer: Offer, index: Size) -> Piece? {
+// Returns none unless the copy is whole. A piece has to start at the offset.
+pub fn Vault.piece(self, selection: SelectionId, offer: Offer, offset: Size) -> Piece? {
+  claim (result is not none) == @has_whole(selection, offer)
+  claim if result is some(piece) {
+    piece.value.size > 0 and appears_at(@contents(selection, offer), piece.value, offset)
+  }
+
   found = try @copies.first_where(each => each.is_of(selection, offer) and each.is_sealed)
-  found.pieces.get(index) else panic("a reader stops at the end")
+  found.pieces.get(offset) else panic("a reader moves by whole pieces, and stops at the end")
 }
 
 // Drops the selection's copies, apart from those of these formats.

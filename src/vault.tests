@@ -27,7 +27,7 @@ test "a copy can't be read until it's been sealed as whole and as announced" {
   expect not vault.has_whole(1, format)
   expect vault.seal(1, format) == (rest == "ef")
   expect vault.has_whole(1, format) == (rest == "ef")
-  expect vault.piece(1, format, 1) == if rest == "ef" { some(piece("ef")) } else { none }
+  expect vault.piece(1, format, 4) == if rest == "ef" { some(piece("ef")) } else { none }
   expect not vault.has_whole(2, format)
 }
 
