@@ -40,6 +40,16 @@ pub type Clipboard {
   readers: Table<ClientId, Reader> = Table(),
   has_news: Table<ClientId, Bool> = Table(),  // for each client that's connected
 }
+  // Whatever anyone does, a reader stays with its selection and its source until it stops.
+  claim every method except [start_paste, continue_rescue] {
+    every client: ClientId {
+      if @readers.get(client) is some(reader) {
+        (old @readers).get(client) is some(was)
+          and reader.selection == was.selection
+          and reader.offer == was.offer
+      }
+    }
+  }
 
 fn Clipboard.visit_tables(edit self, edit visitor: Visitor) {
   @vault.visit_tables(edit visitor)
@@ -62,9 +72,19 @@ pub fn Clipboard.join(edit self) -> ClientId {
 
 // This does nothing if the client has already left.
 pub fn Clipboard.leave(edit self, edit tx: Tx, client: ClientId) {
+  // The current selection keeps its whole copies.
+  claim every offer: Offer {
+    if (old @vault).has_whole(old @current, offer) { @vault.has_whole(@current, offer) }
+  }
+
   @stop_reading(edit tx, client)
   for reader in @readers_of(client) { @wake(edit tx, reader) }
   for id in @selections.keys_where((_, selection) => selection.owner == client) {
+    invariant @current == old @current
+    invariant every offer: Offer {
+      if (old @vault).has_whole(old @current, offer) { @vault.has_whole(@current, offer) }
+    }
+
     @selections.at_to_edit(id).owner = none
     @vault.drop_unfinished(id)
     @recheck_use(edit tx, id)
@@ -152,7 +172,11 @@ pub fn Clipboard.start_paste(edit self, client: ClientId, name: Name) -> Route f
     result.name == name and every route in listed { route.name != name or route == result }
   }
 
-  // It reads that route's source in the current selection, from its start.
+  // It reads that route's source in the current selection, from its start, and disturbs nobody.
+  claim every other: ClientId {
+    other == client or @readers.get(other) == (old @readers).get(other)
+  }
+
   claim if succeeds {
     @readers.get(client) == Reader { selection: old @current, offer: result.source }
   }

@@ -7,6 +7,20 @@ pub type RescueStep = save(Offer, announced: List<Offer>) | done(saved: List<Off
 // Starts on the next format. It plans afresh each time, since the last one may have failed or
 // turned out unfaithful. Neither is ever undone, so the plans come to an end.
 pub fn Clipboard.continue_rescue(edit self, owner: ClientId) -> RescueStep {
+  claim every other: ClientId {
+    other == owner or @readers.get(other) == (old @readers).get(other)
+  }
+
+  // SAVED only names whole copies.
+  claim if result is :done(saved) {
+    every offer in saved { @vault.has_whole(@current, offer) }
+  }
+
+  // No copy is dropped, unless there's no room for the format that's being started.
+  claim if result is not :save(next, _) or next.size <= (old @vault).room() {
+    @vault.keeps_all_of(old @vault)
+  }
+
   if not @owns_current(owner) { return :done([]) }
   selection = @selections.at(@current)
   announced = selection.offers()

@@ -62,16 +62,31 @@ pub fn Vault.visit_tables(edit self, edit visitor: Visitor) {
   for edit each in @copies { each.pieces.visit(edit visitor) }
 }
 
-fn Vault.room(self) -> Size { @limit - @copies.sum(each => each.offer.size) }
+pub fn Vault.room(self) -> Size { @limit - @copies.sum(each => each.offer.size) }
+
+// Each copy that was whole still is.
+pub spec fn Vault.keeps_all_of(self, before: Vault) -> Bool {
+  every selection: SelectionId {
+    every offer: Offer {
+      if before.has_whole(selection, offer) { @has_whole(selection, offer) }
+    }
+  }
+}
 
 // Starts a copy. Until there's room for it, it drops the selection's `spare` copies in that order,
 // and then the copies of other selections, oldest first.
 pub fn Vault.start(edit self, selection: SelectionId, offer: Offer, spare: [Offer] = []) {
+  claim if offer.size <= (old self).room() { @keeps_all_of(old self) }
+
   for unwanted in spare {
+    invariant if offer.size <= (old self).room() { identical(@copies, old @copies) }
+
     if offer.size > @room() { @copies.retain(each => not each.is_of(selection, unwanted)) }
   }
 
   while offer.size > @room() {
+    invariant if offer.size <= (old self).room() { identical(@copies, old @copies) }
+
     oldest =
       @copies.find_where(each => each.selection != selection) else panic("a plan fits the limit")
     _ = @copies.remove(oldest)
@@ -130,9 +145,18 @@ pub fn Vault.piece(self, selection: SelectionId, offer: Offer, offset: Size) -> 
 
 // Drops the selection's copies, apart from those of these formats.
 pub fn Vault.keep_only(edit self, selection: SelectionId, formats: [Offer]) {
+  claim every id: SelectionId {
+    every offer: Offer {
+      @has_whole(id, offer)
+        == ((old self).has_whole(id, offer) and (id != selection or formats.has(offer)))
+    }
+  }
+
   @copies.retain(each => each.selection != selection or formats.has(each.offer))
 }
 
 pub fn Vault.drop_unfinished(edit self, selection: SelectionId) {
+  claim @keeps_all_of(old self)
+
   @copies.retain(each => each.selection != selection or each.is_sealed)
 }
