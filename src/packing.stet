@@ -7,14 +7,14 @@ pub data Bundle { size: i128, count: Size, worth: Size, held: Size = 0 } where s
 // The bundle at this index, and the first `singles` single items.
 pub data Packing { bundle: Size, singles: Size }
 
-spec fn picked_size(sizes: [Size], picks: [Bool]) -> Int {
+pub spec fn picked_size(sizes: [Size], picks: [Bool]) -> Int {
   if sizes.size == 0 or picks.size != sizes.size { return 0 }
   last = sizes.size - 1
   picked_size(sizes[..last], picks[..last]) + if picks[last] { sizes[last] } else { 0 }
 }
 
 // `picks` says which of the singles to take, and they fit in the room.
-spec fn fits(sizes: [Size], picks: [Bool], room: Int) -> Bool {
+pub spec fn fits(sizes: [Size], picks: [Bool], room: Int) -> Bool {
   picks.size == sizes.size and picked_size(sizes, picks) <= room
 }
 

@@ -2,34 +2,126 @@
 //
 // Only the text formats bear on one another, and there are few. So every set of them is judged as a
 // bundle, and each other format is a single item that preserves just itself.
+part proofs/plan
+
 import ./conversion { TextFormat }
 import ./offers { Offer }
 import ./packing { Bundle }
 import ./routes { Source, best_route, name_of, text_format }
 
+// 2 if the source gives the format without loss, 1 if it gives it lossily, and otherwise 0.
+spec fn quality(source: Source, name: Str) -> Int {
+  label = source.label_for(name) else return 0
+  if label is :lossy { 1 } else { 2 }
+}
+
+// The format was on offer from the sources `before`, and is no more lossy from those `after`.
+spec fn preserves(name: Str, before: [Source], after: [Source]) -> Bool {
+  before.any(source => quality(source, name) > 0)
+    and after.any(source => quality(source, name) > 0)
+    and (after.any(source => quality(source, name) == 2)
+      or not before.any(source => quality(source, name) == 2))
+}
+
+spec fn texts_preserved(before: [Source], after: [Source]) -> Int {
+  TextFormat.all.count(format => preserves(format.media_type, before, after))
+}
+
+// The candidates that are among these offers.
+spec fn among(candidates: [Source], offers: [Offer]) -> [Source] {
+  candidates.filter(source => offers.has(source.offer))
+}
+
+// How many formats are preserved by saving `kept`.
+spec fn preserved_count(announced: [Offer], kept: [Source]) -> Int {
+  texts_preserved(announced.map(offer => Source { offer }), kept)
+    + kept.count(source => not is_text(source.offer))
+}
+
 // Returns the candidates to save, smallest first, so that an owner who dies halfway leaves the
 // most. Of equally good sets, it takes one that keeps the most of the copies that are `whole`.
 pub fn choose(announced: [Offer], candidates: [Source], whole: [Offer], room: Size) -> List<Offer> {
+  // They're candidates, and they fit.
+  claim every offer in result { candidates.any(source => source.offer == offer) }
+  claim result.sum(offer => offer.size) <= room
+
+  // No other choice that fits preserves more formats.
+  claim every other: List<Offer> {
+    if among(candidates, other).sum(source => source.offer.size) <= room {
+      preserved_count(announced, among(candidates, other))
+        <= preserved_count(announced, among(candidates, result))
+    }
+  }
+
   before = announced.filter(offer => is_text(offer)).map(offer => Source { offer })
   text_sets = subsets(candidates.filter(source => is_text(source.offer)))
-  bundles = text_sets.map(sources => Bundle {
+  bundles = text_sets.map(sources => bundle_of(sources, before, whole))
+  singles = singles_of(candidates)
+  sizes = singles.map(offer => offer.size)
+
+  // Singles are saved in this order, so the whole ones are the first.
+  held = singles.count(offer => whole.has(offer))
+  best = packing.best_packing(bundles, sizes, room, held)
+  var chosen = text_sets[best.bundle].map(source => source.offer)
+  chosen.extend(singles[..best.singles])
+
+  spec texts = text_sets[best.bundle]
+  spec worth = bundles[best.bundle].worth + best.singles
+  prove every offer in singles { candidates.any(source => source.offer == offer) }
+  prove every offer in chosen { candidates.any(source => source.offer == offer) }
+  prove bundles[best.bundle].size == texts.sum(source => source.offer.size)
+  prove sizes[..best.singles].sum() == singles[..best.singles].sum(offer => offer.size)
+  prove chosen.sum(offer => offer.size) <= room
+  prove every source in texts { candidates.has(source) and chosen.has(source.offer) }
+  prove every offer in singles[..best.singles] { chosen.has(offer) }
+  smallest_first = chosen.sorted_by(offer => offer.size)
+  prove every source in texts { candidates.has(source) and smallest_first.has(source.offer) }
+  prove every offer in singles[..best.singles] { smallest_first.has(offer) }
+  prove worth <= preserved_count(announced, among(candidates, smallest_first)) by {
+    packing_is_preserved(announced, candidates, texts, singles, best.singles, smallest_first)
+  }
+
+  prove every other: List<Offer> {
+    if among(candidates, other).sum(source => source.offer.size) <= room {
+      preserved_count(announced, among(candidates, other)) <= worth
+    }
+  } by {
+    spec other_texts = among(texts_of(candidates), other)
+    spec picks = singles.map(offer => other.has(offer))
+    choice_is_a_packing(announced, candidates, singles, other)
+    prove text_sets.has(other_texts)
+    spec index = text_sets.find(other_texts) else 0
+    prove text_sets[index] == other_texts
+    prove bundles[index].size == other_texts.sum(source => source.offer.size)
+    prove bundles[index].worth == texts_preserved(before, other_texts)
+    prove packing.fits(sizes, picks, room - bundles[index].size)
+    prove bundles[index].worth + picks.count_of(true) <= worth
+  }
+
+  smallest_first
+}
+
+fn bundle_of(sources: [Source], before: [Source], whole: [Offer]) -> Bundle {
+  claim result.size == sources.sum(source => source.offer.size)
+  claim result.worth == texts_preserved(before, sources)
+
+  Bundle {
     size: sources.sum(source => i128(source.offer.size)),
     count: sources.size,
     worth: TextFormat.all.count(format => is_preserved(format, before, sources)),
     held: sources.count(source => whole.has(source.offer)),
-  })
+  }
+}
 
-  singles = candidates
+// The formats that aren't text, smallest first.
+fn singles_of(candidates: [Source]) -> List<Offer> {
+  claim are_singles_of(result, candidates)
+  claim result.map(offer => offer.size).is_sorted()
+
+  candidates
     .map(source => source.offer)
     .filter(offer => not is_text(offer))
     .sorted_by(offer => offer.size)
-
-  // Singles are saved in this order, so the whole ones are the first.
-  held = singles.count(offer => whole.has(offer))
-  best = packing.best_packing(bundles, singles.map(offer => offer.size), room, held)
-  var chosen = text_sets[best.bundle].map(source => source.offer)
-  chosen.extend(singles[..best.singles])
-  chosen.sorted_by(offer => offer.size)
 }
 
 fn is_text(offer: Offer) -> Bool { text_format(offer.name) is not none }
@@ -37,6 +129,8 @@ fn is_text(offer: Offer) -> Bool { text_format(offer.name) is not none }
 // A lossy conversion only preserves a format that was no better before. So it's never a reason to
 // leave out an original.
 fn is_preserved(format: TextFormat, before: [Source], after: [Source]) -> Bool {
+  claim result == preserves(format.media_type, before, after)
+
   was = best_route(before, name_of(format)) else return false
   now = best_route(after, name_of(format)) else return false
   now.fidelity is not :lossy or was.fidelity is :lossy
@@ -44,9 +138,23 @@ fn is_preserved(format: TextFormat, before: [Source], after: [Source]) -> Bool {
 
 // The empty set is first.
 fn subsets(sources: [Source]) -> List<List<Source>> {
+  claim result.size > 0 and result[0] == []
+  claim every set in result {
+    every source in set { sources.has(source) }
+  }
+
+  claim every offers: List<Offer> { result.has(among(sources, offers)) }
+
   var sets: List<List<Source>> = [[]]
-  for source in sources {
-    for i in 0..sets.size { sets.push(sets[i] + [source]) }
+  for at, source in sources {
+    invariant sets.size > 0 and sets[0] == []
+    invariant every set in sets {
+      every each in set { sources.has(each) }
+    }
+
+    invariant every offers: List<Offer> { sets.has(among(sources[..at], offers)) }
+
+    sets += sets.map(set => set + [source])
   }
 
   sets
