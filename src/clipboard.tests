@@ -210,7 +210,11 @@ fn World.hear(edit self, who: Who, message: Message) {
     }
     :notice(:fetch(fetch)) => {
       expect @apps[who].owned.has(fetch.selection) and not @copies[fetch.selection - 1].is_released
-      expect @apps[who].is_quitting or @is_being_pasted(fetch.selection)
+      is_wanted = @apps.any(
+        app => app.pasting is some(pasting)
+          and (pasting.selection, pasting.route.source.name) == (fetch.selection, fetch.name)
+      )
+      expect is_wanted or @apps[who].is_quitting
       @apps[who].fetches.push_back(fetch)
     }
     :notice(:release(id)) => {

@@ -20,6 +20,13 @@ test "text is converted, wherever the pieces are cut" {
   expect convert(:html, :utf16, "<b>aé</b>&euro;&#x1f600", piece_size) == (utf16, false)
 }
 
+test "a byte order mark is converted like any other character" {
+  utf16: List<u8> = [0xff, 0xfe, 'a', 0]
+  expect convert(:utf8, :utf16, "\u{feff}a", 1) == (utf16, false)
+  expect convert(:utf16, :utf8, utf16, 1) == (copy "\u{feff}a".bytes, false)
+  expect convert(:utf16, :latin1, utf16, 1) == (copy "?a".bytes, false)
+}
+
 test "malformed text is converted to its end, and noticed" {
   piece_size = each(1..=4)
   expect convert(:utf8, :latin1, ['a', 0xff, 'b'], piece_size) == (copy "a?b".bytes, true)

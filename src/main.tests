@@ -71,6 +71,31 @@ test "a bad line closes the connection" with scenarios {
   })
 }
 
+test "a client has 30 seconds to finish a message, however it trickles in" with scenarios {
+  with_server(() => {
+    _ = send("app", "COPY a 1 0\n")
+    _ = send("app", each("FORM", "PIECE 1 4 0\n"))
+    wait(20s)
+    _ = send("app", "A")
+    wait(5s)
+    expect send("viewer", "FORMATS\n") == "FORMATS 1 a original\n"
+    wait(5s)
+    expect send("viewer", "FORMATS\n") == "FORMATS 1\n"
+  })
+}
+
+test "a client that reads nothing for 60 seconds is disconnected" with scenarios {
+  with_server(() => {
+    offers = List.filled_by(128, i => "{i.zero_pad(255)} 1 0").join(" ")
+    _ = send("app", "COPY {offers}\n")
+    _ = write_bytes("app", "FORMATS\n".repeat(10), 0s)
+    wait(55s)
+    expect send("viewer", "FORMATS\n").contains("original")
+    wait(10s)
+    expect send("viewer", "FORMATS\n") == "FORMATS 1\n"
+  })
+}
+
 test "a shutdown doesn't wait for an idle owner" with scenarios {
   with_server(() => {
     expect send("app", "COPY a 1 0\n") == "COPIED 1\n"
@@ -90,6 +115,20 @@ test "a paste is fetched a piece at a time" with scenarios {
     expect send("app", piece(2, "ef")) == ""
     expect receive("viewer") == chunk("ef") + end("abcdef")
     expect send("viewer", "PASTE b\n") == "FAILED unavailable\n"
+  })
+}
+
+test "a paste isn't cached, and only its own format is fetched" with scenarios {
+  with_server(() => {
+    announce("app", [("a", "abc"), ("b", "xyz")])
+    for ticket in 1..=2 {
+      _ = send("viewer", "FORMATS\n")
+      expect receive("app") == ""
+      _ = send("viewer", "PASTE b\n")
+      expect receive("app") == "FETCH {ticket} 1 b 0 3\n"
+      expect send("app", piece(ticket, "xyz")) == ""
+      expect receive("viewer") == chunk("xyz") + end("xyz")
+    }
   })
 }
 
@@ -300,6 +339,19 @@ test "a format that isn't handed over gives its room to another" with scenarios 
     announce("app", [("a", "abcdef"), ("b", "0123456")])
     supplied = [(each("a", "not a"), "ABCDEF"), ("b", "0123456")]
     expect serve("app", "QUIT\n", supplied) == "SAVED b\nBYE\n"
+  })
+}
+
+test "a format whose piece is 30 seconds late gives its room to another" with scenarios {
+  with_server(() => {
+    announce("app", [("a", "abcdef"), ("b", "0123456")])
+    expect send("app", "QUIT\n") == "FETCH 1 1 a 0 4\n"
+    wait(25s)
+    expect receive("app") == ""
+    wait(5s)
+    expect receive("app") == "FETCH 2 1 b 0 4\n"
+    expect send("app", piece(1, "abcd")) == ""
+    expect serve("app", piece(2, "0123"), [("b", "0123456")]) == "SAVED b\nBYE\n"
   })
 }
 

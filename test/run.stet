@@ -144,9 +144,29 @@ fn paste_in_a_crowd(port: net.Port, blocks: [u8]) {
   tasks.each(edit viewers, (_, viewer) => check(viewer.finish_paste(blocks), ending))
 }
 
+// An owner that closes its sending side has disconnected.
+fn close_the_sending_side(port: net.Port, blocks: [u8]) {
+  var owner = Client.new(port), viewer = Client.new(port)
+  owner.announce(blocks, [Format { name: "a", size: 1 }])
+  viewer.start_paste(blocks, "a")
+  Net.shutdown(owner.socket)
+  check(viewer.finish_paste(blocks), "FAILED gone")
+  viewer.say("PASTE a")
+  check(viewer.hear(blocks), "FAILED unavailable")
+}
+
+fn ask_for_too_much_memory(program: Str, port: net.Port) {
+  command = exec.any_program(program, ["--port", "{port}", "--memory", "{1 << 56}"])
+  :started(server) = exec.start(command, exec.Start {}) else panic("the server didn't start")
+  ending = tasks.limit_waits(10s, () => Exec.wait(server))
+  if ending is not :exited(2) { panic("the server took more memory than it can hold") }
+}
+
 fn main() {
   program = Env.get("PROGRAM") else panic("PROGRAM isn't set")
   port = settings.port("PORT") else panic("PORT isn't set")
+  ask_for_too_much_memory(program, port)
+
   command = exec.any_program(program, ["--port", "{port}"])
   :started(server) = exec.start(command, exec.Start { output: :pipe, error: :inherit })
     else panic("the server didn't start")
@@ -156,6 +176,7 @@ fn main() {
   hand_over_a_full_memory(port, blocks)
   hand_over_the_most_formats(port, blocks)
   paste_in_a_crowd(port, blocks)
+  close_the_sending_side(port, blocks)
 
   if exec.stop(server, :term, 10s) is not :exited(0) { panic("the server didn't stop cleanly") }
 }
