@@ -80,11 +80,6 @@ pub fn Clipboard.leave(edit self, edit tx: Tx, client: ClientId) {
   @stop_reading(edit tx, client)
   for reader in @readers_of(client) { @wake(edit tx, reader) }
   for id in @selections.keys_where((_, selection) => selection.owner == client) {
-    invariant @current == old @current
-    invariant every offer: Offer {
-      if (old @vault).has_whole(old @current, offer) { @vault.has_whole(@current, offer) }
-    }
-
     @selections.at_to_edit(id).owner = none
     @vault.drop_unfinished(id)
     @recheck_use(edit tx, id)

@@ -69,8 +69,6 @@ fn most_that_fit(sizes: [Size], room: Size) -> Size {
 
   var left = room
   for count, size in sizes {
-    invariant left == room - sizes[..count].sum()
-
     if size > left {
       prove every picks: List<Bool> {
         if fits(sizes, picks, room) { picks.count_of(true) <= count }

@@ -64,19 +64,12 @@ pub fn choose(announced: [Offer], candidates: [Source], whole: [Offer], room: Si
   best = packing.best_packing(bundles, sizes, room, held)
   var chosen = text_sets[best.bundle].map(source => source.offer)
   chosen.extend(singles[..best.singles])
+  smallest_first = chosen.sorted_by(offer => offer.size)
 
+  // This choice preserves at least the packing's worth, and no other that fits preserves more.
   spec texts = text_sets[best.bundle]
   spec worth = bundles[best.bundle].worth + best.singles
   prove every offer in singles { candidates.any(source => source.offer == offer) }
-  prove every offer in chosen { candidates.any(source => source.offer == offer) }
-  prove bundles[best.bundle].size == texts.sum(source => source.offer.size)
-  prove sizes[..best.singles].sum() == singles[..best.singles].sum(offer => offer.size)
-  prove chosen.sum(offer => offer.size) <= room
-  prove every source in texts { candidates.has(source) and chosen.has(source.offer) }
-  prove every offer in singles[..best.singles] { chosen.has(offer) }
-  smallest_first = chosen.sorted_by(offer => offer.size)
-  prove every source in texts { candidates.has(source) and smallest_first.has(source.offer) }
-  prove every offer in singles[..best.singles] { smallest_first.has(offer) }
   prove worth <= preserved_count(announced, among(candidates, smallest_first)) by {
     packing_is_preserved(announced, candidates, texts, singles, best.singles, smallest_first)
   }
@@ -87,15 +80,9 @@ pub fn choose(announced: [Offer], candidates: [Source], whole: [Offer], room: Si
     }
   } by {
     spec other_texts = among(texts_of(candidates), other)
-    spec picks = singles.map(offer => other.has(offer))
     choice_is_a_packing(announced, candidates, singles, other)
-    prove text_sets.has(other_texts)
     spec index = text_sets.find(other_texts) else 0
     prove text_sets[index] == other_texts
-    prove bundles[index].size == other_texts.sum(source => source.offer.size)
-    prove bundles[index].worth == texts_preserved(before, other_texts)
-    prove packing.fits(sizes, picks, room - bundles[index].size)
-    prove bundles[index].worth + picks.count_of(true) <= worth
   }
 
   smallest_first
@@ -146,16 +133,7 @@ fn subsets(sources: [Source]) -> List<List<Source>> {
   claim every offers: List<Offer> { result.has(among(sources, offers)) }
 
   var sets: List<List<Source>> = [[]]
-  for at, source in sources {
-    invariant sets.size > 0 and sets[0] == []
-    invariant every set in sets {
-      every each in set { sources.has(each) }
-    }
-
-    invariant every offers: List<Offer> { sets.has(among(sources[..at], offers)) }
-
-    sets += sets.map(set => set + [source])
-  }
+  for source in sources { sets += sets.map(set => set + [source]) }
 
   sets
 }

@@ -22,10 +22,6 @@ proof fn more_preserves_more(before: [Source], fewer: [Source], more: [Source]) 
 
   prove every format in TextFormat.all {
     if preserves(format.media_type, before, fewer) { preserves(format.media_type, before, more) }
-  } by {
-    prove every source in fewer {
-      is_text(source.offer) or quality(source, format.media_type) == 0
-    }
   }
 }
 
@@ -40,10 +36,6 @@ proof fn only_texts_matter(announced: [Offer], after: [Source]) {
   prove every source in all { not is_text(source.offer) or texts.has(source) }
   prove every format in TextFormat.all {
     preserves(format.media_type, texts, after) == preserves(format.media_type, all, after)
-  } by {
-    prove every source in all {
-      is_text(source.offer) or quality(source, format.media_type) == 0
-    }
   }
 }
 
@@ -84,7 +76,6 @@ proof fn choice_is_a_packing(
 
   singles_add_up(candidates, singles, choice)
   picks_add_up(singles, choice)
-  prove picks.count_of(true) == singles.count(offer => choice.has(offer))
   only_texts_matter(announced, among(candidates, choice))
   more_preserves_more(announced_texts(announced), among(candidates, choice), texts)
 }
@@ -106,7 +97,6 @@ proof fn packing_is_preserved(
 
   singles_add_up(candidates, singles, choice)
   prove singles[..count].count(offer => choice.has(offer)) == count
-  prove count <= singles.count(offer => choice.has(offer))
   only_texts_matter(announced, among(candidates, choice))
   more_preserves_more(announced_texts(announced), texts, among(candidates, choice))
 }
