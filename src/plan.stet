@@ -69,7 +69,6 @@ pub fn choose(announced: [Offer], candidates: [Source], whole: [Offer], room: Si
   // This choice preserves at least the packing's worth, and no other that fits preserves more.
   spec texts = text_sets[best.bundle]
   spec worth = bundles[best.bundle].worth + best.singles
-  prove every offer in singles { candidates.any(source => source.offer == offer) }
   prove worth <= preserved_count(announced, among(candidates, smallest_first)) by {
     packing_is_preserved(announced, candidates, texts, singles, best.singles, smallest_first)
   }
@@ -80,9 +79,13 @@ pub fn choose(announced: [Offer], candidates: [Source], whole: [Offer], room: Si
     }
   } by {
     spec other_texts = among(texts_of(candidates), other)
+    spec picks = singles.map(offer => other.has(offer))
     choice_is_a_packing(announced, candidates, singles, other)
     spec index = text_sets.find(other_texts) else 0
     prove text_sets[index] == other_texts
+
+    // So best_packing has weighed it. Without this step, the search can take a minute.
+    prove packing.fits(sizes, picks, room - bundles[index].size)
   }
 
   smallest_first
@@ -103,6 +106,7 @@ fn bundle_of(sources: [Source], before: [Source], whole: [Offer]) -> Bundle {
 // The formats that aren't text, smallest first.
 fn singles_of(candidates: [Source]) -> List<Offer> {
   claim are_singles_of(result, candidates)
+  claim every offer in result { candidates.any(source => source.offer == offer) }
   claim result.map(offer => offer.size).is_sorted()
 
   candidates
