@@ -152,6 +152,8 @@ fn Clipboard.take_released(edit self, owner: ClientId) -> List<SelectionId> {
 
 // The formats in which the current selection can be pasted.
 pub fn Clipboard.formats(self) -> List<Route> {
+  claim if @selections.get(@current) is some(selection) { result == selection.formats(@vault) }
+
   selection = @selections.get(@current) else return []
   selection.formats(@vault)
 }

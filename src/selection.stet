@@ -52,5 +52,19 @@ pub fn Selection.route_for(self, vault: Vault, name: Name) -> Route? {
     }
   }
 
+  // The label is that of its source, and is only lossy if no available source is lossless.
+  claim if result is some(route) {
+    @sources.any(
+      source => source.offer == route.source and source.label_for(name) == route.fidelity
+    )
+  }
+
+  claim every source in @sources {
+    if source.label_for(name) is some(:lossless)
+        and (@owner is not none or vault.has_whole(@id, source.offer)) {
+      result is some(route) and route.fidelity is not :lossy
+    }
+  }
+
   routes.best_route(@available(vault), name)
 }
