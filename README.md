@@ -80,18 +80,45 @@ result differs from the owner's own version of that format, then all that's deri
 as lossy. The server then chooses again, as it does if the owner fails to hand a format over.
 
 ## What's proved and what's tested
-Proved:
-- When a format's owner is there or its original has been saved, the original is chosen. A lossy
-  conversion is chosen only if there's no lossless one.
-- Once the owner has left, each format on offer comes from a saved copy that was given bytes with
-  the announced size and crc. That a paste gets those same bytes back is only tested.
-- The saved copies' bytes never add up to more than `--memory`.
-- Given what each set of text formats preserves, the choice of what to save fits, and no other that
-  fits preserves more. Working out what each set preserves, and turning the choice back into
-  formats, are only tested, against a model that tries every set.
+Each proof is about one step of the server. The code that runs those steps in order for a connection
+(src/session.stet), and that reads and writes messages, is only tested. Contents are compared by
+size and CRC-32, so two that share both can't be told apart.
+
+Proved, of what's on offer:
+- FORMATS lists every format that can be had from an original that's saved or whose owner is there.
+  A paste begins exactly if its format is listed, and has the label that's listed.
+- Labels follow the table of conversions. When a format's owner is there or its original has been
+  saved, the original is chosen, and a lossy conversion is chosen only if there's no lossless one.
+  Finding out that a text's conversions have to count as lossy is only tested.
+- Once the owner has left, each format on offer comes from a saved copy whose pieces, with no gap or
+  overlap, make up bytes of the announced size and crc.
+
+Proved, of a paste:
+- It starts on the current selection, and nothing that another client does moves it to another
+  selection or source.
+- While its source has a whole copy, it's given the bytes of that copy that come next. Otherwise
+  it's given only a piece that was delivered to it. Matching a piece to its FETCH is only tested.
+- A paste of an original sends just the bytes that it's given, in order. The bytes that a conversion
+  makes are only tested.
+- END has the size and crc of all the paste's DATA.
+
+Proved, of a rescue:
+- The saved copies' bytes never add up to more than the memory limit.
+- Each time that the server chooses what to save, its choice fits, and no other choice from the same
+  formats that fits would preserve more, going by what it knows of their conversions. Keeping track of
+  that, and of which formats have failed, is only tested.
+- SAVED only names whole copies. A rescue drops no whole copy unless there's no room for the format
+  that it's starting, and a client's leaving drops none of the current selection's.
 
 Checked on every paste: END is sent only if what was read has the size and crc that were announced
-for the selection that the paste began with.
+for the selection that the paste began with. If the paste is labeled `lossless`, the converter also
+mustn't have met malformed text.
 
-The rest is only tested. That includes the conversions and their labels, the protocol, that nothing
-is fetched until it's needed, and that pastes finish while others copy, quit and crash.
+Tested on generated cases, against a model that tries every set:
+- A whole rescue ends with the best set, however often failures and unfaithful texts make the server
+  choose again, and all that's then on offer can be pasted.
+- A whole copy gives way only as NOTES.md says, at whichever FETCH its owner disconnects.
+
+The rest is only tested too. That includes the protocol and its timeouts, that nothing is fetched
+until it's needed, that a waiting client is woken, and that pastes finish while others copy, quit
+and crash. The limit of 1,024 clients isn't tested.
