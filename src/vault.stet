@@ -47,6 +47,8 @@ fn SavedCopy.append(edit self, piece: Piece) {
 }
 
 fn SavedCopy.seal(edit self) -> Bool {
+  claim result == @tally.matches(@offer)
+
   @is_sealed = @tally.matches(@offer)
   @is_sealed
 }
@@ -103,6 +105,8 @@ pub fn Vault.append(edit self, selection: SelectionId, offer: Offer, piece: Piec
 
 // Makes a copy readable, and returns true, if it's there and is all that was announced.
 pub fn Vault.seal(edit self, selection: SelectionId, offer: Offer) -> Bool {
+  claim if result { @has_whole(selection, offer) }
+
   index = @copies.find_where(each => each.is_of(selection, offer)) else return false
   @copies[index].seal()
 }
