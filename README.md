@@ -105,8 +105,8 @@ Proved, of a paste:
 Proved, of a rescue:
 - The saved copies' bytes never add up to more than the memory limit.
 - Each time that the server chooses what to save, its choice fits, and no other choice from the same
-  formats that fits would preserve more, going by what it knows of their conversions. Keeping track of
-  that, and of which formats have failed, is only tested.
+  formats that fits would preserve more, going by what it knows of their conversions. Keeping track
+  of that, and of which formats have failed, is only tested.
 - SAVED only names whole copies. A rescue drops no whole copy unless there's no room for the format
   that it's starting, and a client's leaving drops none of the current selection's.
 
