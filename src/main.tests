@@ -355,6 +355,17 @@ test "a format whose piece is 30 seconds late gives its room to another" with sc
   })
 }
 
+test "a rescue doesn't wait in line behind pastes" with scenarios {
+  with_server(() => {
+    announce("app", [("a", "abc"), ("big", "0123456789a")])
+    for i in 1..=10 { _ = send("viewer-{i}", "PASTE big\n") }
+
+    expect receive("app").lines().size == 8
+    expect send("app", "QUIT\n") == "FETCH 11 1 a 0 3\n"
+    expect send("app", piece(11, "abc")) == "SAVED a\n"
+  })
+}
+
 test "Latin-1 stands in for UTF-8 only if it gives the same text" with scenarios {
   with_server(() => {
     (text, saved) = each(("cost 5?", latin1), ("cost 5€", utf8))
