@@ -291,3 +291,75 @@ test "a copy that a new plan leaves out stays while there's room, and may be wan
   ]
   expect check_cuts(formats, 4) == ["", utf8, "{utf8} {utf16}"]
 }
+
+// ## An owner that others keep busy
+
+// What other clients do between two of the owner's answers.
+type CrowdSize = Int where 0 <= it <= 20
+data Burst { pastes: CrowdSize }
+
+// An owner that answers its fetches in order, and takes a tenth of the time limit over each.
+type BusyOwner {
+  session: Session,
+  formats: List<Format>,
+  fetches: Deque<Fetch> = Deque(),
+  viewers: List<Session> = [],
+  saved: List<Offer>? = none,
+}
+
+fn BusyOwner.hear(edit self, messages: [Message]) {
+  for message in messages {
+    if message is :notice(:fetch(fetch)) { @fetches.push_back(fetch) }
+    if message is :saved(offers) { @saved = copy offers }
+  }
+}
+
+fn BusyOwner.add_viewers(edit self, burst: Burst) {
+  for _ in 0..burst.pastes {
+    var viewer = Session.new()
+    _ = viewer.ask(:paste("big"))
+    @hear(@session.catch_up())
+    @viewers.push(viewer)
+  }
+}
+
+fn BusyOwner.answer_next(edit self) {
+  fetch = @fetches.pop_front() else return
+  _ = tasks.sleep(fetch_timeout / 10)
+  @catch_up()
+  format = @formats.first_where(each => each.name == fetch.name) else panic("not announced")
+  body = copy format.contents[fetch.offset..][..fetch.size]
+  @hear(@session.ask(:piece(fetch.ticket, body.size, crc.crc32(0, body)), body))
+  @catch_up()
+}
+
+fn BusyOwner.catch_up(edit self) {
+  for edit viewer in @viewers { _ = viewer.catch_up() }
+
+  @hear(@session.catch_up())
+}
+
+test "whatever others paste, an owner that keeps answering has its best set saved" (
+  before: [Burst; 3],
+  during: [Burst; 3],
+) {
+  formats = [Format.new("a", 1, :plain), Format.new("b", 5, :plain), Format.new("big", 9, :plain)]
+  with Shared = clipboard.new(4, 8) {
+    var owner = BusyOwner { session: Session.new(), formats }
+    _ = owner.session.ask(:announce(formats.map(format => format.offer())))
+    for burst in before {
+      owner.add_viewers(burst)
+      owner.answer_next()
+    }
+
+    owner.hear(owner.session.ask(:quit))
+    for burst in during {
+      owner.add_viewers(burst)
+      owner.answer_next()
+    }
+
+    while owner.saved is none and not owner.fetches.is_empty() { owner.answer_next() }
+
+    expect owner.saved == formats[..2].map(format => format.offer())
+  }
+}
