@@ -25,7 +25,13 @@ type Stage =
   | answered(Answer)
 
 // A client's place in the format that it's reading. It stays with one selection to the end.
-data Reader { selection: SelectionId, offer: Offer, offset: Size = 0, stage: Stage = :not_asked }
+data Reader {
+  selection: SelectionId,
+  offer: Offer,
+  is_rescue: Bool = false,
+  offset: Size = 0,
+  stage: Stage = :not_asked,
+}
 
 // A reader either gets its piece, or waits up to so long for news of it.
 pub type Progress = ready(Piece) | wait(Duration)
@@ -260,20 +266,27 @@ fn Clipboard.readers_of(self, owner: ClientId) -> List<ClientId> {
   @readers.keys_where((_, reader) => @selections.at(reader.selection).owner == owner)
 }
 
-// Returns the fetches whose turn has come, oldest first.
+// Returns the fetches to send now, oldest first. A rescue's never waits for a turn, since what it
+// doesn't get in time is lost for good.
 fn Clipboard.take_fetches(edit self, owner: ClientId) -> List<Fetch> {
-  var queue = List<(Ticket, ClientId, MonotonicTime)>(), open_fetches = 0
+  var queue = List<(Ticket, ClientId, MonotonicTime)>(), free_turns = max_open_fetches
   for client in @readers_of(owner) {
-    match @readers.at(client).stage {
+    reader = @readers.at(client)
+    match reader.stage {
       :queued(ticket, deadline) => queue.push((ticket, client, deadline))
-      :sent(_, _) => open_fetches += 1
+      :sent(_, _) => if not reader.is_rescue { free_turns -= 1 }
       :not_asked | :answered(_) => {}
     }
   }
 
   queue.sort_by(((ticket, _, _)) => ticket)
   var fetches = List<Fetch>()
-  for (ticket, client, deadline) in queue.first_items(max_open_fetches - open_fetches) {
+  for (ticket, client, deadline) in queue {
+    if not @readers.at(client).is_rescue {
+      if free_turns == 0 { continue }
+      free_turns -= 1
+    }
+
     edit reader = @readers.at_to_edit(client)
     reader.stage = :sent(ticket, deadline)
     fetches.push(Fetch {

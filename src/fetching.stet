@@ -6,7 +6,7 @@ pub const max_piece_size = 1 << 20
 // How long a reader waits for one piece.
 pub const fetch_timeout: Duration = 30s
 
-// How many unanswered fetches an owner is sent. The rest wait their turn.
+// How many unanswered fetches an owner is sent for pastes. The rest wait their turn.
 pub const max_open_fetches = 8
 
 pub type PieceSize = Int where 1 <= it <= max_piece_size

@@ -33,7 +33,7 @@ pub fn Clipboard.continue_rescue(edit self, owner: ClientId) -> RescueStep {
   // They go in the opposite order to that in which a plan takes them.
   spare = whole.filter(offer => not chosen.has(offer)).sorted_by(offer => offer.size).reversed()
   @vault.start(@current, next, spare)
-  @readers.put(owner, Reader { selection: @current, offer: next })
+  @readers.put(owner, Reader { selection: @current, offer: next, is_rescue: true })
   :save(next, announced)
 }
 
