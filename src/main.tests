@@ -248,6 +248,18 @@ test "an owner is asked for eight pieces at a time, in the order they were wante
   })
 }
 
+test "canceled pastes don't pile up fetches for their owner" with scenarios {
+  with_server(() => {
+    announce("app", [("a", "abc")])
+    for _ in 0..10 {
+      _ = send("viewer", "PASTE a\n")
+      _ = send("viewer", "CANCEL\n")
+    }
+
+    expect receive("app").lines().size == 8
+  })
+}
+
 test "a shutdown tells a paste that it's over" with scenarios {
   with_server(() => {
     paste_first_piece()
