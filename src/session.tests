@@ -294,9 +294,11 @@ test "a copy that a new plan leaves out stays while there's room, and may be wan
 
 // ## An owner that others keep busy
 
-// What other clients do between two of the owner's answers.
 type CrowdSize = Int where 0 <= it <= 20
-data Burst { pastes: CrowdSize }
+type Habit = waits | cancels | disconnects
+
+// The pastes that other clients begin between two of the owner's answers.
+data Burst { pastes: CrowdSize, habit: Habit }
 
 // An owner that answers its fetches in order, and takes a tenth of the time limit over each.
 type BusyOwner {
@@ -312,6 +314,9 @@ fn BusyOwner.hear(edit self, messages: [Message]) {
     if message is :notice(:fetch(fetch)) { @fetches.push_back(fetch) }
     if message is :saved(offers) { @saved = copy offers }
   }
+
+  // However their pastes have ended, it never has more than eight to answer beside the rescue's.
+  expect @fetches.count(fetch => fetch.name == "big") <= 8
 }
 
 fn BusyOwner.add_viewers(edit self, burst: Burst) {
@@ -319,7 +324,8 @@ fn BusyOwner.add_viewers(edit self, burst: Burst) {
     var viewer = Session.new()
     _ = viewer.ask(:paste("big"))
     @hear(@session.catch_up())
-    @viewers.push(viewer)
+    if burst.habit is :cancels { _ = viewer.ask(:cancel) }
+    if burst.habit is not :disconnects { @viewers.push(viewer) }
   }
 }
 
