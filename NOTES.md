@@ -38,7 +38,8 @@
 - A replaced selection's copy is kept while it's being pasted, unless a newer rescue needs its
   memory. Then that paste fails with `gone`.
 - An owner is sent up to 8 FETCHes at a time for pastes, oldest first, and a paste's 30 seconds
-  include its wait for a turn. A rescue's FETCH is sent at once, on top of those.
+  include its wait for a turn. A FETCH holds its turn until it's answered or 30 seconds old, even if
+  its paste has ended. A rescue's FETCH is sent at once, on top of those.
 - A paste isn't cached, so each one fetches from the owner afresh until the format has been saved.
 - A paste never switches to another format or source, even if its own fails.
 - `--memory` counts the saved bytes alone, and not bookkeeping or the pieces on their way to

@@ -4,13 +4,12 @@ part rescuing
 
 import shared_state { SharedState, Table, Tx, Visitor }
 import tasks
-import ./fetching {
-  Answer, Failure, Fetch, Notice, Piece, PieceSize, Ticket, fetch_timeout, max_open_fetches,
-}
+import ./fetching { Answer, Failure, Fetch, Notice, Piece, PieceSize, Ticket, fetch_timeout }
 import ./offers { ClientId, Name, Offer, SelectionId }
 import ./plan
 import ./routes { Route, Source }
 import ./selection { Selection }
+import ./turns { Turns }
 import ./vault { Vault }
 
 const news = tasks.Notify.new()
@@ -33,6 +32,8 @@ data Reader {
   stage: Stage = :not_asked,
 }
 
+data Client { has_news: Bool = false, turns: Turns = Turns.new() }
+
 // A reader either gets its piece, or waits up to so long for news of it.
 pub type Progress = ready(Piece) | wait(Duration)
 
@@ -44,7 +45,7 @@ pub type Clipboard {
   pub readonly current: SelectionId = 0,                // It's 0 until something is copied.
   selections: Table<SelectionId, Selection> = Table(),  // the current one, and any still being read
   readers: Table<ClientId, Reader> = Table(),
-  has_news: Table<ClientId, Bool> = Table(),  // for each client that's connected
+  clients: Table<ClientId, Client> = Table(),  // those that are connected
 }
   // Whatever anyone does, a reader stays with its selection and its source until it stops.
   claim every method except [start_paste, continue_rescue] {
@@ -61,7 +62,7 @@ fn Clipboard.visit_tables(edit self, edit visitor: Visitor) {
   @vault.visit_tables(edit visitor)
   @selections.visit(edit visitor)
   @readers.visit(edit visitor)
-  @has_news.visit(edit visitor)
+  @clients.visit(edit visitor)
 }
 
 pub fn new(piece_size: PieceSize, memory: Size) -> SharedState<Clipboard> {
@@ -72,7 +73,7 @@ pub fn new(piece_size: PieceSize, memory: Size) -> SharedState<Clipboard> {
 
 pub fn Clipboard.join(edit self) -> ClientId {
   @last_client += 1
-  @has_news.put(@last_client, false)
+  @clients.put(@last_client, Client {})
   @last_client
 }
 
@@ -91,24 +92,29 @@ pub fn Clipboard.leave(edit self, edit tx: Tx, client: ClientId) {
     @recheck_use(edit tx, id)
   }
 
-  @has_news.remove(client)
+  @clients.remove(client)
 }
 
 // What a client's task waits on, until `has_news_for` is true.
 pub fn news_for(client: ClientId) -> tasks.Notify { news.derive(client) }
 
-pub fn Clipboard.has_news_for(self, client: ClientId) -> Bool { @has_news.at(client) }
+pub fn Clipboard.has_news_for(self, client: ClientId) -> Bool { @clients.at(client).has_news }
 
 // Returns what the client hasn't yet been told about its own selections, and marks its news as
 // seen.
-pub fn Clipboard.take_notices(edit self, client: ClientId) -> List<Notice> {
-  @has_news.put(client, false)
-  @take_fetches(client).map(fetch => Notice.fetch(fetch))
+pub fn Clipboard.take_notices(edit self, client: ClientId, now: MonotonicTime) -> List<Notice> {
+  @clients.at_to_edit(client).has_news = false
+  @take_fetches(client, now).map(fetch => Notice.fetch(fetch))
     + @take_released(client).map(id => Notice.release(id))
 }
 
+// How soon the client has to take its notices again, even if there's no news.
+pub fn Clipboard.notice_patience(self, client: ClientId, now: MonotonicTime) -> Duration {
+  @clients.at(client).turns.patience(now)
+}
+
 fn Clipboard.wake(edit self, edit tx: Tx, client: ClientId) {
-  @has_news.put(client, true)
+  @clients.at_to_edit(client).has_news = true
   tx.wake_all(news_for(client))
 }
 
@@ -220,9 +226,7 @@ pub fn Clipboard.next_piece(
   edit reader = @readers.at_to_edit(client)
   owner = @selections.at(reader.selection).owner
   if @vault.piece(reader.selection, reader.offer, reader.offset) is some(piece) {
-    frees_a_turn = reader.stage is :sent(_, _)
     reader.move_past(piece)
-    if frees_a_turn and owner is some(id) { @wake(edit tx, id) }
     return :ready(piece)
   }
 
@@ -268,25 +272,20 @@ fn Clipboard.readers_of(self, owner: ClientId) -> List<ClientId> {
 
 // Returns the fetches to send now, oldest first. A rescue's never waits for a turn, since what it
 // doesn't get in time is lost for good.
-fn Clipboard.take_fetches(edit self, owner: ClientId) -> List<Fetch> {
-  var queue = List<(Ticket, ClientId, MonotonicTime)>(), free_turns = max_open_fetches
+fn Clipboard.take_fetches(edit self, owner: ClientId, now: MonotonicTime) -> List<Fetch> {
+  var queue = List<(Ticket, ClientId, MonotonicTime)>()
   for client in @readers_of(owner) {
-    reader = @readers.at(client)
-    match reader.stage {
-      :queued(ticket, deadline) => queue.push((ticket, client, deadline))
-      :sent(_, _) => if not reader.is_rescue { free_turns -= 1 }
-      :not_asked | :answered(_) => {}
+    if @readers.at(client).stage is :queued(ticket, deadline) {
+      queue.push((ticket, client, deadline))
     }
   }
 
   queue.sort_by(((ticket, _, _)) => ticket)
+  edit turns = @clients.at_to_edit(owner).turns
+  turns.end_overdue(now)
   var fetches = List<Fetch>()
   for (ticket, client, deadline) in queue {
-    if not @readers.at(client).is_rescue {
-      if free_turns == 0 { continue }
-      free_turns -= 1
-    }
-
+    if not @readers.at(client).is_rescue and not turns.start(ticket, now) { continue }
     edit reader = @readers.at_to_edit(client)
     reader.stage = :sent(ticket, deadline)
     fetches.push(Fetch {
@@ -304,6 +303,7 @@ fn Clipboard.take_fetches(edit self, owner: ClientId) -> List<Fetch> {
 // Passes an owner's answer to its reader. It's dropped if the reader has stopped waiting, or if the
 // ticket was sent to someone else.
 pub fn Clipboard.deliver(edit self, edit tx: Tx, owner: ClientId, ticket: Ticket, answer: Answer) {
+  @clients.at_to_edit(owner).turns.end_answered(ticket)
   client = @readers_of(owner)
       .first_where(each => @readers.at(each).stage is :sent(sent, _) and sent == ticket)
     else return

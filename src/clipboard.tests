@@ -1,6 +1,7 @@
 // Three applications copy, paste, quit, crash and misbehave in any order, and all that they're told
 // is checked against NOTES.md's rules. A session only runs when the server would have woken it.
 import crc
+import ./fetching { max_open_fetches }
 import ./model { latin1, utf8 }
 import ./protocol { Command, Message }
 import ./session { Session }
@@ -362,19 +363,18 @@ fn Clipboard.add_waiting_paste(edit self, edit tx: Tx, name: Str) -> ClientId {
 }
 
 fn Clipboard.take_only_fetch(edit self, owner: ClientId) -> Fetch {
-  notices = @take_notices(owner)
+  notices = @take_notices(owner, Clock.monotonic())
   [:fetch(fetch)] = notices else panic("expected one fetch")
   fetch
 }
 
-// Its end would wake the owner too, but a paste whose client is slow to read may be far from that.
-test "a waiting paste that switches to the saved copy gives its turn to the next at once" {
+test "a waiting paste that switches to the saved copy holds its turn until that's answered" {
   var state = Clipboard { piece_size: 2, vault: Vault.new(2) }, tx = Tx.for_test()
   now = Clock.monotonic()
   owner = state.join()
   _ = state.announce(edit tx, owner, [offer_of("small", "ab"), offer_of("large", "abc")])
   viewers = List.filled_by(max_open_fetches - 1, _ => state.add_waiting_paste(edit tx, "small"))
-  expect state.take_notices(owner).size == viewers.size
+  expect state.take_notices(owner, now).size == viewers.size
 
   // The owner answers only the rescue's fetch.
   expect state.continue_rescue(owner) is :save(_, _)
@@ -390,7 +390,8 @@ test "a waiting paste that switches to the saved copy gives its turn to the next
   expect state.take_only_fetch(owner).name == "large" and not state.has_news_for(owner)
 
   expect state.next_piece(edit tx, viewers[0], now) is :ready(_)
-  expect state.has_news_for(owner)
+  expect state.take_notices(owner, now).is_empty()
+  state.deliver(edit tx, owner, 1, :failed(:refused))
   expect state.take_only_fetch(owner).name == "large"
 }
 

@@ -243,7 +243,10 @@ test "an owner is asked for eight pieces at a time, in the order they were wante
     expect receive("app") == List.filled_by(8, i => "FETCH {i + 1} 1 a 0 4\n").join("")
     expect send("app", piece(1, "abcd")) == "FETCH 9 1 a 0 4\n"
     _ = send("viewer-2", "CANCEL\n")
-    expect receive("app") == "FETCH 10 1 a 0 4\n"
+    expect receive("app") == ""
+    _ = send("stranger", "REFUSE 2\n")
+    expect receive("app") == ""
+    expect send("app", piece(2, "abcd")) == "FETCH 10 1 a 0 4\n"
     expect send("app", "REFUSE 3\n") == "FETCH 11 1 a 4 2\n"
   })
 }
@@ -257,6 +260,24 @@ test "canceled pastes don't pile up fetches for their owner" with scenarios {
     }
 
     expect receive("app").lines().size == 8
+  })
+}
+
+test "a fetch that's never answered gives up its turn after 30 seconds" with scenarios {
+  with_server(() => {
+    announce("app", [("a", "abc")])
+    for _ in 0..8 {
+      _ = send("viewer", "PASTE a\n")
+      _ = send("viewer", "CANCEL\n")
+    }
+
+    expect receive("app").lines().size == 8
+    wait(20s)
+    _ = send("viewer", "PASTE a\n")
+    wait(5s)
+    expect receive("app") == ""
+    wait(5s)
+    expect receive("app") == "FETCH 9 1 a 0 3\n"
   })
 }
 

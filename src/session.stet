@@ -69,15 +69,24 @@ fn Session.deliver(self, ticket: Ticket, answer: Answer) {
 }
 
 // Does up to a piece's worth of work. Returns how long the session may wait for news or a command
-// before it has to be advanced again.
+// before it has to be advanced again. Once it has left, it mustn't be advanced or given a command.
 pub fn Session.advance(edit self, edit out: List<Message>) -> Duration {
   client = @id()
-  for notice in shared_state.change(Shared, (clipboard, _) => clipboard.take_notices(client)) {
-    out.push(:notice(notice))
-  }
+  now = Clock.monotonic()
+  (notices, patience) = shared_state.change(
+    Shared,
+    (clipboard, _) => (clipboard.take_notices(client, now), clipboard.notice_patience(client, now)),
+  )
+  for notice in notices { out.push(:notice(notice)) }
 
+  min(patience, @advance_activity(edit out))
+}
+
+fn Session.advance_activity(edit self, edit out: List<Message>) -> Duration {
+  client = @id()
   match @activity {
-    :idle | :left => forever
+    :idle => forever
+    :left => panic("the session is over")
     :saving(_) => @advance_rescue(edit out)
     :lingering => {
       if shared_state.change(

@@ -57,7 +57,7 @@ fn Session.ask(edit self, command: Command, take body: List<u8> = []) -> List<Me
 
 fn Session.catch_up(edit self) -> List<Message> {
   var out = List<Message>()
-  while @advance(edit out) == 0s or @has_news() {}
+  while not @has_left() and (@advance(edit out) == 0s or @has_news()) {}
 
   out
 }
@@ -333,6 +333,7 @@ fn BusyOwner.answer_next(edit self) {
   fetch = @fetches.pop_front() else return
   _ = tasks.sleep(fetch_timeout / 10)
   @catch_up()
+  if @session.has_left() { return }
   format = @formats.first_where(each => each.name == fetch.name) else panic("not announced")
   body = copy format.contents[fetch.offset..][..fetch.size]
   @hear(@session.ask(:piece(fetch.ticket, body.size, crc.crc32(0, body)), body))
