@@ -42,6 +42,14 @@ test "older selections give up only as much room as is needed" {
   expect not vault.has(1, "aa") and vault.has(2, "bb") and vault.has(3, "cc") and vault.has(3, "d")
 }
 
+test "an older copy stays if a larger one that has to go makes enough room" {
+  var vault = Vault.new(6)
+  vault.save(1, "a")
+  vault.save(1, "bbbbb")
+  vault.save(2, "ccc")
+  expect vault.has(1, "a") and not vault.has(1, "bbbbb")
+}
+
 test "spare copies go before an older selection's, and only while room is needed" {
   var vault = Vault.new(6)
   vault.save(1, "aa")
