@@ -80,6 +80,15 @@ pub spec fn Vault.keeps_all_of(self, before: Vault) -> Bool {
 pub fn Vault.start(edit self, selection: SelectionId, offer: Offer, spare: [Offer] = []) {
   claim if offer.size <= (old self).room() { @keeps_all_of(old self) }
 
+  // The selection loses only spare copies, and another selection only ones that no longer fit.
+  claim every id: SelectionId {
+    every lost: Offer {
+      if (old self).has_whole(id, lost) and not @has_whole(id, lost) {
+        if id == selection { spare.has(lost) } else { lost.size > @room() }
+      }
+    }
+  }
+
   for unwanted in spare {
     invariant if offer.size <= (old self).room() { identical(@copies, old @copies) }
 
