@@ -36,7 +36,7 @@
 - Only the current selection is saved. A new COPY ends a rescue that's under way, and its owner gets
   an empty SAVED.
 - A replaced selection's copy is kept while it's being pasted, unless a newer rescue needs its
-  memory. Then that paste fails with `gone`.
+  memory. Such copies go largest first, and their pastes fail with `gone` if their owner has left.
 - An owner is sent up to 8 FETCHes at a time for pastes, oldest first, and a paste's 30 seconds
   include its wait for a turn. A FETCH holds its turn until it's answered or 30 seconds old, even if
   its paste has ended. A rescue's FETCH is sent at once, on top of those.

@@ -76,7 +76,7 @@ pub spec fn Vault.keeps_all_of(self, before: Vault) -> Bool {
 }
 
 // Starts a copy. Until there's room for it, it drops the selection's `spare` copies in that order,
-// and then the copies of other selections, oldest first.
+// and then the copies of other selections. Those go largest first, so that none goes needlessly.
 pub fn Vault.start(edit self, selection: SelectionId, offer: Offer, spare: [Offer] = []) {
   claim if offer.size <= (old self).room() { @keeps_all_of(old self) }
 
@@ -91,19 +91,44 @@ pub fn Vault.start(edit self, selection: SelectionId, offer: Offer, spare: [Offe
 
   for unwanted in spare {
     invariant if offer.size <= (old self).room() { identical(@copies, old @copies) }
+    invariant every id: SelectionId {
+      every lost: Offer {
+        if (old self).has_whole(id, lost) and not @has_whole(id, lost) {
+          id == selection and spare.has(lost)
+        }
+      }
+    }
 
     if offer.size > @room() { @copies.retain(each => not each.is_of(selection, unwanted)) }
   }
 
   while offer.size > @room() {
     invariant if offer.size <= (old self).room() { identical(@copies, old @copies) }
+    invariant every id: SelectionId {
+      every lost: Offer {
+        if (old self).has_whole(id, lost) and not @has_whole(id, lost) {
+          if id == selection {
+            spare.has(lost)
+          } else {
+            lost.size + offer.size > @room() and every each in @copies {
+              each.selection == selection or each.offer.size <= lost.size
+            }
+          }
+        }
+      }
+    }
 
-    oldest =
-      @copies.find_where(each => each.selection != selection) else panic("a plan fits the limit")
-    _ = @copies.remove(oldest)
+    _ = @copies.remove(@largest_of_others(selection))
   }
 
   @copies.push(SavedCopy { selection, offer })
+}
+
+// Of copies that are the same size, this finds the oldest.
+fn Vault.largest_of_others(self, selection: SelectionId) -> Size {
+  index = @copies.find_min_by(each => (each.selection == selection, -each.offer.size))
+  if index is some(found) and @copies[found].selection != selection { return found }
+  panic("a plan fits the limit")
 }
 
 // Adds the next piece to a copy that has been started.
