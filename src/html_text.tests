@@ -23,6 +23,17 @@ test "tags are dropped, and references and spaces are resolved" {
   expect text_of(source.char_list().map(char => "{char}")) == text
 }
 
+test "markup ends where a browser would end it" {
+  source = each(
+    "a<svg><title/></svg>b",
+    "a<a href=/x?q='c>b</a>",
+    "a<!-- c --!>b",
+    "a<?c d='>b",
+    "a<script>c('</scripts>'); d()</script>b",
+  )
+  expect text_of([source]) == "ab"
+}
+
 test "an endless name or reference isn't kept in memory" {
   var extractor = TextExtractor.new()
   _ = extractor.add(each("<", "&") + "a".repeat(1000))
