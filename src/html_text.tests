@@ -48,3 +48,64 @@ test "where the pieces are cut never changes the text" (picks: List<u8>) {
   parts = picks.map(pick => copy fragments[Int(pick) % fragments.size])
   expect text_of(parts) == text_of([parts.join("")])
 }
+
+// ## Documents that are built from their parts, so that their text is known
+
+// Each caller lists only choices that can't end what they're put in.
+fn filling(picks: [u8], choices: [Str]) -> Text {
+  picks.map(pick => choices[Int(pick) % choices.size]).join("")
+}
+
+type Value = absent | unquoted(List<u8>) | single_quoted(List<u8>) | double_quoted(List<u8>)
+data Attribute { has_odd_name: Bool, is_spaced: Bool, value: Value }
+
+fn Attribute.source(self) -> Text {
+  name = if @has_odd_name { " /='n" } else { " n" }
+  equals = if @is_spaced { " = " } else { "=" }
+  name + match @value {
+    :absent => ""
+    :unquoted(picks) => "{equals}v{filling(picks, ["v", "=", "'", "\"", "/", "<"])}"
+    :single_quoted(picks) => "{equals}'{filling(picks, ["v", "=", " ", "\"", "/", ">"])}'"
+    :double_quoted(picks) => "{equals}\"{filling(picks, ["v", "=", " ", "'", "/", ">"])}\""
+  }
+}
+
+type Hidden = script | style | title
+
+// None of these shows any text.
+type Markup =
+  | tag(is_end: Bool, List<Attribute>)
+  | comment(List<u8>, has_bang: Bool)
+  | declaration(opener: u8, List<u8>)
+  | hidden(Hidden, List<Attribute>, has_slash: Bool, List<u8>)
+  | icon(List<Markup>, Hidden, List<Attribute>)
+
+fn source_of(attributes: [Attribute]) -> Text { attributes.map(each => each.source()).join("") }
+
+// A slash closes an element only in SVG.
+fn Markup.source(self, is_in_svg: Bool = false) -> Text {
+  match self {
+    :tag(is_end, attributes) => "<{if is_end { "/" } else { "" }}a{source_of(attributes)}>"
+    :comment(picks, has_bang) => {
+      inside = filling(picks, ["c>", "c->", "c-!>", "-", "--!", "'", "<p "])
+      "<!--c{inside}--{if has_bang { "!" } else { "" }}>"
+    }
+    :declaration(opener, picks) =>
+      "<{filling([opener], ["?", "!c", "/3"])}{filling(picks, ["c", " ", "=", "'", "\"", "--"])}>"
+    :hidden(element, attributes, has_slash, picks) => {
+      name = element.name
+      slash = if has_slash and not is_in_svg { " /" } else { " " }
+      inside = filling(picks, ["c>", "<", "'", "</p>", "</{name}s>", "</{name}-", "</{name}<"])
+      "<{name}{source_of(attributes)}{slash}>{if is_in_svg { "c" } else { inside }}</{name}>"
+    }
+    :icon(children, empty, attributes) => {
+      inside = children.map(child => child.source(true)).join("")
+      "<svg>{inside}<svg/><{empty.name}{source_of(attributes)} /></svg>"
+    }
+  }
+}
+
+test "all the text between markup is kept, and none of the markup" (parts: List<Markup>) {
+  source = parts.map(part => "{part.source()}é").join("")
+  expect text_of([source]) == "é".repeat(parts.size)
+}
