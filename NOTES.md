@@ -48,5 +48,8 @@
 - A client that closes its sending side has disconnected, which ends its paste.
 - A client is disconnected if a message of its takes 30 seconds to arrive, or if it reads nothing
   for 60 seconds while the server writes to it.
+- Text from HTML leaves out scripts, styles and titles. Paragraphs, headings, list items and rows
+  start a line, and a tab separates cells that have text. It isn't a browser's parser: tags inside a
+  `<textarea>` are dropped, and a script ends at its first `</script>`.
 - A byte order mark is converted like any other character. A `lossy` conversion turns malformed text
   into U+FFFD, or `?` in Latin-1.

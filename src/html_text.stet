@@ -6,7 +6,7 @@ import html
 const max_word_size = 40
 
 // What an element does to the text in and around it.
-type Role = inline | block | cell | line_break | preformatted | hidden
+type Role = inline | block | cell | line_break | preformatted | hidden | svg
 
 table role_of(name: Str) -> Role {
   "p" or "div" or "li" or "tr" or "dt" or "dd" or "hr" => :block
@@ -17,6 +17,7 @@ table role_of(name: Str) -> Role {
   "br"                                         => :line_break
   "pre"                                        => :preformatted
   "script" or "style" or "title"               => :hidden
+  "svg"                                        => :svg
   else                                         => :inline
 }
 
@@ -32,10 +33,15 @@ type Place =
   | text
   | reference     // after "&"
   | tag_name      // after "<"
-  | tag           // after a tag's name
+  | tag           // in a tag, where an attribute may begin
+  | slash         // the same, just after a "/"
+  | attribute     // in or after an attribute's name
   | before_value  // after an attribute's "="
+  | unquoted
   | quoted(u8)
+  | declaration  // such as <!DOCTYPE html> or <?xml?>, in which quotes mean nothing
   | comment(dashes: Int)
+  | comment_bang           // after "--!" in a comment
   | hidden(matched: Size)  // in a script, say, with so much of its end tag seen
 
 pub type TextExtractor {
@@ -44,6 +50,7 @@ pub type TextExtractor {
   gap: Gap = :nothing,
   is_mid_line: Bool = false,
   is_preformatted: Bool = false,
+  svg_depth: Size = 0,
 }
 
 pub fn TextExtractor.new() -> TextExtractor { TextExtractor {} }
@@ -69,21 +76,32 @@ fn TextExtractor.read(edit self, byte: u8, edit out: List<u8>) {
     :text => @read_text(byte, edit out)
     :reference => @read_reference(byte, edit out)
     :tag_name => @read_tag_name(byte, edit out)
-    :tag => @read_tag(byte, edit out)
-    :before_value => {
-      if byte is '"' | '\'' {
-        @place = :quoted(byte)
-      } else if not byte.is_space() {
-        @read_tag(byte, edit out)
-      }
+    :tag | :slash => @read_tag(byte, edit out)
+    :attribute => match byte {
+      '=' => @place = :before_value
+      '/' | '>' => @read_tag(byte, edit out)
+      else => {}
     }
+    :before_value => match byte {
+      '"' | '\'' => @place = :quoted(byte)
+      '>' => @end_tag(edit out)
+      else => if not byte.is_space() { @place = :unquoted }
+    }
+    :unquoted => if byte.is_space() or byte == '>' { @read_tag(byte, edit out) }
     :quoted(quote) => if byte == quote { @place = :tag }
+    :declaration => if byte == '>' { @place = :text }
     :comment(dashes) => @place = match byte {
       '>' if dashes == 2 => :text
+      '!' if dashes == 2 => :comment_bang
       '-' => :comment(min(dashes + 1, 2))
       else => :comment(0)
     }
-    :hidden(matched) => @read_hidden(matched, byte)
+    :comment_bang => @place = match byte {
+      '>' => :text
+      '-' => :comment(1)
+      else => :comment(0)
+    }
+    :hidden(matched) => @read_hidden(matched, byte, edit out)
   }
 }
 
@@ -126,7 +144,9 @@ fn TextExtractor.read_tag_name(edit self, byte: u8, edit out: List<u8>) {
   if @word.is_empty() and not (byte.is_letter() or byte is '/' | '!' | '?') {
     @write('<', edit out)  // It's no tag, as in "a < b".
     @read_text(byte, edit out)
-  } else if byte.is_space() or byte == '>' or (byte == '/' and not @word.is_empty()) {
+  } else if starts_declaration(@word, byte) {
+    @place = if byte == '>' { :text } else { :declaration }
+  } else if ends_name(byte) and not @word.is_empty() {
     @read_tag(byte, edit out)
   } else if @word.size < max_word_size {
     @word.push(byte.lower_ascii())
@@ -134,12 +154,26 @@ fn TextExtractor.read_tag_name(edit self, byte: u8, edit out: List<u8>) {
   }
 }
 
-fn TextExtractor.read_tag(edit self, byte: u8, edit out: List<u8>) {
-  @place = if byte == '=' { :before_value } else { :tag }
-  if byte != '>' { return }
+// Whether "<", the word and this byte begin markup that's neither a tag nor a comment.
+fn starts_declaration(word: [u8], byte: u8) -> Bool {
+  if word == "/" { return not byte.is_letter() }
+  if word.starts_with("!") { byte != '-' } else { word.is_empty() and byte == '?' }
+}
 
-  @place = :text
+fn ends_name(byte: u8) -> Bool { byte.is_space() or byte is '/' | '>' }
+
+fn TextExtractor.read_tag(edit self, byte: u8, edit out: List<u8>) {
+  match byte {
+    '>' => @end_tag(edit out)
+    '/' => @place = :slash
+    else => @place = if byte.is_space() { :tag } else { :attribute }
+  }
+}
+
+fn TextExtractor.end_tag(edit self, edit out: List<u8>) {
   is_start = not @word.starts_with("/")
+  has_slash = @place is :slash  // as in <title/>, which closes an element only in SVG
+  @place = :text
   match role_of(@word.utf8_lossy().trim_prefix("/")) {
     :inline => {}
     :block => @widen_gap(:line)
@@ -152,22 +186,27 @@ fn TextExtractor.read_tag(edit self, byte: u8, edit out: List<u8>) {
       @widen_gap(:line)
       @is_preformatted = is_start
     }
-    :hidden => if is_start {
+    :hidden => if is_start and not (has_slash and @svg_depth > 0) {
       @word = concat(["</", @word])
       @place = :hidden(0)
+    }
+    :svg => if not is_start {
+      @svg_depth = max(@svg_depth - 1, 0)  // An end tag may be stray.
+    } else if not has_slash {
+      @svg_depth += 1
     }
   }
 }
 
 // Skips to the end tag, whose start is in `word`.
-fn TextExtractor.read_hidden(edit self, matched: Size, byte: u8) {
-  if byte.lower_ascii() != @word[matched] {
-    @place = :hidden(if byte == '<' { 1 } else { 0 })
-  } else if matched + 1 < @word.size {
+fn TextExtractor.read_hidden(edit self, matched: Size, byte: u8, edit out: List<u8>) {
+  if matched == @word.size and ends_name(byte) {
+    _ = @word.remove(0)
+    @read_tag(byte, edit out)
+  } else if @word.get(matched) == byte.lower_ascii() {
     @place = :hidden(matched + 1)
   } else {
-    _ = @word.remove(0)
-    @place = :tag_name
+    @place = :hidden(if byte == '<' { 1 } else { 0 })
   }
 }
 
