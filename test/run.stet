@@ -162,6 +162,42 @@ fn ask_for_too_much_memory(program: Str, port: net.Port) {
   if ending is not :exited(2) { panic("the server took more memory than it can hold") }
 }
 
+// ## A process with little memory
+
+// Returns none if the server refuses these settings.
+fn start_small(program: Str, port: net.Port, piece_size: Size, size: Size) -> exec.Child? {
+  command = exec.any_program(program, [
+    "--port",
+    "{port}",
+    "--piece-size",
+    "{piece_size}",
+    "--memory",
+    "{size}",
+  ])
+  limit = exec.EnvVar { name: "STET_MEMORY", value: "32M" }
+  :started(server) = exec.start(command, exec.Start { output: :pipe, settings: [limit] })
+    else panic("the server didn't start")
+  if Exec.stream(server, :output)?.next() is not none { return server }
+  if tasks.limit_waits(10s, () => Exec.wait(server)) is not :exited(2) {
+    panic("it didn't exit with 2")
+  }
+
+  none
+}
+
+// If the server starts, it has to be able to save all that it said it could.
+fn fill_if_started(program: Str, port: net.Port, blocks: [u8], piece_size: Size, size: Size) {
+  server = start_small(program, port, piece_size, size) else return
+  var owner = Client.new(port)
+  owner.announce(blocks, [Format { name: "full", size }])
+  owner.quit(blocks, "full")
+  stop(server)
+}
+
+fn stop(take server: exec.Child) {
+  if exec.stop(server, :term, 10s) is not :exited(0) { panic("the server didn't stop cleanly") }
+}
+
 fn main() {
   program = Env.get("PROGRAM") else panic("PROGRAM isn't set")
   port = settings.port("PORT") else panic("PORT isn't set")
@@ -177,6 +213,7 @@ fn main() {
   hand_over_the_most_formats(port, blocks)
   paste_in_a_crowd(port, blocks)
   close_the_sending_side(port, blocks)
+  stop(server)
 
-  if exec.stop(server, :term, 10s) is not :exited(0) { panic("the server didn't stop cleanly") }
+  fill_if_started(program, port, blocks, 65_537, 21 << 20)
 }
