@@ -185,13 +185,44 @@ fn start_small(program: Str, port: net.Port, piece_size: Size, size: Size) -> ex
   none
 }
 
-// If the server starts, it has to be able to save all that it said it could.
-fn fill_if_started(program: Str, port: net.Port, blocks: [u8], piece_size: Size, size: Size) {
-  server = start_small(program, port, piece_size, size) else return
-  var owner = Client.new(port)
-  owner.announce(blocks, [Format { name: "full", size }])
-  owner.quit(blocks, "full")
-  stop(server)
+// The largest --memory that the server starts with, to within 64 KiB.
+fn most_memory(program: Str, port: net.Port, piece_size: Size) -> Size {
+  var accepted = 0, refused = 32 << 20
+  while refused - accepted > 64 << 10 {
+    size = (accepted + refused) / 2
+    if start_small(program, port, piece_size, size) is some(server) {
+      stop(server)
+      accepted = size
+    } else {
+      refused = size
+    }
+  }
+
+  accepted
+}
+
+// Whatever its piece size, a server that starts can save all of its --memory. And it isn't so
+// cautious that it refuses what it could easily hold.
+fn fill_the_most_memory(program: Str, port: net.Port, blocks: [u8]) {
+  for (piece_size, least_mib) in [
+    (65_537, 16),
+    (128, 10),
+    (257, 11),
+    (1025, 15),
+    (262_144, 22),
+    (524_289, 16),
+  ] {
+    size = most_memory(program, port, piece_size)
+    if size < least_mib << 20 {
+      panic("only {size} bytes are allowed in pieces of {piece_size}")
+    }
+
+    server = start_small(program, port, piece_size, size) else panic("it started before")
+    var owner = Client.new(port)
+    owner.announce(blocks, [Format { name: "full", size }])
+    owner.quit(blocks, "full")
+    stop(server)
+  }
 }
 
 fn stop(take server: exec.Child) {
@@ -215,5 +246,5 @@ fn main() {
   close_the_sending_side(port, blocks)
   stop(server)
 
-  fill_if_started(program, port, blocks, 65_537, 21 << 20)
+  fill_the_most_memory(program, port, blocks)
 }
