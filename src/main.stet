@@ -7,6 +7,7 @@ import server/listener
 import ./clipboard { Shared }
 import ./fetching { PieceSize }
 import ./talk
+import ./vault
 
 // Serves a clipboard to the programs on this machine.
 data Options is cli.Cli {
@@ -18,8 +19,9 @@ data Options is cli.Cli {
 // The exit code is 2 for a bad option, and 1 for any other failure.
 fn main() {
   options = cli.read<Options>("clipboard")
-  if not config.has_memory_for_growth(options.memory) {
-    fail config.exit_error(2, "--memory is more than this process can hold")
+  needed = vault.footprint(options.memory, options.piece_size)
+  if not (needed is some(bytes) and config.has_memory_for_growth(bytes)) {
+    fail config.exit_error(2, "--memory is more than this process can hold at this --piece-size")
   }
 
   with Shared = clipboard.new(options.piece_size, options.memory) {

@@ -1,7 +1,7 @@
 // Holds the formats that have been saved, or are being saved, within a limit on their size.
 import crc
 import shared_state { Table, Visitor }
-import ./fetching { Piece }
+import ./fetching { Piece, PieceSize }
 import ./offers { Offer, SelectionId }
 import ./tally { Tally }
 
@@ -57,6 +57,15 @@ pub type Vault { pub readonly limit: Size, copies: List<SavedCopy> = [] }
   // Neither what's set aside nor what's held is ever over the limit.
   claim @copies.sum(each => each.offer.size) <= @limit
   claim @copies.sum(each => each.tally.size) <= @limit
+
+// The most of the process's memory that a full vault takes, or none if that's too large to count.
+// By measurement, a piece's bookkeeping is about 100 bytes, and the allocator rounds its size up by
+// as much as a third unless it's a power of two. test/run.stet checks that this is enough.
+pub fn footprint(limit: Size, piece_size: PieceSize) -> Size? {
+  is_power_of_two = (piece_size & (piece_size - 1)) == 0
+  rounding = if is_power_of_two { 0 } else { piece_size / 3 }
+  Size.of(try limit.ceil_div(piece_size).checked_mul(piece_size + rounding + 128))
+}
 
 pub fn Vault.new(limit: Size) -> Vault { Vault { limit } }
 

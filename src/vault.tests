@@ -76,3 +76,7 @@ test "an unfinished copy's room is given back, and a sealed one is kept" {
   vault.drop_unfinished(1)
   expect vault.room() == 4 and vault.has(1, "aa")
 }
+
+test "the largest limit's footprint doesn't overflow" {
+  expect footprint(1 << 56, each(1, 3, 1 << 20)) is none
+}
