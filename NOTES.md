@@ -43,8 +43,8 @@
 - A paste isn't cached, so each one fetches from the owner afresh until the format has been saved.
 - A paste never switches to another format or source, even if its own fails.
 - `--memory` counts the saved bytes alone, and not bookkeeping or the pieces on their way to
-  clients. The server won't start if the process can't hold that much with its bookkeeping, which
-  takes more if `--piece-size` is small or isn't a power of two.
+  clients. The server won't start if the process can't hold that much with its bookkeeping. That
+  adds at least a third, unless `--piece-size` is a power of two from 64 KiB up.
 - Nothing is written to disk, so the clipboard is empty after a restart.
 - A client that closes its sending side has disconnected, which ends its paste.
 - A client is disconnected if a message of its takes 30 seconds to arrive, or if it reads nothing

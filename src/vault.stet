@@ -2,7 +2,7 @@
 import crc
 import shared_state { Table, Visitor }
 import ./fetching { Piece, PieceSize }
-import ./offers { Offer, SelectionId }
+import ./offers { Offer, SelectionId, max_formats }
 import ./tally { Tally }
 
 // One format of one selection. All of its size is set aside before its first piece arrives.
@@ -59,12 +59,15 @@ pub type Vault { pub readonly limit: Size, copies: List<SavedCopy> = [] }
   claim @copies.sum(each => each.tally.size) <= @limit
 
 // The most of the process's memory that a full vault takes, or none if that's too large to count.
-// By measurement, a piece's bookkeeping is about 100 bytes, and the allocator rounds its size up by
-// as much as a third unless it's a power of two. test/run.stet checks that this is enough.
+// By measurement, a piece's bookkeeping is about 100 bytes, and the allocator adds up to a third to
+// its size unless that's a large power of two. test/run.stet checks that this is enough.
 pub fn footprint(limit: Size, piece_size: PieceSize) -> Size? {
-  is_power_of_two = (piece_size & (piece_size - 1)) == 0
-  rounding = if is_power_of_two { 0 } else { piece_size / 3 }
-  Size.of(try limit.ceil_div(piece_size).checked_mul(piece_size + rounding + 128))
+  is_exact = piece_size >= 64 << 10 and (piece_size & (piece_size - 1)) == 0
+
+  // Each format's last piece may be of any size.
+  inexact = if is_exact { min(limit, max_formats * piece_size) } else { limit }
+  bookkeeping = try Size.of(i128(limit.ceil_div(piece_size)) * 128)
+  Size.of(limit + inexact / 3 + bookkeeping)
 }
 
 pub fn Vault.new(limit: Size) -> Vault { Vault { limit } }

@@ -201,28 +201,31 @@ fn most_memory(program: Str, port: net.Port, piece_size: Size) -> Size {
   accepted
 }
 
-// Whatever its piece size, a server that starts can save all of its --memory. And it isn't so
-// cautious that it refuses what it could easily hold.
-fn fill_the_most_memory(program: Str, port: net.Port, blocks: [u8]) {
-  for (piece_size, least_mib) in [
-    (65_537, 16),
-    (128, 10),
-    (257, 11),
-    (1025, 15),
-    (262_144, 22),
-    (524_289, 16),
-  ] {
-    size = most_memory(program, port, piece_size)
-    if size < least_mib << 20 {
-      panic("only {size} bytes are allowed in pieces of {piece_size}")
-    }
+// The server has to accept at least `least_mib`, so that refusing everything wouldn't pass.
+data Fill { piece_size: Size, formats: Size = 1, least_mib: Size = 16 }
 
-    server = start_small(program, port, piece_size, size) else panic("it started before")
-    var owner = Client.new(port)
-    owner.announce(blocks, [Format { name: "full", size }])
-    owner.quit(blocks, "full")
-    stop(server)
-  }
+const fills: List<Fill> = [
+  Fill { piece_size: 128, least_mib: 9 },
+  Fill { piece_size: 257, least_mib: 11 },
+  Fill { piece_size: 1025, least_mib: 15 },
+  Fill { piece_size: 8192, formats: 128 },
+  Fill { piece_size: 65_536, least_mib: 19 },
+  Fill { piece_size: 65_537 },
+  Fill { piece_size: 262_144 },
+  Fill { piece_size: 524_289 },
+  Fill { piece_size: 1 << 20, formats: 128 },
+]
+
+// Whatever its piece size, a server that starts can save all of its --memory.
+fn fill_the_most_memory(program: Str, port: net.Port, blocks: [u8], fill: Fill) {
+  size = most_memory(program, port, fill.piece_size)
+  if size < fill.least_mib << 20 { panic("only {size} bytes are allowed for {fill}") }
+  server = start_small(program, port, fill.piece_size, size) else panic("it started before")
+  formats = List.filled_by(fill.formats, i => Format { name: "{i}", size: size / fill.formats })
+  var owner = Client.new(port)
+  owner.announce(blocks, formats)
+  owner.quit(blocks, formats.map(format => format.name).join(" "))
+  stop(server)
 }
 
 fn stop(take server: exec.Child) {
@@ -246,5 +249,5 @@ fn main() {
   close_the_sending_side(port, blocks)
   stop(server)
 
-  fill_the_most_memory(program, port, blocks)
+  for fill in fills { fill_the_most_memory(program, port, blocks, fill) }
 }
