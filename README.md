@@ -85,13 +85,14 @@ Each proof is about one step of the server. The code that runs those steps in or
 size and CRC-32, so two that share both can't be told apart.
 
 Proved, of what's on offer:
+- A COPY makes just what was announced the current selection, and nothing else changes which one is.
 - FORMATS lists every format that can be had from an original that's saved or whose owner is there.
   A paste begins exactly if its format is listed, and has the label that's listed.
 - Labels follow the table of conversions. When a format's owner is there or its original has been
   saved, the original is chosen, and a lossy conversion is chosen only if there's no lossless one.
   Finding out that a text's conversions have to count as lossy is only tested.
 - Once the owner has left, each format on offer comes from a saved copy whose pieces, with no gap or
-  overlap, make up bytes of the announced size and crc.
+  overlap, make up bytes of the announced size and crc. Noticing that it has left is only tested.
 
 Proved, of a paste:
 - It starts on the current selection, and nothing that another client does moves it to another
@@ -107,8 +108,10 @@ Proved, of a rescue:
 - Each time that the server chooses what to save, its choice fits, and no other choice from the same
   formats that fits would preserve more, going by what it knows of their conversions. Keeping track
   of that, and of which formats have failed, is only tested.
-- SAVED only names whole copies. A rescue drops no whole copy unless there's no room for the format
-  that it's starting, and a client's leaving drops none of the current selection's.
+- SAVED only names whole copies. The current selection keeps its whole copies until it's replaced,
+  unless there's no room for the format that its rescue is starting.
+- In making that room, a replaced selection's copy is only dropped if it wouldn't then fit. Keeping
+  it until then, for as long as it's being pasted, is only tested.
 
 Checked on every paste: END is sent only if what was read has the size and crc that were announced
 for the selection that the paste began with. If the paste is labeled `lossless`, the converter also

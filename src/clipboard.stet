@@ -47,6 +47,17 @@ pub type Clipboard {
   readers: Table<ClientId, Reader> = Table(),
   clients: Table<ClientId, Client> = Table(),  // those that are connected
 }
+  // A selection looks in the vault under its own number.
+  claim every id: SelectionId {
+    if @selections.get(id) is some(selection) { selection.id == id }
+  }
+  // The current selection only loses a whole copy by being replaced, or to a rescue that needs
+  // room.
+  claim every method except [announce, continue_rescue] {
+    @current == old @current and every offer: Offer {
+      if (old @vault).has_whole(@current, offer) { @vault.has_whole(@current, offer) }
+    }
+  }
   // Whatever anyone does, a reader stays with its selection and its source until it stops.
   claim every method except [start_paste, continue_rescue] {
     every client: ClientId {
@@ -79,11 +90,6 @@ pub fn Clipboard.join(edit self) -> ClientId {
 
 // This does nothing if the client has already left.
 pub fn Clipboard.leave(edit self, edit tx: Tx, client: ClientId) {
-  // The current selection keeps its whole copies.
-  claim every offer: Offer {
-    if (old @vault).has_whole(old @current, offer) { @vault.has_whole(@current, offer) }
-  }
-
   @stop_reading(edit tx, client)
   for reader in @readers_of(client) { @wake(edit tx, reader) }
   for id in @selections.keys_where((_, selection) => selection.owner == client) {
@@ -122,6 +128,10 @@ fn Clipboard.wake(edit self, edit tx: Tx, client: ClientId) {
 
 // Makes a new selection the current one.
 pub fn Clipboard.announce(edit self, edit tx: Tx, owner: ClientId, offers: [Offer]) -> SelectionId {
+  claim result == @current and @current == old @current + 1
+  claim @selections.get(@current)
+    == Selection { id: @current, owner, sources: offers.map(offer => Source { offer }) }
+
   previous = @current
   @current += 1
   @selections.put(@current, Selection {

@@ -7,6 +7,7 @@ pub type RescueStep = save(Offer, announced: List<Offer>) | done(saved: List<Off
 // Starts on the next format. It plans afresh each time, since the last one may have failed or
 // turned out unfaithful. Neither is ever undone, so the plans come to an end.
 pub fn Clipboard.continue_rescue(edit self, owner: ClientId) -> RescueStep {
+  claim @current == old @current
   claim every other: ClientId {
     other == owner or @readers.get(other) == (old @readers).get(other)
   }
