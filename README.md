@@ -96,9 +96,10 @@ Proved, of what's on offer:
 
 Proved, of a paste:
 - It starts on the current selection, and nothing that another client does moves it to another
-  selection or source.
+  selection, source or place in that source.
 - While its source has a whole copy, it's given the bytes of that copy that come next. Otherwise
-  it's given only a piece that was delivered to it. Matching a piece to its FETCH is only tested.
+  it's given only a piece that came with the ticket that it was waiting on, and has the right size.
+  That the FETCH named the right bytes, and that only its owner can answer it, are only tested.
 - A paste of an original sends just the bytes that it's given, in order. The bytes that a conversion
   makes are only tested.
 - END has the size and crc of all the paste's DATA.

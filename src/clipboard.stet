@@ -68,6 +68,14 @@ pub type Clipboard {
       }
     }
   }
+  // It only moves on by being given a piece.
+  claim every method except [start_paste, continue_rescue, next_piece, save_piece] {
+    every client: ClientId {
+      if @readers.get(client) is some(reader) {
+        (old @readers).get(client)?.offset == reader.offset
+      }
+    }
+  }
 
 fn Clipboard.visit_tables(edit self, edit visitor: Visitor) {
   @vault.visit_tables(edit visitor)
@@ -233,6 +241,10 @@ pub fn Clipboard.next_piece(
       and reader.offset == was.offset + if result is :ready(piece) { piece.value.size } else { 0 }
   }
 
+  claim every other: ClientId {
+    other == client or @readers.get(other) == (old @readers).get(other)
+  }
+
   edit reader = @readers.at_to_edit(client)
   owner = @selections.at(reader.selection).owner
   if @vault.piece(reader.selection, reader.offer, reader.offset) is some(piece) {
@@ -313,6 +325,20 @@ fn Clipboard.take_fetches(edit self, owner: ClientId, now: MonotonicTime) -> Lis
 // Passes an owner's answer to its reader. It's dropped if the reader has stopped waiting, or if the
 // ticket was sent to someone else.
 pub fn Clipboard.deliver(edit self, edit tx: Tx, owner: ClientId, ticket: Ticket, answer: Answer) {
+  // It only reaches a reader that was waiting on this ticket, and a piece has to be the size that
+  // was asked for.
+  claim every client: ClientId {
+    if (old @readers).get(client) is some(was) and @readers.get(client) != was {
+      was.stage is :sent(sent, _)
+        and sent == ticket
+        and @readers.get(client)?.stage is some(:answered(given))
+        and (given is :failed(_)
+          or (given == answer
+            and given is :piece(piece)
+            and piece.value.size == min(@piece_size, was.offer.size - was.offset)))
+    }
+  }
+
   @clients.at_to_edit(owner).turns.end_answered(ticket)
   client = @readers_of(owner)
       .first_where(each => @readers.at(each).stage is :sent(sent, _) and sent == ticket)

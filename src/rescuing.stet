@@ -45,6 +45,10 @@ fn Clipboard.owns_current(self, client: ClientId) -> Bool {
 // Like `next_piece`, but it also saves the piece.
 pub fn Clipboard.save_piece(edit self, edit tx: Tx, owner: ClientId, now: MonotonicTime) -> Progress
     fails Failure {
+  claim every other: ClientId {
+    other == owner or @readers.get(other) == (old @readers).get(other)
+  }
+
   if not @owns_current(owner) { fail Failure.canceled }
   progress = @next_piece(edit tx, owner, now)
   if progress is :ready(piece) { @vault.append(@current, @readers.at(owner).offer, piece) }
