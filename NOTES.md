@@ -46,6 +46,8 @@
   clients. The server won't start if the process can't hold that much with its bookkeeping. That
   adds at least a third, unless `--piece-size` is a power of two from 64 KiB up.
 - Nothing is written to disk, so the clipboard is empty after a restart.
+- There's room for fewer than 1,024 clients if the process has less than 8 GiB of memory or about
+  1,400 file descriptors. The server logs the number as it starts.
 - A client that closes its sending side has disconnected, which ends its paste.
 - A client is disconnected if a message of its takes 30 seconds to arrive, or if it reads nothing
   for 60 seconds while the server writes to it.

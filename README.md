@@ -124,5 +124,5 @@ Tested on generated cases, against a model that tries every set:
 - A whole copy gives way only as NOTES.md says, at whichever FETCH its owner disconnects.
 
 The rest is only tested too. That includes the protocol and its timeouts, that nothing is fetched
-until it's needed, that a waiting client is woken, and that pastes finish while others copy, quit
-and crash. The limit of 1,024 clients isn't tested.
+until it's needed, that a waiting client is woken, that pastes finish while others copy, quit and
+crash, the limit of 1,024 clients, and that the process can hold all of `--memory`.

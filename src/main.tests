@@ -96,6 +96,17 @@ test "a client that reads nothing for 60 seconds is disconnected" with scenarios
   })
 }
 
+test "there's room for 1,024 clients, and one more when any of them leaves" with scenarios {
+  with_server(() => {
+    for i in 0..1024 { expect send("client-{i}", "FORMATS\n") == "FORMATS 0\n" }
+
+    expect send("extra", "FORMATS\n") == "ERROR full\n"
+    close("client-0")
+    wait(1s)
+    expect send("next", "FORMATS\n") == "FORMATS 0\n"
+  })
+}
+
 test "a shutdown doesn't wait for an idle owner" with scenarios {
   with_server(() => {
     expect send("app", "COPY a 1 0\n") == "COPIED 1\n"
