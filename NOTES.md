@@ -5,7 +5,20 @@
   on offer no more lossily than before. So a lossy stand-in for an original counts for nothing, and
   UTF-8 text, from which two more formats can be derived, counts for more than one picture.
 - **Is an original that wasn't saved still "available"?** Only until its owner leaves. After that a
-  lossy conversion may stand in for it, and is labeled `lossy`.
+  lossy conversion may stand in for it, and is labeled `lossy`. That can happen even if the original
+  would have fitted: with 5 bytes, Latin-1 `5 ?` and a 2-byte picture are saved in place of UTF-8
+  `5 €`. The alternative is to put such an original first, and preserve fewer formats.
+- **Should a whole copy give way to one that hasn't arrived?** It does, by the rule below, so an
+  owner that dies just then can leave nothing on offer. The alternative is never to drop one, and
+  sometimes to end with a worse set.
+- **May a new paste hold a quitting owner?** All of its formats are on offer until BYE, so pastes
+  that overlap can put BYE off without end. The alternative is to offer only what's saved from SAVED
+  on.
+- **Should a paste time out while it waits its turn?** It does, so a crowd of pastes can fail though
+  their owner is answering. The alternative is to count from the FETCH, and then a paste from a hung
+  owner could take many minutes to fail.
+- **Should text from HTML keep a table's columns?** An empty cell leaves no tab, so the later ones
+  shift left. The alternative is a tab for every cell.
 - **Who may connect?** The spec has no sign-in, so the server listens only on the loopback address,
   where any program on this machine can read and replace the clipboard.
 

@@ -45,7 +45,7 @@ of its own:
 
 | Receive | Do |
 |-|-|
-| `FETCH ticket selection name offset size` | Send `PIECE ticket size crc` followed by those bytes, or `REFUSE ticket`. The selection may be one that has since been replaced |
+| `FETCH ticket selection name offset size` | Send `PIECE ticket size crc` followed by those bytes, or `REFUSE ticket`. Answer every one. The selection may be one that has since been replaced |
 | `RELEASE selection` | Free that selection. It has been replaced, and nobody is pasting it |
 
 **A paste has only succeeded when END arrives.** Otherwise, discard its data.
@@ -122,6 +122,9 @@ Tested on generated cases, against a model that tries every set:
 - A whole rescue ends with the best set, however often failures and unfaithful texts make the server
   choose again, and all that's then on offer can be pasted.
 - A whole copy gives way only as NOTES.md says, at whichever FETCH its owner disconnects.
+
+Also tested on generated cases: an owner that answers each FETCH within 3 seconds has its best set
+saved, however many pastes others begin and abandon, and no text is lost between HTML's markup.
 
 The rest is only tested too. That includes the protocol and its timeouts, that nothing is fetched
 until it's needed, that a waiting client is woken, that pastes finish while others copy, quit and
