@@ -1,26 +1,7 @@
 # Notes
 
 ## Open questions
-- **What counts as a preserved format?** Any that was on offer, announced or derived, and is still
-  on offer no more lossily than before. So a lossy stand-in for an original counts for nothing, and
-  UTF-8 text, from which two more formats can be derived, counts for more than one picture.
-- **Is an original that wasn't saved still "available"?** Only until its owner leaves. After that a
-  lossy conversion may stand in for it, and is labeled `lossy`. That can happen even if the original
-  would have fitted: with 5 bytes, Latin-1 `5 ?` and a 2-byte picture are saved in place of UTF-8
-  `5 €`. The alternative is to put such an original first, and preserve fewer formats.
-- **Should a whole copy give way to one that hasn't arrived?** It does, by the rule below, so an
-  owner that dies just then can leave nothing on offer. The alternative is never to drop one, and
-  sometimes to end with a worse set.
-- **May a new paste hold a quitting owner?** All of its formats are on offer until BYE, so pastes
-  that overlap can put BYE off without end. The alternative is to offer only what's saved from SAVED
-  on.
-- **Should a paste time out while it waits its turn?** It does, so a crowd of pastes can fail though
-  their owner is answering. The alternative is to count from the FETCH, and then a paste from a hung
-  owner could take many minutes to fail.
-- **Should text from HTML keep a table's columns?** An empty cell leaves no tab, so the later ones
-  shift left. The alternative is a tab for every cell.
-- **Who may connect?** The spec has no sign-in, so the server listens only on the loopback address,
-  where any program on this machine can read and replace the clipboard.
+None.
 
 ## Rules that always hold
 1. My paste gives me all of the selection that it began with, or tells me that it failed, even if
@@ -32,13 +13,18 @@
 6. My application isn't asked for data until someone pastes it or I quit.
 
 ## Other rules
+- A format is *preserved* if it was on offer, announced or derived, and is still on offer no more
+  lossily than before. So a lossy stand-in for an original counts for nothing, and UTF-8 text, from
+  which two more formats can be derived, counts for more than one picture.
+- An original that wasn't saved is available only until its owner leaves. After that, a conversion
+  labeled `lossy` may stand in for it.
 - An owner that disconnects without QUIT has nothing saved. One that disconnects partway through
   keeps the formats that had arrived whole and haven't given way. They're fetched smallest first.
 - One set is *better* than another if it preserves more formats, or as many with more originals. Of
   the best sets, the server chooses one that keeps the most whole copies. Formats that aren't
   converted go by size, and then by their owner's order.
-- During a rescue, a whole copy gives way exactly when all of these are true. It isn't brought back
-  if the owner then disconnects, so there may be nothing left on offer.
+- During a rescue, a whole copy gives way to one that hasn't arrived exactly when all of these are
+  true. It isn't brought back if the owner then disconnects, so there may be nothing left on offer.
   - The server has chosen again, after a format wasn't handed over or a text turned out unfaithful,
     and the new set leaves the copy out. So that set is better than any that keeps all the whole
     copies, supposing that what hasn't been tried yet will arrive and be faithful.
@@ -46,18 +32,24 @@
     doesn't fit in the memory that's free.
   - It still doesn't fit once any larger copies that the set leaves out have gone. Of two that are
     the same size, the later in their owner's order goes first.
+- All of a quitting owner's formats are on offer until BYE, so new pastes can put BYE off without
+  end. The owner is free to leave after SAVED.
 - Only the current selection is saved. A new COPY ends a rescue that's under way, and its owner gets
   an empty SAVED.
 - A replaced selection's copy is kept while it's being pasted, unless a newer rescue needs its
   memory. Such copies go largest first, and their pastes fail with `gone` if their owner has left.
-- An owner is sent up to 8 FETCHes at a time for pastes, oldest first, and a paste's 30 seconds
-  include its wait for a turn. A FETCH holds its turn until it's answered or 30 seconds old, even if
-  its paste has ended. A rescue's FETCH is sent at once, on top of those.
+- An owner is sent up to 8 FETCHes at a time for pastes, oldest first. A FETCH holds its turn until
+  it's answered or 30 seconds old, even if its paste has ended. A rescue's FETCH is sent at once, on
+  top of those.
+- A paste's 30 seconds include its wait for a turn, so a crowd of pastes can fail though their owner
+  is answering.
 - A paste isn't cached, so each one fetches from the owner afresh until the format has been saved.
 - A paste never switches to another format or source, even if its own fails.
 - `--memory` counts the saved bytes alone, and not bookkeeping or the pieces on their way to
   clients. The server won't start if the process can't hold that much with its bookkeeping. That
   adds at least a third, unless `--piece-size` is a power of two from 64 KiB up.
+- The server listens only on the loopback address, with no sign-in, so any program on the same
+  machine can read and replace the clipboard.
 - Nothing is written to disk, so the clipboard is empty after a restart.
 - There's room for fewer than 1,024 clients if the process has less than 8 GiB of memory or about
   1,400 file descriptors. The server logs the number as it starts.
