@@ -7,8 +7,12 @@ const utf8 = "text/plain;charset=utf-8"
 const utf16 = "text/plain;charset=utf-16le"
 const latin1 = "text/plain;charset=iso-8859-1"
 
-fn with_server(scenario: fn()) {
-  scenarios.run(main, settings: ["--port", "8090", "--piece-size", "4", "--memory", "10"], scenario)
+fn with_server(piece_size: Size = 4, memory: Size = 10, scenario: fn()) {
+  scenarios.run(
+    main,
+    settings: ["--port", "8090", "--piece-size", "{piece_size}", "--memory", "{memory}"],
+    scenario,
+  )
 }
 
 // Sends text on the named connection, which stays open, and returns what arrives within a second.
@@ -501,6 +505,71 @@ test "a client that owns nothing quits at once, which cancels its paste" with sc
     paste_first_piece()
     reply = write_bytes("viewer", "QUIT\n", 1s)
     expect reply.bytes() == "FAILED canceled\nSAVED\nBYE\n" and reply.is_closed()
+  })
+}
+
+// ## The exact text
+
+// Returns the label and the text of a paste that succeeded, from all that it was sent.
+fn label_and_text(heard: Str) -> (Text, Text) {
+  var rest = heard, label = "", text = ""
+  while rest != end(text) {
+    (line, some(after)) = rest.cut('\n') else panic("the paste didn't end: {heard}")
+    match line.words().list() {
+      ["BEGIN", _, _, fidelity] => {
+        label = fidelity
+        rest = after
+      }
+      ["DATA", size, _] => {
+        text.add(after[..number(size)])
+        rest = after[number(size)..]
+      }
+      else => panic("the paste didn't succeed: {heard}")
+    }
+  }
+
+  (label, text)
+}
+
+fn paste_saved(name: Str) -> (Text, Text) { label_and_text(send("viewer", "PASTE {name}\n")) }
+
+test "the owner's UTF-8 is saved in place of more originals that preserve no more" with scenarios {
+  with_server(memory: 5, () => {
+    formats = [(utf8, "5 €"), (latin1, "5 ?"), ("image/png", "xy")]
+    announce("app", formats)
+    expect serve("app", "QUIT\n", formats) == "SAVED {utf8}\nBYE\n"
+    expect send("viewer", "FORMATS\n")
+      == "FORMATS 1 {utf8} original {utf16} lossless {latin1} lossy\n"
+    expect paste_saved(utf8) == ("original", "5 €")
+  })
+}
+
+test "the owner's UTF-16 is saved in place of more originals that preserve no more" with scenarios {
+  with_server(memory: 12, () => {
+    greeting = "\u{1f}\u{4}\u{40}\u{4}\u{38}\u{4}\u{32}\u{4}\u{35}\u{4}\u{42}\u{4}"
+    formats = [(utf16, greeting), (latin1, "??????"), ("image/png", "xy")]
+    announce("app", formats)
+    expect serve("app", "QUIT\n", formats) == "SAVED {utf16}\nBYE\n"
+    expect paste_saved(utf8) == ("lossless", "Привет")
+  })
+}
+
+test "a set that preserves more formats is saved, even if the text is then lossy" with scenarios {
+  with_server(memory: 5, () => {
+    formats = [(utf8, "5 €"), (latin1, "5 ?"), ("a/x", "x"), ("a/y", "y")]
+    announce("app", formats)
+    expect serve("app", "QUIT\n", formats) == "SAVED {latin1} a/x a/y\nBYE\n"
+    expect paste_saved(utf8) == ("lossy", "5 ?")
+  })
+}
+
+test "copies that gave way to the exact text are saved after all if it's refused" with scenarios {
+  with_server(memory: 5, () => {
+    formats = [(utf8, "5 €"), (latin1, "5 ?"), ("image/png", "xy")]
+    announce("app", formats)
+    expect serve("app", "QUIT\n", formats[1..]) == "SAVED {latin1} image/png\nBYE\n"
+    expect paste_saved(latin1) == ("original", "5 ?")
+    expect paste_saved("image/png") == ("original", "xy")
   })
 }
 
