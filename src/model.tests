@@ -33,9 +33,13 @@ pub fn preserved(announced: [Source], kept: [Source]) -> Int {
   names_for(before).count(name => 0 < quality(before, name) <= quality(kept, name))
 }
 
-// A better set preserves more formats, or as many with more originals.
-pub fn merit(announced: [Source], kept: [Source]) -> (Int, Int) {
-  (preserved(announced, kept), kept.size)
+pub fn has_exact_text(sources: [Source]) -> Bool {
+  sources.any(each => each.offer.name == utf8 or each.offer.name == utf16)
+}
+
+// A better set preserves more formats, or else has the exact text, or else has more originals.
+pub fn merit(announced: [Source], kept: [Source]) -> (Int, Bool, Int) {
+  (preserved(announced, kept), has_exact_text(kept), kept.size)
 }
 
 pub fn size_of(sources: [Source]) -> Int { sources.sum(each => each.offer.size) }

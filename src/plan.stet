@@ -38,6 +38,11 @@ spec fn preserved_count(announced: [Offer], kept: [Source]) -> Int {
     + kept.count(source => not is_text(source.offer))
 }
 
+// The owner's own UTF-8 or UTF-16 is among these.
+spec fn has_exact_text(sources: [Source]) -> Bool {
+  sources.any(source => routes.is_unicode(source.offer.name))
+}
+
 // Returns the candidates to save, smallest first, so that an owner who dies halfway leaves the
 // most. Of equally good sets, it takes one that keeps the most of the copies that are `whole`.
 pub fn choose(announced: [Offer], candidates: [Source], whole: [Offer], room: Size) -> List<Offer> {
@@ -50,6 +55,16 @@ pub fn choose(announced: [Offer], candidates: [Source], whole: [Offer], room: Si
     if among(candidates, other).sum(source => source.offer.size) <= room {
       preserved_count(announced, among(candidates, other))
         <= preserved_count(announced, among(candidates, result))
+    }
+  }
+
+  // The exact text is saved if any choice that has it fits, and preserves as many formats.
+  claim every other: List<Offer> {
+    if among(candidates, other).sum(source => source.offer.size) <= room
+        and has_exact_text(among(candidates, other))
+        and preserved_count(announced, among(candidates, other))
+          == preserved_count(announced, among(candidates, result)) {
+      has_exact_text(among(candidates, result))
     }
   }
 

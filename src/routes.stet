@@ -17,7 +17,7 @@ pub fn name_of(format: TextFormat) -> Name {
   Name.of(format.media_type) else panic("it's a valid name")
 }
 
-spec fn is_unicode(name: Str) -> Bool {
+pub spec fn is_unicode(name: Str) -> Bool {
   name == "text/plain;charset=utf-8" or name == "text/plain;charset=utf-16le"
 }
 

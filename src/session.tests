@@ -255,7 +255,7 @@ fn check_losses(formats: [Format], memory: Size, before: Cut, after: Cut) {
   )
 }
 
-fn rank(announced: [Source], set: [Source], whole: [Source]) -> ((Int, Int), Int) {
+fn rank(announced: [Source], set: [Source], whole: [Source]) -> ((Int, Bool, Int), Int) {
   (model.merit(announced, set), set.count(each => whole.has(each)))
 }
 
@@ -290,6 +290,20 @@ test "a copy that a new plan leaves out stays while there's room, and may be wan
     Format.new("a", 2, :plain),
   ]
   expect check_cuts(formats, 4) == ["", utf8, "{utf8} {utf16}"]
+}
+
+// Drawn cases seldom tie, so this tries every memory up to one that holds everything.
+test "a text that Latin-1 can't hold is rescued by the same rules, at every memory" {
+  formats = [
+    Format.new(each(utf8, utf16), 2, :euro, if each(false, true) { :refuses } else { none }),
+    Format.new(latin1, 2, :euro),
+    Format.new(each("a", html), 2, :plain),
+    Format.new("b", each(1, 3), :plain),
+  ]
+  for memory in 0..=formats.sum(format => format.contents.size) {
+    _ = check_rescue(formats, memory)
+    _ = check_cuts(formats, memory)
+  }
 }
 
 // ## An owner that others keep busy
