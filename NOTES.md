@@ -11,6 +11,8 @@ None.
 4. When an application quits, no other choice that fits in memory would have preserved more formats.
 5. What's saved never takes more than the memory limit.
 6. My application isn't asked for data until someone pastes it or I quit.
+7. When my application quits, its own UTF-8 or UTF-16LE text is saved, if it hands that over and a
+   set that has it fits and preserves the most formats.
 
 ## Other rules
 - A format is *preserved* if it was on offer, announced or derived, and is still on offer no more
@@ -20,9 +22,10 @@ None.
   labeled `lossy` may stand in for it.
 - An owner that disconnects without QUIT has nothing saved. One that disconnects partway through
   keeps the formats that had arrived whole and haven't given way. They're fetched smallest first.
-- One set is *better* than another if it preserves more formats, or as many with more originals. Of
-  the best sets, the server chooses one that keeps the most whole copies. Formats that aren't
-  converted go by size, and then by their owner's order.
+- One set is *better* than another by the first of these that tells them apart: it preserves more
+  formats; it has the owner's own UTF-8 or UTF-16LE text, even if that's malformed, and the other
+  has neither; it has more originals. Of the best sets, the server chooses one that keeps the most
+  whole copies. Formats that aren't converted go by size, and then by their owner's order.
 - During a rescue, a whole copy gives way to one that hasn't arrived exactly when all of these are
   true. It isn't brought back if the owner then disconnects, so there may be nothing left on offer.
   - The server has chosen again, after a format wasn't handed over or a text turned out unfaithful,

@@ -79,6 +79,11 @@ the server saves a text, it tries that text's lossless conversions. If the text 
 result differs from the owner's own version of that format, then all that's derived from it counts
 as lossy. The server then chooses again, as it does if the owner fails to hand a format over.
 
+Of the sets that preserve the most formats, the server saves one that has the owner's own UTF-8 or
+UTF-16 text, and after that it goes by the most originals. **A set that preserves more formats still
+wins, even if the text is then lossy.** With `--memory 5`, UTF-8 `5 €` is saved in place of Latin-1
+`5 ?` and one other format, but not in place of that Latin-1 and two others.
+
 ## What's proved and what's tested
 Each proof is about one step of the server. The code that runs those steps in order for a connection
 (src/session.stet), and that reads and writes messages, is only tested. Contents are compared by
@@ -107,8 +112,9 @@ Proved, of a paste:
 Proved, of a rescue:
 - The saved copies' bytes never add up to more than the memory limit.
 - Each time that the server chooses what to save, its choice fits, and no other choice from the same
-  formats that fits would preserve more, going by what it knows of their conversions. Keeping track
-  of that, and of which formats have failed, is only tested.
+  formats that fits would preserve more, going by what it knows of their conversions. If one that
+  would preserve as many has the owner's own UTF-8 or UTF-16 text, the server's has one of those
+  too. Keeping track of the conversions, and of which formats have failed, is only tested.
 - SAVED only names whole copies. The current selection keeps its whole copies until it's replaced,
   unless there's no room for the format that its rescue is starting.
 - In making that room, a replaced selection's copy is only dropped if it wouldn't then fit. Keeping

@@ -510,28 +510,25 @@ test "a client that owns nothing quits at once, which cancels its paste" with sc
 
 // ## The exact text
 
-// Returns the label and the text of a paste that succeeded, from all that it was sent.
-fn label_and_text(heard: Str) -> (Text, Text) {
-  var rest = heard, label = "", text = ""
-  while rest != end(text) {
-    (line, some(after)) = rest.cut('\n') else panic("the paste didn't end: {heard}")
-    match line.words().list() {
-      ["BEGIN", _, _, fidelity] => {
-        label = fidelity
-        rest = after
-      }
+// Pastes a format that needs no owner, which has to succeed. Returns its label and its text.
+fn paste_saved(name: Str) -> (Text, Text) {
+  heard = write_bytes("viewer", "PASTE {name}\n", 1s).bytes()
+  var rest = heard[..], label = "", contents = List<u8>()
+  while rest != "END {size_and_checksum(contents)}\n" {
+    (line, some(after)) = rest.cut('\n') else panic("the paste didn't end")
+    rest = after
+    match line.utf8_lossy().words().list() {
+      ["BEGIN", _, _, fidelity] => label = fidelity
       ["DATA", size, _] => {
-        text.add(after[..number(size)])
-        rest = after[number(size)..]
+        contents.extend(rest[..number(size)])
+        rest = rest[number(size)..]
       }
-      else => panic("the paste didn't succeed: {heard}")
+      else => panic("the paste didn't succeed")
     }
   }
 
-  (label, text)
+  (label, contents.utf8_lossy())
 }
-
-fn paste_saved(name: Str) -> (Text, Text) { label_and_text(send("viewer", "PASTE {name}\n")) }
 
 test "the owner's UTF-8 is saved in place of more originals that preserve no more" with scenarios {
   with_server(memory: 5, () => {

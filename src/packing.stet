@@ -2,10 +2,13 @@
 // items that are worth 1 each. Once the bundle is chosen, it's best to take the smallest singles.
 
 // A bundle of `count` items, whose worth has been judged as a whole. `held` of them are in hand.
-pub data Bundle { size: i128, count: Size, worth: Size, held: Size = 0 } where size >= 0
+pub data Bundle { size: i128, count: Size, worth: Size, wins_ties: Bool = false, held: Size = 0 }
+  where size >= 0
 
 // The bundle at this index, and the first `singles` single items.
 pub data Packing { bundle: Size, singles: Size }
+
+pub spec fn Bundle.merit_with(self, singles: Int) -> (Int, Bool) { (@worth + singles, @wins_ties) }
 
 pub spec fn picked_size(sizes: [Size], picks: [Bool]) -> Int {
   if sizes.size == 0 or picks.size != sizes.size { return 0 }
@@ -18,9 +21,10 @@ pub spec fn fits(sizes: [Size], picks: [Bool], room: Int) -> Bool {
   picks.size == sizes.size and picked_size(sizes, picks) <= room
 }
 
-// Of packings that are worth the same, this takes the one with the most items, then the one with
-// the most in hand, and then the one with the earliest bundle. The first `held` singles are in
-// hand. The first bundle has to be empty, so that there's always an answer.
+// Of packings that are worth the same, this takes one whose bundle wins ties, then the one with the
+// most items, then the one with the most in hand, and then the one with the earliest bundle. The
+// first `held` singles are in hand. The first bundle has to be empty, so that there's always an
+// answer.
 pub fn best_packing(bundles: [Bundle], sizes: [Size], room: Size, held: Size = 0) -> Packing {
   require bundles.size > 0 and bundles[0].size == 0, sizes.is_sorted()
 
@@ -28,11 +32,11 @@ pub fn best_packing(bundles: [Bundle], sizes: [Size], room: Size, held: Size = 0
   claim result.bundle < bundles.size and result.singles <= sizes.size
   claim bundles[result.bundle].size + sizes[..result.singles].sum() <= room
 
-  // Nothing else that fits is worth more.
+  // Nothing else that fits is worth more, or would win a tie with it.
   claim every bundle in bundles {
     every picks: List<Bool> {
       if fits(sizes, picks, room - bundle.size) {
-        bundle.worth + picks.count_of(true) <= bundles[result.bundle].worth + result.singles
+        bundle.merit_with(picks.count_of(true)) <= bundles[result.bundle].merit_with(result.singles)
       }
     }
   }
@@ -42,7 +46,7 @@ pub fn best_packing(bundles: [Bundle], sizes: [Size], room: Size, held: Size = 0
     invariant every earlier in bundles[..index] {
       every picks: List<Bool> {
         if fits(sizes, picks, room - earlier.size) {
-          earlier.worth + picks.count_of(true) <= bundles[best.bundle].worth + best.singles
+          earlier.merit_with(picks.count_of(true)) <= bundles[best.bundle].merit_with(best.singles)
         }
       }
     }
@@ -55,9 +59,14 @@ pub fn best_packing(bundles: [Bundle], sizes: [Size], room: Size, held: Size = 0
   best
 }
 
-fn Packing.score(self, bundles: [Bundle], held: Size) -> (Int, Int, Int) {
+fn Packing.score(self, bundles: [Bundle], held: Size) -> (Int, Bool, Int, Int) {
   bundle = bundles[@bundle]
-  (bundle.worth + @singles, bundle.count + @singles, bundle.held + min(@singles, held))
+  (
+    bundle.worth + @singles,
+    bundle.wins_ties,
+    bundle.count + @singles,
+    bundle.held + min(@singles, held),
+  )
 }
 
 fn most_that_fit(sizes: [Size], room: Size) -> Size {

@@ -13,6 +13,12 @@ test "a tie in worth goes to the packing with more items" {
   expect best_packing(bundles, [3, 3, 3], 10) == Packing { bundle: 0, singles: 3 }
 }
 
+test "a bundle that wins ties beats more items and more in hand, but not more worth" {
+  bundles = [nothing, Bundle { size: 10, count: 1, worth: 3, wins_ties: true }]
+  expect best_packing(bundles, [3, 3, 3], 10, held: 3) == Packing { bundle: 1, singles: 0 }
+  expect best_packing(bundles, [1, 3, 3, 3], 10) == Packing { bundle: 0, singles: 4 }
+}
+
 test "a tie in worth and in items goes to the packing with more in hand" {
   bundles = [nothing, Bundle { size: 5, count: 1, worth: 1, held: 1 }]
   expect best_packing(bundles, [5], 5) == Packing { bundle: 1, singles: 0 }

@@ -44,7 +44,8 @@ spec fn has_exact_text(sources: [Source]) -> Bool {
 }
 
 // Returns the candidates to save, smallest first, so that an owner who dies halfway leaves the
-// most. Of equally good sets, it takes one that keeps the most of the copies that are `whole`.
+// most. Of the sets that preserve the most formats, it takes one with the exact text, then one with
+// the most originals, and then one that keeps the most of the copies that are `whole`.
 pub fn choose(announced: [Offer], candidates: [Source], whole: [Offer], room: Size) -> List<Offer> {
   // They're candidates, and they fit.
   claim every offer in result { candidates.any(source => source.offer == offer) }
@@ -79,18 +80,19 @@ pub fn choose(announced: [Offer], candidates: [Source], whole: [Offer], room: Si
   best = packing.best_packing(bundles, sizes, room, held)
   var chosen = text_sets[best.bundle].map(source => source.offer)
   chosen.extend(singles[..best.singles])
+  prove chosen.sum(offer => offer.size) <= room
   smallest_first = chosen.sorted_by(offer => offer.size)
 
-  // This choice preserves at least the packing's worth, and no other that fits preserves more.
+  // This choice has at least the packing's merit, and no other that fits has more.
   spec texts = text_sets[best.bundle]
-  spec worth = bundles[best.bundle].worth + best.singles
-  prove worth <= preserved_count(announced, among(candidates, smallest_first)) by {
+  spec best_merit = bundles[best.bundle].merit_with(best.singles)
+  prove best_merit <= merit(announced, among(candidates, smallest_first)) by {
     packing_is_preserved(announced, candidates, texts, singles, best.singles, smallest_first)
   }
 
   prove every other: List<Offer> {
     if among(candidates, other).sum(source => source.offer.size) <= room {
-      preserved_count(announced, among(candidates, other)) <= worth
+      merit(announced, among(candidates, other)) <= best_merit
     }
   } by {
     spec other_texts = among(texts_of(candidates), other)
@@ -101,6 +103,12 @@ pub fn choose(announced: [Offer], candidates: [Source], whole: [Offer], room: Si
 
     // So best_packing has weighed it. Without this step, the search can take a minute.
     prove packing.fits(sizes, picks, room - bundles[index].size)
+    spec other_merit = bundles[index].merit_with(picks.count_of(true))
+    prove other_merit <= best_merit
+    prove bundles[index].wins_ties == has_exact_text(other_texts)
+    prove bundles[index].worth == texts_preserved(before, other_texts)
+    prove preserved_count(announced, among(candidates, other)) <= other_merit.0
+    prove if has_exact_text(among(candidates, other)) { other_merit.1 }
   }
 
   smallest_first
@@ -109,11 +117,13 @@ pub fn choose(announced: [Offer], candidates: [Source], whole: [Offer], room: Si
 fn bundle_of(sources: [Source], before: [Source], whole: [Offer]) -> Bundle {
   claim result.size == sources.sum(source => source.offer.size)
   claim result.worth == texts_preserved(before, sources)
+  claim result.wins_ties == has_exact_text(sources)
 
   Bundle {
     size: sources.sum(source => i128(source.offer.size)),
     count: sources.size,
     worth: TextFormat.all.count(format => is_preserved(format, before, sources)),
+    wins_ties: sources.any(source => text_format(source.offer.name) is some(:utf8 | :utf16)),
     held: sources.count(source => whole.has(source.offer)),
   }
 }

@@ -8,6 +8,10 @@ spec fn announced_texts(announced: [Offer]) -> [Source] {
   announced.filter(offer => is_text(offer)).map(offer => Source { offer })
 }
 
+spec fn merit(announced: [Offer], kept: [Source]) -> (Int, Bool) {
+  (preserved_count(announced, kept), has_exact_text(kept))
+}
+
 spec fn are_singles_of(singles: [Offer], candidates: [Source]) -> Bool {
   is_permutation(
     singles,
@@ -73,6 +77,7 @@ proof fn choice_is_a_packing(
       + packing.picked_size(singles.map(offer => offer.size), picks)
   claim preserved_count(announced, among(candidates, choice))
     <= texts_preserved(announced_texts(announced), texts) + picks.count_of(true)
+  claim if has_exact_text(among(candidates, choice)) { has_exact_text(texts) }
 
   singles_add_up(candidates, singles, choice)
   picks_add_up(singles, choice)
@@ -94,6 +99,7 @@ proof fn packing_is_preserved(
   require every offer in singles[..count] { choice.has(offer) }
   claim texts_preserved(announced_texts(announced), texts) + count
     <= preserved_count(announced, among(candidates, choice))
+  claim if has_exact_text(texts) { has_exact_text(among(candidates, choice)) }
 
   singles_add_up(candidates, singles, choice)
   prove singles[..count].count(offer => choice.has(offer)) == count
