@@ -570,6 +570,38 @@ test "copies that gave way to the exact text are saved after all if it's refused
   })
 }
 
+// ## Tables
+
+test "a table that's pasted as text keeps its rows and columns" with scenarios {
+  (source, text) = each(
+    ("<tr><td>a</td><td></td><td>c</td></tr>", "a\t\tc"),
+    ("<tr><td><p>a</p></td><td><p>b</p></td></tr>", "a\tb"),
+    (
+      "<table><tr><td>a</td><td></td><td>c</td></tr><tr><td></td><td>b</td><td></td></tr></table>",
+      "a\t\tc\n\tb\t",
+    ),
+    (
+      "<p>x</p><table><tr><th></th><th>Q1</th></tr><tr><td></td><td></td></tr>"
+        + "<tr><td>North<td>5</table><p>y</p>",
+      "x\n\tQ1\n\t\nNorth\t5\ny",
+    ),
+    (
+      "<table><tr> <td> <p>a</p> </td> <td><br></td> <td><p>b</p><br><p>c</p></td> </tr></table>",
+      "a\t\tb\nc",
+    ),
+    (
+      "<table><tr><td>a</td></tr><tr><td></td></tr><tr></tr><tr><td>c<br></td></tr></table>",
+      "a\n\nc",
+    ),
+  )
+  with_server(piece_size: each(1, 1000), memory: 1000, () => {
+    formats = [("text/html", source[..])]
+    announce("app", formats)
+    expect serve("app", "QUIT\n", formats) == "SAVED text/html\nBYE\n"
+    expect paste_saved(utf8) == ("lossy", text)
+  })
+}
+
 // ## Races
 
 // Returns all that the paste is sent, however long its owner takes.
