@@ -5,6 +5,11 @@ fn text_of(parts: [Text]) -> Text {
   text + extractor.finish()
 }
 
+fn expect_text(source: Str, text: Str) {
+  expect text_of([source]) == text
+  expect text_of(source.char_list().map(char => "{char}")) == text
+}
+
 test "tags are dropped, and references and spaces are resolved" {
   (source, text) = each(
     ("<b>caf&eacute;</b> &lt;3 &#x1F600;&#33;", "café <3 😀!"),
@@ -19,8 +24,7 @@ test "tags are dropped, and references and spaces are resolved" {
     ("a&amp", "a&"),
     ("a<b c", "a"),
   )
-  expect text_of([source]) == text
-  expect text_of(source.char_list().map(char => "{char}")) == text
+  expect_text(source, text)
 }
 
 test "markup ends where a browser would end it" {
@@ -108,4 +112,106 @@ fn Markup.source(self, is_in_svg: Bool = false) -> Text {
 test "all the text between markup is kept, and none of the markup" (parts: List<Markup>) {
   source = parts.map(part => "{part.source()}é").join("")
   expect text_of([source]) == "é".repeat(parts.size)
+}
+
+// ## Tables that are built from their cells, so that each value's place is known
+
+// What may stand beside a word, a cell or a row.
+type Padding = space(u8) | edge(u8) | inline(u8)
+
+fn padding_source(padding: [Padding]) -> Text {
+  sources = padding.map(each => match each {
+    :space(pick) => filling([pick], [" ", "\t", "\r\n", "&#9;", "&#10;"])
+    :edge(pick) => filling([pick], ["<br>", "<p>", "</p>", "<DIV>", "</li>", "<hr/>"])
+    :inline(pick) => filling([pick], ["<b>", "</span>", "<!--<td>-->", "<style><tr></style>"])
+  })
+
+  sources.join("")
+}
+
+data Word { is_preformatted: Bool, after: List<Padding> }
+data Cell { is_header: Bool, before: List<Padding>, words: List<Word>, ending: Ending }
+data Row { before: List<Padding>, cells: List<Cell>, ending: Ending }
+
+type Ending = left_out | tag(after: List<Padding>)
+
+fn Ending.source(self, name: Str) -> Text {
+  :tag(after) = self else return ""
+  "</{name}>{padding_source(after)}"
+}
+
+// Returns its source and its text. Each of its words is the value.
+fn Cell.written(self, value: Str) -> (Text, Text) {
+  name = if @is_header { "TH" } else { "td" }
+  var source = "<{name}>{padding_source(@before)}", text = ""
+  for i, word in @words {
+    if i > 0 { text.add(gap_between(@words[i - 1], word)) }
+    text.add(if word.is_preformatted { " {value}  " } else { value })
+    source.add(if word.is_preformatted { "<pre> {value}  </pre>" } else { value })
+    source.add(padding_source(word.after))
+  }
+
+  (source + @ending.source(name), text)
+}
+
+fn gap_between(word: Word, next: Word) -> Text {
+  if word.is_preformatted or next.is_preformatted { return "\n" }
+  if word.after.any(each => each is :edge(_)) { return "\n" }
+  if word.after.any(each => each is :space(_)) { " " } else { "" }
+}
+
+// Returns their source, and a line for each that has a cell.
+fn written_rows(rows: [Row]) -> (Text, List<Text>) {
+  var source = "", lines = List<Text>()
+  for y, row in rows {
+    cells = List.filled_by(row.cells.size, x => row.cells[x].written("{y}é{x}"))
+    source.add("<tr>{padding_source(row.before)}{cells.map(cell => cell.0).join("")}")
+    source.add(row.ending.source("tr"))
+    if not cells.is_empty() { lines.push(cells.map(cell => cell.1).join("\t")) }
+  }
+
+  (source, lines)
+}
+
+test "each value in a table's rows keeps its row and its column" (rows: List<Row>) {
+  (source, lines) = written_rows(rows)
+  expect_text(source, lines.join("\n"))
+}
+
+type Section = prose | grid(before: List<Padding>, List<Row>, has_body: Bool)
+
+test "tables keep their values in place, and leave the text around them alone" (
+  sections: [Section; 3],
+) {
+  var source = "", lines = List<Text>()
+  for section in sections {
+    match section {
+      :prose => {
+        source.add("a  b<br><br>c&#9;<p>")
+        lines.push("a b\n\nc\t")
+      }
+      :grid(before, rows, has_body) => {
+        (inside, row_lines) = written_rows(rows)
+        body = if has_body { "<tbody>{inside}</tbody>" } else { inside }
+        source.add("<table>{padding_source(before)}{body}</table>")
+        lines.extend(row_lines)
+      }
+    }
+  }
+
+  expect_text(source, lines.join("\n"))
+}
+
+test "however tables are merged, nested or broken, they lose no word and join no two" (
+  gaps: List<(u8, List<u8>)>,
+) {
+  edges = ["<table>", "</table>", "<tr>", "</tr>", "<td>", "</td>", "<th colspan=2 rowspan=2>"]
+  others = ["<td>", "<table>", "<tbody>", "</thead>", "<caption>", "</caption>", "<pre>", "<br>"]
+  var source = "0"
+  for i, (edge, picks) in gaps {
+    source.add("{filling([edge], edges)}{filling(picks, others)}{i + 1}")
+  }
+
+  expect text_of([source]).words().list().join(" ")
+    == List.filled_by(gaps.size + 1, i => "{i}").join(" ")
 }
