@@ -13,6 +13,8 @@ None.
 6. My application isn't asked for data until someone pastes it or I quit.
 7. When my application quits, its own UTF-8 or UTF-16LE text is saved, if it hands that over and a
    set that has it fits and preserves the most formats.
+8. In a plain table that I paste as text, each value is in the row and column that it had, however
+   the HTML is cut into pieces.
 
 ## Other rules
 - A format is *preserved* if it was on offer, announced or derived, and is still on offer no more
@@ -59,8 +61,16 @@ None.
 - A client that closes its sending side has disconnected, which ends its paste.
 - A client is disconnected if a message of its takes 30 seconds to arrive, or if it reads nothing
   for 60 seconds while the server writes to it.
-- Text from HTML leaves out scripts, styles and titles. Paragraphs, headings, list items and rows
-  start a line, and a tab separates cells that have text. It isn't a browser's parser: tags inside a
-  `<textarea>` are dropped, and a script ends at its first `</script>`.
+- Text from HTML leaves out scripts, styles and titles. Paragraphs, headings and list items start a
+  line. It isn't a browser's parser: tags inside a `<textarea>` are dropped, and a script ends at
+  its first `</script>`.
+- In a table's cell, white space, the edges of blocks and `<br>` add nothing before the first word
+  or after the last. Between two words, any run of block edges and `<br>` gives one line break.
+  White space that's written as a reference, such as `&#9;`, counts too, but `&nbsp;` is a word.
+- Text inside `<pre>` is kept as it is, even in a cell. If it ends with a line feed, the edge of a
+  block or a row adds no other. A `<pre>` that's left open ends with its cell.
+- The end tags of cells and rows may be left out, and so may `<table>`. White space and `<br>` add
+  nothing between cells or rows. A caption, or any other text that's in no row, is treated like text
+  outside tables from its first word on. A stray word between two cells shares the first's column.
 - A byte order mark is converted like any other character. A `lossy` conversion turns malformed text
   into U+FFFD, or `?` in Latin-1.

@@ -74,6 +74,11 @@ A format's `fidelity` is `original`, `lossless` or `lossy`, and the server uses 
 | Latin-1 text | lossless | |
 | `text/html`, in UTF-8 | lossy: the markup is dropped | lossy |
 
+In text from HTML, each row of a table that has a cell takes a line, and one tab goes between each
+cell and the next, empty or not. Merged cells, cells of several lines and a table inside a cell
+aren't laid out. They may shift columns, as may a tab inside `<pre>`, but they lose no word and join
+no two.
+
 A format is *preserved* if it's still on offer after its owner quits, and hasn't become lossy. As
 the server saves a text, it tries that text's lossless conversions. If the text is malformed, or a
 result differs from the owner's own version of that format, then all that's derived from it counts
@@ -130,7 +135,9 @@ Tested on generated cases, against a model that tries every set:
 - A whole copy gives way only as NOTES.md says, at whichever FETCH its owner disconnects.
 
 Also tested on generated cases: an owner that answers each FETCH within 3 seconds has its best set
-saved, however many pastes others begin and abandon, and no text is lost between HTML's markup.
+saved, however many pastes others begin and abandon, and no text is lost between HTML's markup. A
+plain table's values keep their rows and columns, and merged or nested cells lose no word and join
+no two.
 
 The rest is only tested too. That includes the protocol and its timeouts, that nothing is fetched
 until it's needed, that a waiting client is woken, that pastes finish while others copy, quit and

@@ -6,14 +6,18 @@ import html
 const max_word_size = 40
 
 // What an element does to the text in and around it.
-type Role = inline | block | cell | line_break | preformatted | hidden | svg
+type Role = inline | block | tabular(TablePart) | line_break | preformatted | hidden | svg
+type TablePart = whole | section | row | cell
 
 table role_of(name: Str) -> Role {
-  "p" or "div" or "li" or "tr" or "dt" or "dd" or "hr" => :block
-  "ul" or "ol" or "dl" or "table" or "blockquote" => :block
+  "p" or "div" or "li" or "dt" or "dd" or "hr" => :block
+  "ul" or "ol" or "dl" or "blockquote"         => :block
   "h1" or "h2" or "h3" or "h4" or "h5" or "h6" => :block
   "article" or "section" or "header" or "footer" or "aside" => :block
-  "td" or "th"                                 => :cell
+  "table"                                      => :tabular(:whole)
+  "caption" or "thead" or "tbody" or "tfoot"   => :tabular(:section)
+  "tr"                                         => :tabular(:row)
+  "td" or "th"                                 => :tabular(:cell)
   "br"                                         => :line_break
   "pre"                                        => :preformatted
   "script" or "style" or "title"               => :hidden
@@ -28,6 +32,12 @@ table Gap | text: Str {
   tab     | "\t"
   line    | "\n"
 }
+
+// Where the text has got to. A gap is only left in the middle of a line.
+type Cursor = line_start | cell_start | mid_line
+
+// Rows may be copied without their <table>, so any text that's in no row is prose, even a caption.
+type Region = prose | between_rows | cell | after_cell
 
 type Place =
   | text
@@ -48,9 +58,12 @@ pub type TextExtractor {
   place: Place = :text,
   word: List<u8> = [],  // the reference or tag name being read, such as "&amp" or "/p"
   gap: Gap = :nothing,
-  is_mid_line: Bool = false,
+  cursor: Cursor = :line_start,
   is_preformatted: Bool = false,
   svg_depth: Size = 0,
+  region: Region = :prose,
+  is_table_in_pre: Bool = false,
+  inner_tables: Size = 0,  // how many are open inside the cell
 }
 
 pub fn TextExtractor.new() -> TextExtractor { TextExtractor {} }
@@ -116,11 +129,7 @@ fn TextExtractor.read_text(edit self, byte: u8, edit out: List<u8>) {
       @place = :reference
       @word = ['&']
     }
-    else => if byte.is_space() and not @is_preformatted {
-      @widen_gap(:space)
-    } else {
-      @write(byte, edit out)
-    }
+    else => @write_collapsed(byte, edit out)
   }
 }
 
@@ -135,7 +144,10 @@ fn TextExtractor.read_reference(edit self, byte: u8, edit out: List<u8>) {
 }
 
 fn TextExtractor.end_reference(edit self, edit out: List<u8>) {
-  for byte in html.unescape(@word.utf8_lossy()).bytes { @write(byte, edit out) }
+  for byte in html.unescape(@word.utf8_lossy()).bytes {
+    // In a table, a tab that's written as "&#9;" would shift the columns.
+    if @region is :prose { @write(byte, edit out) } else { @write_collapsed(byte, edit out) }
+  }
 
   @place = :text
 }
@@ -177,10 +189,12 @@ fn TextExtractor.end_tag(edit self, edit out: List<u8>) {
   match role_of(@word.utf8_lossy().trim_prefix("/")) {
     :inline => {}
     :block => @widen_gap(:line)
-    :cell => @widen_gap(:tab)
-    :line_break => {
+    :tabular(part) => @read_table_tag(part, is_start, edit out)
+    :line_break => if @region is :prose {
       if @gap is not :line { @gap = :nothing }
       @write('\n', edit out)
+    } else {
+      @widen_gap(:line)
     }
     :preformatted => {
       @widen_gap(:line)
@@ -211,15 +225,79 @@ fn TextExtractor.read_hidden(edit self, matched: Size, byte: u8, edit out: List<
 }
 
 fn TextExtractor.widen_gap(edit self, gap: Gap) {
-  if @is_mid_line and Int(gap) > Int(@gap) { @gap = gap }
+  if @cursor is :mid_line and Int(gap) > Int(@gap) { @gap = gap }
+}
+
+fn TextExtractor.write_collapsed(edit self, byte: u8, edit out: List<u8>) {
+  if byte.is_space() and not @is_preformatted { @widen_gap(:space) } else { @write(byte, edit out) }
 }
 
 fn TextExtractor.write(edit self, byte: u8, edit out: List<u8>) {
+  if @region is :between_rows { @resume_prose() }
   if @gap is not :nothing {
     out.extend(@gap.text)
     @gap = :nothing
   }
 
   out.push(byte)
-  @is_mid_line = byte != '\n'
+  @cursor = if byte == '\n' { :line_start } else { :mid_line }
+}
+
+// ## Tables
+
+fn TextExtractor.read_table_tag(edit self, part: TablePart, is_start: Bool, edit out: List<u8>) {
+  // A table inside a cell isn't laid out. Its tags only keep its words apart.
+  if @inner_tables > 0 or (@region is :cell and part is :whole and is_start) {
+    if part is :whole {
+      @inner_tables += if is_start { 1 } else { -1 }
+    }
+
+    return @widen_gap(if part is :cell { :tab } else { :line })
+  }
+
+  is_in_table = @region is not :prose
+  match part {
+    :whole => @end_row(if is_start { :between_rows } else { :prose })
+    :section => if is_in_table { @end_row(:between_rows) }
+    :row => @end_row(if is_start or is_in_table { :between_rows } else { :prose })
+    :cell => if is_start { @start_cell(edit out) } else { @end_cell() }
+  }
+}
+
+// What goes before a cell is written at once, since the cell may have no word to bring it out.
+fn TextExtractor.start_cell(edit self, edit out: List<u8>) {
+  if @region is :cell | :after_cell {
+    out.push('\t')
+  } else if @cursor is not :line_start {
+    out.push('\n')
+  }
+
+  @gap = :nothing
+  @cursor = :cell_start
+  @enter(:cell)
+}
+
+// A stray word between two cells shares the first one's column.
+fn TextExtractor.end_cell(edit self) {
+  @widen_gap(if @region is :prose { :tab } else { :space })
+  if @region is :cell { @enter(:after_cell) }
+}
+
+// A row takes a line even if its cells are all empty.
+fn TextExtractor.end_row(edit self, next: Region) {
+  if @cursor is :cell_start { @cursor = :mid_line }
+  @widen_gap(:line)
+  @enter(next)
+}
+
+// A <pre> in a cell ends with it, and one around a table doesn't cover the space between its cells.
+fn TextExtractor.enter(edit self, region: Region) {
+  if @region is :prose { @is_table_in_pre = @is_preformatted }
+  @is_preformatted = @is_table_in_pre and region is :prose | :cell
+  @region = region
+}
+
+fn TextExtractor.resume_prose(edit self) {
+  if @is_table_in_pre { @is_preformatted = true }
+  @region = :prose
 }

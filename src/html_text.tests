@@ -38,6 +38,29 @@ test "markup ends where a browser would end it" {
   expect text_of([source]) == "ab"
 }
 
+test "what's in and around a table's cells doesn't move its values" {
+  (source, text) = each(
+    ("<table><tr><td><tr><td>a<tr><td></table>", "\na\n"),
+    ("<tr></tr><br><tr><td>a</tr><br><tr><td>b", "a\nb"),
+    ("<td>a</td><td></td><td>c", "a\t\tc"),
+    ("<table><thead><th>a<th>b<tbody><td>c<tfoot><td>d</table>", "a\tb\nc\nd"),
+    ("<tr><td>&#32;a&#9;b&#13;&#10;<td>&nbsp;<td>c", "a b\t\u{a0}\tc"),
+    ("<table>x<tr><td>a</td>y<td>b</tr>z</table>", "x\na y\tb\nz"),
+    ("<table><caption>x<br><br>y</caption><tr><td><td>a</table>", "x\n\ny\n\ta"),
+    ("<tr><td>a<td><table><tr><td>b</table><td><td>c", "a\tb\t\tc"),
+    ("<tr><td><pre>\ta\n\n b\n</pre><tr><td>c", "\ta\n\n b\nc"),
+    ("<table><tr><td><pre> a</td>\n<td> b </table> x  y", " a\tb\nx y"),
+    ("<pre><table>\n<tr>\n<td> a</td>\n<td>b</td></tr>\n</table> x  y</pre>", " a\tb\n x  y"),
+  )
+  expect_text(source, text)
+}
+
+test "outside a table, line breaks add up and stray tags start no cell" {
+  expect_text("x<br><table><tr><td>a</table><br>y<br>", "x\na\n\ny\n")
+  expect_text("<tr><td>a</tr><pre> x</pre><br>y", "a\n x\n\ny")
+  expect_text("</td>a<tbody>b</td></td>c</tr><br>d", "ab\tc\n\nd")
+}
+
 test "an endless name or reference isn't kept in memory" {
   var extractor = TextExtractor.new()
   _ = extractor.add(each("<", "&") + "a".repeat(1000))
