@@ -105,8 +105,8 @@ pub fn choose(announced: [Offer], candidates: [Source], whole: [Offer], room: Si
     prove packing.fits(sizes, picks, room - bundles[index].size)
     spec other_merit = bundles[index].merit_with(picks.count_of(true))
     prove other_merit <= best_merit
-    prove bundles[index].wins_ties == has_exact_text(other_texts)
-    prove bundles[index].worth == texts_preserved(before, other_texts)
+
+    // That packing has at least the other choice's merit, in both of its parts.
     prove preserved_count(announced, among(candidates, other)) <= other_merit.0
     prove if has_exact_text(among(candidates, other)) { other_merit.1 }
   }
