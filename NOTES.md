@@ -8,13 +8,18 @@ None.
    something new is copied meanwhile.
 2. Once the application that I copied from has gone, I'm only offered formats that I can have whole.
 3. I never get a lossy conversion when the original is available.
-4. When an application quits, no other choice that fits in memory would have preserved more formats.
+4. When an application quits, no other choice that fits in memory would have preserved more formats,
+   counting every name.
 5. What's saved never takes more than the memory limit.
 6. My application isn't asked for data until someone pastes it or I quit.
 7. When my application quits, its own UTF-8 or UTF-16LE text is saved, if it hands that over and a
    set that has it fits and preserves the most formats.
 8. In a plain table that I paste as text, each value is in the row and column that it had, however
    the HTML is cut into pieces.
+9. However many names my data has, it's saved once and takes its memory once, and either all of
+   those names are saved or none is.
+10. A paste labeled `original` gives the bytes that I announced for that name, and never another
+    format's.
 
 ## Other rules
 - A format is *preserved* if it was on offer, announced or derived, and is still on offer no more
@@ -23,11 +28,18 @@ None.
 - An original that wasn't saved is available only until its owner leaves. After that, a conversion
   labeled `lossy` may stand in for it.
 - An owner that disconnects without QUIT has nothing saved. One that disconnects partway through
-  keeps the formats that had arrived whole and haven't given way. They're fetched smallest first.
+  keeps the groups that had arrived whole and haven't given way. They're fetched smallest first.
 - One set is *better* than another by the first of these that tells them apart: it preserves more
   formats; it has the owner's own UTF-8 or UTF-16LE text, even if that's malformed, and the other
-  has neither; it has more originals. Of the best sets, the server chooses one that keeps the most
-  whole copies. Formats that aren't converted go by size, and then by their owner's order.
+  has neither; it has more originals. Each name counts as a format and as an original. Of the best
+  sets, the server chooses one that keeps the most whole copies, and a group is one copy.
+- A tie that's left is settled first by the groups that have a text format: the set that wins is the
+  one without the last of them on which the two differ. Then the other groups go by the fewest bytes
+  in all, and then likewise by doing without the last. A group's place in its owner's order is that
+  of its first name, and a format with no alias is a group by itself.
+- Each text format in a group is checked by itself. So if UTF-8 `é` is also named as Latin-1, only
+  what's derived from the Latin-1 counts as lossy.
+- Only a COPY that has an alias may be longer than 36,736 bytes, and it may have up to 65,920.
 - During a rescue, a whole copy gives way to one that hasn't arrived exactly when all of these are
   true. It isn't brought back if the owner then disconnects, so there may be nothing left on offer.
   - The server has chosen again, after a format wasn't handed over or a text turned out unfaithful,
