@@ -1,7 +1,13 @@
 import crc
 
 fn is_faithful(format: TextFormat, contents: [u8], others: [(TextFormat, Str)] = []) -> Bool {
-  var audit = Audit.new(offer(format, contents), others.map(((other, text)) => offer(other, text)))
+  announced = [offer(format, contents)] + others.map(((other, text)) => offer(other, text))
+  unfaithful(contents, announced.map(each => Source.new(each))).is_empty()
+}
+
+// Audits the first source's group.
+fn unfaithful(contents: [u8], announced: [Source]) -> List<Name> {
+  var audit = Audit.new(announced[0].offer, announced)
   for byte in contents { audit.add([byte]) }
 
   expect audit.has_read_all()
@@ -25,4 +31,22 @@ test "a source doesn't have to reproduce what it only gives lossily" {
 test "a malformed source is unfaithful" {
   expect not is_faithful(:utf8, ['a', 0xc3])
   expect is_faithful(:utf8, ['a', 0xc3, 0xa9])
+}
+
+test "each text in a group is checked as the format that it's named as" {
+  text = each("e", "é")
+  expected: List<Name> = if text == "e" { [] } else { [name_of(:latin1)] }
+  group = Offer { ..offer(:utf8, text), name: "string" }
+  aliases = [TextFormat.latin1, :utf8].map(format => Source { name: name_of(format), offer: group })
+  expect unfaithful(text, [Source.new(group)] + aliases) == expected
+}
+
+test "a source has to reproduce an alias's bytes" {
+  other = Offer { ..offer(:utf8, "5€"), name: "utf8_string" }
+  announced = [
+    Source.new(offer(:latin1, "5?")),
+    Source.new(other),
+    Source { name: name_of(:utf8), offer: other },
+  ]
+  expect unfaithful("5?", announced) == [name_of(:latin1)]
 }

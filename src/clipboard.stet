@@ -135,19 +135,18 @@ fn Clipboard.wake(edit self, edit tx: Tx, client: ClientId) {
 // ## Selections
 
 // Makes a new selection the current one.
-pub fn Clipboard.announce(edit self, edit tx: Tx, owner: ClientId, offers: [Offer]) -> SelectionId {
+pub fn Clipboard.announce(
+  edit self,
+  edit tx: Tx,
+  owner: ClientId,
+  sources: [Source],
+) -> SelectionId {
   claim result == @current and @current == old @current + 1
-  claim @selections.get(@current)
-    == Selection { id: @current, owner, sources: offers.map(offer => Source { offer }) }
+  claim @selections.get(@current) == Selection { id: @current, owner, sources }
 
   previous = @current
   @current += 1
-  @selections.put(@current, Selection {
-    id: @current,
-    owner,
-    sources: offers.map(offer => Source { offer }),
-  })
-
+  @selections.put(@current, Selection { id: @current, owner, sources })
   if previous != 0 { @recheck_use(edit tx, previous) }
   @current
 }

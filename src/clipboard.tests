@@ -27,16 +27,21 @@ data Copied {
   id: SelectionId,
   contents: Map<Text, List<u8>>,
   is_released: Bool = false,
-  spoiled: List<Text> = [],    // the formats with a piece that wasn't honestly supplied after QUIT
-  saved: List<Offer>? = none,  // what SAVED named
+  spoiled: List<Text> = [],   // the formats with a piece that wasn't honestly supplied after QUIT
+  saved: List<Name>? = none,  // what SAVED named
 }
 
 // Only Latin-1 can be unfaithful here, by lacking the euro sign of the UTF-8.
 fn Copied.sources(self) -> List<Source> {
   @contents.map((name, contents) => Source {
+    name,
     offer: offer_of(name, contents),
     is_faithful: name != latin1 or (@contents.get(utf8) else contents) == contents,
   })
+}
+
+fn Copied.source(self, name: Str) -> Source {
+  @sources().first_where(source => source.name == name) else panic("not announced")
 }
 
 // `may_fail` is set once something has happened that excuses a failure.
@@ -106,11 +111,11 @@ fn World.check_formats(self) {
   originals = shared_state
     .read(Shared, state => state.formats())
     .filter(route => route.fidelity is :original)
-    .map(route => route.source)
+    .map(route => (route.name, route.source))
   if @has_owner(copied.id) {
-    expect originals == copied.sources().map(source => source.offer)
+    expect originals == copied.sources().map(source => (source.name, source.offer))
   } else if copied.saved is some(saved) {
-    expect originals == saved
+    expect originals == saved.map(name => (name, copied.source(name).offer))
   }
 }
 
@@ -125,7 +130,7 @@ fn World.announce(edit self, who: Who, formats: [Bool; 5], has_euro: Bool) {
 
   @apps[who].owned.push(copied.id)
   @copies.push(copied)
-  @command(who, :announce(copied.contents.map((name, contents) => offer_of(name, contents))))
+  @command(who, :announce(copied.sources().map(source => Source { ..source, is_faithful: true })))
 }
 
 fn World.answer(edit self, who: Who, manner: Manner) -> Bool {
@@ -224,25 +229,25 @@ fn World.hear(edit self, who: Who, message: Message) {
     }
     :bye => @apps[who] = App.new()
     :copied(id) => expect id == @copies.size
-    :saved(offers) => @check_saved(who, offers)
+    :saved(saved) => @check_saved(who, saved)
     :formats(_, _) | :busy => {}
   }
 }
 
 // Only the current selection is saved, and no set of what its owner would supply is better.
-fn World.check_saved(edit self, who: Who, offers: [Offer]) {
+fn World.check_saved(edit self, who: Who, saved: [Name]) {
   if not @apps[who].owned.has(@copies.size) {
-    expect offers.is_empty()
+    expect saved.is_empty()
     return
   }
 
   edit copied = @copies[@copies.size - 1]
   announced = copied.sources()
-  kept = announced.filter(source => offers.has(source.offer))
-  expect kept.size == offers.size and copied.saved is none
+  kept = announced.filter(source => saved.has(source.name))
+  expect kept.size == saved.size and copied.saved is none
   supplied = announced.filter(source => not copied.spoiled.has(source.offer.name))
   model.expect_best(announced, supplied, kept, memory)
-  copied.saved = copy offers
+  copied.saved = copy saved
 }
 
 fn World.check_contents(self, pasting: Pasting) {
@@ -372,7 +377,10 @@ test "a waiting paste that switches to the saved copy holds its turn until that'
   var state = Clipboard { piece_size: 2, vault: Vault.new(2) }, tx = Tx.for_test()
   now = Clock.monotonic()
   owner = state.join()
-  _ = state.announce(edit tx, owner, [offer_of("small", "ab"), offer_of("large", "abc")])
+  _ = state.announce(edit tx, owner, [
+    Source.new(offer_of("small", "ab")),
+    Source.new(offer_of("large", "abc")),
+  ])
   viewers = List.filled_by(max_open_fetches - 1, _ => state.add_waiting_paste(edit tx, "small"))
   expect state.take_notices(owner, now).size == viewers.size
 
@@ -382,7 +390,7 @@ test "a waiting paste that switches to the saved copy holds its turn until that'
   ticket = state.take_only_fetch(owner).ticket
   state.deliver(edit tx, owner, ticket, :piece(Frozen.of(copy "ab".bytes)))
   expect state.save_piece(edit tx, owner, now) is :ready(_)
-  state.stop_saving(edit tx, owner, true)
+  state.stop_saving(edit tx, owner, [])
 
   // There's one turn left for two more pastes.
   for _ in 0..2 { _ = state.add_waiting_paste(edit tx, "large") }
@@ -400,7 +408,7 @@ test "a waiting paste that switches to the saved copy holds its turn until that'
 // A new client copies one format and quits, and the server starts on it.
 fn Clipboard.add_quitting_owner(edit self, edit tx: Tx, contents: Str) -> ClientId {
   owner = @join()
-  _ = @announce(edit tx, owner, [offer_of("a", contents)])
+  _ = @announce(edit tx, owner, [Source.new(offer_of("a", contents))])
   expect @continue_rescue(owner) is :save(_, _)
   owner
 }
@@ -410,7 +418,7 @@ test "a rescue that was cut short holds no room that would cost an older paste i
   now = Clock.monotonic()
   first = state.add_quitting_owner(edit tx, "ab")
   state.vault.append(1, offer_of("a", "ab"), Frozen.of(copy "ab".bytes))
-  state.stop_saving(edit tx, first, true)
+  state.stop_saving(edit tx, first, [])
   expect state.leave_if_unneeded(edit tx, first)
   viewer = state.join()
   _ = state.start_paste(viewer, "a")
@@ -420,7 +428,7 @@ test "a rescue that was cut short holds no room that would cost an older paste i
   _ = state.add_waiting_paste(edit tx, "a")
   _ = state.add_quitting_owner(edit tx, "ef")
   expect state.save_piece(edit tx, second, now) fails :canceled
-  state.stop_saving(edit tx, second, false)
+  state.stop_saving(edit tx, second, [])
 
   expect state.next_piece(edit tx, viewer, now) is :ready(piece) and piece.value == "ab"
 }

@@ -10,7 +10,7 @@ pub const html = "text/html"
 // 2 if the format can be had without loss, 1 if it can only be had lossily, and otherwise 0.
 pub fn quality(sources: [Source], name: Str) -> Int {
   qualities = sources.map(each => {
-    from = each.offer.name
+    from = each.name
     if from == name { return 2 }
     if not from.starts_with("text/") or not name.starts_with("text/plain") { return 0 }
     if from == html or name == latin1 or not each.is_faithful { 1 } else { 2 }
@@ -21,7 +21,7 @@ pub fn quality(sources: [Source], name: Str) -> Int {
 
 // The formats that are announced, and those that might be derived.
 pub fn names_for(sources: [Source]) -> List<Text> {
-  var names = sources.map(each => "{each.offer.name}")
+  var names = sources.map(each => "{each.name}")
   for name in [utf8, utf16, latin1] { _ = names.push_unique(name) }
 
   names
@@ -29,12 +29,12 @@ pub fn names_for(sources: [Source]) -> List<Text> {
 
 // Nothing has been found unfaithful when formats are announced.
 pub fn preserved(announced: [Source], kept: [Source]) -> Int {
-  before = announced.map(each => Source { offer: each.offer })
+  before = announced.map(each => Source { ..each, is_faithful: true })
   names_for(before).count(name => 0 < quality(before, name) <= quality(kept, name))
 }
 
 pub fn has_exact_text(sources: [Source]) -> Bool {
-  sources.any(each => each.offer.name == utf8 or each.offer.name == utf16)
+  sources.any(each => each.name == utf8 or each.name == utf16)
 }
 
 // A better set preserves more formats, or else has the exact text, or else has more originals.

@@ -11,7 +11,8 @@ fn is_name(text: Str) -> Bool {
     and text.bytes.all(byte => byte is '!'..='~' and byte is not 'A'..='Z')
 }
 
-// One format that an owner can supply, with the size and CRC-32 of all of its bytes.
+// Some bytes that an owner can supply, with their size and CRC-32. They're fetched by this name,
+// which is the first in their group.
 pub data Offer { name: Name, size: Size, checksum: u32 }
 
 pub type ClientId = Int

@@ -3,7 +3,7 @@ import crc
 import ./conversion { Converter }
 import ./fetching { Failure, Piece }
 import ./protocol { Message }
-import ./routes { Route, text_format }
+import ./routes { Route }
 import ./tally { Tally }
 
 pub type Paste {
@@ -26,8 +26,8 @@ pub fn Paste.new(route: Route) -> Paste {
   claim result.route == route and result.read.bytes == [] and result.sent.bytes == []
 
   if route.fidelity is :original { return Paste { route, converter: none } }
-  from = text_format(route.source.name) else panic("only text is converted")
-  to = text_format(route.name) else panic("only text is converted")
+  from = route.from else panic("only text is converted")
+  to = route.to else panic("only text is converted")
   Paste { route, converter: Converter.new(from, to) }
 }
 

@@ -33,20 +33,24 @@ spec fn among(candidates: [Source], offers: [Offer]) -> [Source] {
 }
 
 // How many formats are preserved by saving `kept`.
-spec fn preserved_count(announced: [Offer], kept: [Source]) -> Int {
-  texts_preserved(announced.map(offer => Source { offer }), kept)
-    + kept.count(source => not is_text(source.offer))
+spec fn preserved_count(announced: [Source], kept: [Source]) -> Int {
+  texts_preserved(as_announced(announced), kept) + kept.count(source => not is_text(source.offer))
 }
 
 // The owner's own UTF-8 or UTF-16 is among these.
 spec fn has_exact_text(sources: [Source]) -> Bool {
-  sources.any(source => routes.is_unicode(source.offer.name))
+  sources.any(source => routes.is_unicode(source.name))
 }
 
 // Returns the candidates to save, smallest first, so that an owner who dies halfway leaves the
 // most. Of the sets that preserve the most formats, it takes one with the exact text, then one with
 // the most originals, and then one that keeps the most of the copies that are `whole`.
-pub fn choose(announced: [Offer], candidates: [Source], whole: [Offer], room: Size) -> List<Offer> {
+pub fn choose(
+  announced: [Source],
+  candidates: [Source],
+  whole: [Offer],
+  room: Size,
+) -> List<Offer> {
   // They're candidates, and they fit.
   claim every offer in result { candidates.any(source => source.offer == offer) }
   claim result.sum(offer => offer.size) <= room
@@ -69,7 +73,7 @@ pub fn choose(announced: [Offer], candidates: [Source], whole: [Offer], room: Si
     }
   }
 
-  before = announced.filter(offer => is_text(offer)).map(offer => Source { offer })
+  before = as_announced(announced.filter(source => is_text(source.offer)))
   text_sets = subsets(candidates.filter(source => is_text(source.offer)))
   bundles = text_sets.map(sources => bundle_of(sources, before, whole))
   singles = singles_of(candidates)
@@ -123,7 +127,7 @@ fn bundle_of(sources: [Source], before: [Source], whole: [Offer]) -> Bundle {
     size: sources.sum(source => i128(source.offer.size)),
     count: sources.size,
     worth: TextFormat.all.count(format => is_preserved(format, before, sources)),
-    wins_ties: sources.any(source => text_format(source.offer.name) is some(:utf8 | :utf16)),
+    wins_ties: sources.any(source => text_format(source.name) is some(:utf8 | :utf16)),
     held: sources.count(source => whole.has(source.offer)),
   }
 }
@@ -138,6 +142,11 @@ fn singles_of(candidates: [Source]) -> List<Offer> {
     .map(source => source.offer)
     .filter(offer => not is_text(offer))
     .sorted_by(offer => offer.size)
+}
+
+// The sources as they were before any was found unfaithful.
+fn as_announced(sources: [Source]) -> List<Source> {
+  sources.map(source => Source { ..source, is_faithful: true })
 }
 
 fn is_text(offer: Offer) -> Bool { text_format(offer.name) is not none }

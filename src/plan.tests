@@ -1,11 +1,11 @@
 import ./model { html, latin1, utf16, utf8 }
 
 fn source(name: Str, size: Size, is_faithful: Bool = true) -> Source {
-  Source { offer: Offer { name, size, checksum: 0 }, is_faithful }
+  Source { name, offer: Offer { name, size, checksum: 0 }, is_faithful }
 }
 
 fn saved(sources: [Source], room: Size) -> Text {
-  choose(sources.map(each => each.offer), sources, [], room).map(offer => "{offer.name}").join(" ")
+  choose(sources, sources, [], room).map(offer => "{offer.name}").join(" ")
 }
 
 test "a format that others derive from beats two that stand alone" {
@@ -61,7 +61,7 @@ test "no set that fits preserves more, and no original that fits is left out" (
     }
   }
 
-  chosen = choose(announced.map(each => each.offer), candidates, [], room)
+  chosen = choose(announced, candidates, [], room)
   kept = candidates.filter(each => chosen.has(each.offer))
   left = room - kept.sum(each => each.offer.size)
   expect kept.size == chosen.size and left >= 0

@@ -2,13 +2,13 @@
 import crc
 import ./fetching { Failure, Fetch, Notice, Piece, Ticket, max_piece_size }
 import ./offers { Name, Offer, SelectionId, max_formats, max_name_size }
-import ./routes { Route }
+import ./routes { Route, Source }
 
 // This has room for a COPY with the most formats, each with the longest name and size.
 pub const max_line_size = max_formats * (max_name_size + 32)
 
 pub type Command =
-  | announce(List<Offer>)
+  | announce(List<Source>)
   | list_formats
   | paste(Name)
   | cancel
@@ -24,7 +24,7 @@ pub type Message =
   | end(size: Size, checksum: u32)
   | failed(Failure)
   | notice(Notice)
-  | saved(List<Offer>)
+  | saved(List<Name>)
   | bye
   | busy
 
@@ -32,7 +32,7 @@ pub type Message =
 pub fn parse_command(line: [u8]) -> Command? {
   words = (try line.utf8()).words().list()
   match words {
-    ["COPY", ..] => :announce(try parse_offers(words[1..]))
+    ["COPY", ..] => :announce(try parse_sources(words[1..]))
     ["FORMATS"] => :list_formats
     ["PASTE", name] => :paste(try parse_name(name))
     ["CANCEL"] => :cancel
@@ -52,8 +52,8 @@ pub fn Command.body_size(self) -> Size {
   if self is :piece(_, size, _) { size } else { 0 }
 }
 
-fn parse_offers(words: [Str]) -> List<Offer>? {
-  var offers = List<Offer>()
+fn parse_sources(words: [Str]) -> List<Source>? {
+  var sources = List<Source>()
   for fields in words.chunks(3) {
     [name, size, checksum] = fields else return none
     offer = Offer {
@@ -62,11 +62,11 @@ fn parse_offers(words: [Str]) -> List<Offer>? {
       checksum: try parse_checksum(checksum),
     }
 
-    if offers.size == max_formats or offers.any(other => other.name == offer.name) { return none }
-    offers.push(offer)
+    if sources.size == max_formats or sources.any(other => other.name == offer.name) { return none }
+    sources.push(Source.new(offer))
   }
 
-  offers
+  sources
 }
 
 fn parse_name(word: Str) -> Name? { Name.of(word.lower_ascii()) }
@@ -95,9 +95,9 @@ pub fn Message.write(self, edit out: List<u8>) {
     :notice(:fetch(Fetch { ticket, selection, name, offset, size })) =>
       out.extend("FETCH {ticket} {selection} {name} {offset} {size}\n")
     :notice(:release(selection)) => out.extend("RELEASE {selection}\n")
-    :saved(offers) => {
+    :saved(names) => {
       out.extend("SAVED")
-      for offer in offers { out.extend(" {offer.name}") }
+      for name in names { out.extend(" {name}") }
 
       out.push('\n')
     }

@@ -1,7 +1,7 @@
 test "COPY takes a name, a size and a checksum for each format" {
   expect parse_command("COPY Image/PNG 12 00C0ffee x 0 0") == :announce([
-    Offer { name: "image/png", size: 12, checksum: 0xc0ffee },
-    Offer { name: "x", size: 0, checksum: 0 },
+    Source.new(Offer { name: "image/png", size: 12, checksum: 0xc0ffee }),
+    Source.new(Offer { name: "x", size: 0, checksum: 0 }),
   ])
 }
 

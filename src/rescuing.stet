@@ -1,10 +1,10 @@
-// Saves the current selection's formats, one at a time, as its owner quits. The owner is the reader
+// Saves the current selection's groups, one at a time, as its owner quits. The owner is the reader
 // of each.
 part of clipboard
 
-pub type RescueStep = save(Offer, announced: List<Offer>) | done(saved: List<Offer>)
+pub type RescueStep = save(Offer, announced: List<Source>) | done(saved: List<Source>)
 
-// Starts on the next format. It plans afresh each time, since the last one may have failed or
+// Starts on the next group. It plans afresh each time, since the last one may have failed or
 // turned out unfaithful. Neither is ever undone, so the plans come to an end.
 pub fn Clipboard.continue_rescue(edit self, owner: ClientId) -> RescueStep {
   claim @current == old @current
@@ -14,21 +14,22 @@ pub fn Clipboard.continue_rescue(edit self, owner: ClientId) -> RescueStep {
 
   // SAVED only names whole copies.
   claim if result is :done(saved) {
-    every offer in saved { @vault.has_whole(@current, offer) }
+    every source in saved { @vault.has_whole(@current, source.offer) }
   }
 
-  // No copy is dropped, unless there's no room for the format that's being started.
+  // No copy is dropped, unless there's no room for the group that's being started.
   claim if result is not :save(next, _) or next.size <= (old @vault).room() {
     @vault.keeps_all_of(old @vault)
   }
 
   if not @owns_current(owner) { return :done([]) }
   selection = @selections.at(@current)
-  announced = selection.offers()
+  announced = selection.sources
   candidates = selection.sources.filter(source => not selection.given_up.has(source.offer))
-  whole = announced.filter(offer => @vault.has_whole(@current, offer))
+  saved = announced.filter(source => @vault.has_whole(@current, source.offer))
+  whole = saved.filter(source => source.name == source.offer.name).map(source => source.offer)
   chosen = plan.choose(announced, candidates, whole, @vault.limit)
-  next = chosen.first_where(offer => not whole.has(offer)) else return :done(whole)
+  next = chosen.first_where(offer => not whole.has(offer)) else return :done(saved)
 
   // A copy that the plan leaves out stays until its room is needed, in case the owner disconnects.
   // They go in the opposite order to that in which a plan takes them.
@@ -55,14 +56,14 @@ pub fn Clipboard.save_piece(edit self, edit tx: Tx, owner: ClientId, now: Monoto
   progress
 }
 
-// Ends the saving of a format, whether or not it all arrived.
-pub fn Clipboard.stop_saving(edit self, edit tx: Tx, owner: ClientId, is_faithful: Bool) {
+// Ends the saving of a group, whether or not it all arrived.
+pub fn Clipboard.stop_saving(edit self, edit tx: Tx, owner: ClientId, unfaithful: [Name]) {
   Reader { selection: id, offer, .. } = copy @readers.at(owner)
   edit selection = @selections.at_to_edit(id)
   if @vault.seal(id, offer) {
-    edit source =
-      selection.sources.first_where(each => each.offer == offer) else panic("it was announced")
-    source.is_faithful = is_faithful
+    for edit source in selection.sources {
+      if source.offer == offer { source.is_faithful = not unfaithful.has(source.name) }
+    }
   } else {
     selection.given_up.push(offer)
     @vault.drop_unfinished(id)
@@ -70,7 +71,7 @@ pub fn Clipboard.stop_saving(edit self, edit tx: Tx, owner: ClientId, is_faithfu
 
   @stop_reading(edit tx, owner)
 
-  // Any that are waiting for this format's pieces can now use the copy.
+  // Any that are waiting for this group's pieces can now use the copy.
   for reader in @readers_of(owner) { @wake(edit tx, reader) }
 }
 

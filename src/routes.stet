@@ -2,12 +2,17 @@
 import ./conversion { Fidelity, TextFormat, fidelity_between }
 import ./offers { Name, Offer }
 
-// An original that can be read. It's unfaithful once a conversion that should be lossless has been
-// found not to be, and then all that's derived from it counts as lossy.
-pub data Source { offer: Offer, is_faithful: Bool = true }
+// An original format. Those that share an offer make a group. One is unfaithful once a conversion
+// that should be lossless has been found not to be, and then all that's derived from it counts as
+// lossy.
+pub data Source { name: Name, offer: Offer, is_faithful: Bool = true }
 
-// How the format `name` is supplied.
-pub data Route { name: Name, source: Offer, fidelity: Fidelity }
+// The first format of the offer's group.
+pub fn Source.new(offer: Offer) -> Source { Source { name: offer.name, offer } }
+
+// How the format `name` is supplied. Unless it's an original, `source` is converted between the two
+// text formats.
+pub data Route { name: Name, source: Offer, fidelity: Fidelity, from: TextFormat?, to: TextFormat? }
 
 pub fn text_format(name: Name) -> TextFormat? {
   TextFormat.all.first_where(format => format.media_type == name)
@@ -27,7 +32,7 @@ spec fn is_plain_text(name: Str) -> Bool {
 
 // README.md's table of conversions.
 pub spec fn Source.label_for(self, name: Str) -> Fidelity? {
-  from = @offer.name
+  from = @name
   if from == name { return :original }
   if not is_plain_text(name) or not (is_plain_text(from) or from == "text/html") { return none }
   if is_plain_text(from) and is_unicode(name) and @is_faithful { :lossless } else { :lossy }
@@ -36,18 +41,18 @@ pub spec fn Source.label_for(self, name: Str) -> Fidelity? {
 // Returns none if the format can't be had from this source.
 fn Source.fidelity_for(self, name: Name) -> Fidelity? {
   claim result == @label_for(name)
-  claim (result is some(:original)) == (@offer.name == name)
+  claim (result is some(:original)) == (@name == name)
   claim if result is some(:lossless) { @is_faithful }
 
-  if @offer.name == name { return :original }
-  fidelity = try fidelity_between(try text_format(@offer.name), try text_format(name))
+  if @name == name { return :original }
+  fidelity = try fidelity_between(try text_format(@name), try text_format(name))
   if fidelity is :lossless and @is_faithful { :lossless } else { :lossy }
 }
 
 pub fn best_route(sources: [Source], name: Name) -> Route? {
   // An available original is never replaced by a conversion.
-  claim if sources.any(source => source.offer.name == name) {
-    result is some(route) and route.source.name == name and route.fidelity is :original
+  claim if sources.any(source => source.name == name) {
+    result is some(route) and route.fidelity is :original
   }
 
   // A lossy conversion is the last resort.
@@ -65,13 +70,14 @@ pub fn best_route(sources: [Source], name: Name) -> Route? {
   claim (result is none) == sources.all(source => source.fidelity_for(name) is none)
 
   best = try sources.min_by(source => source.rank_for(name))
-  Route { name, source: best.offer, fidelity: try best.fidelity_for(name) }
+  fidelity = try best.fidelity_for(name)
+  Route { name, source: best.offer, fidelity, from: text_format(best.name), to: text_format(name) }
 }
 
 // The best source has the lowest rank.
 fn Source.rank_for(self, name: Name) -> (Int, Int) {
   fidelity = @fidelity_for(name) else return (Fidelity.all.size, 0)
-  (Int(fidelity), if text_format(@offer.name) is some(format) { Int(format) } else { 0 })
+  (Int(fidelity), if text_format(@name) is some(format) { Int(format) } else { 0 })
 }
 
 // Every format that can be pasted: the originals in their owner's order, and then the derived ones.
@@ -82,7 +88,7 @@ pub fn all_routes(sources: [Source]) -> List<Route> {
     if best_route(sources, name) is some(route) { result.has(route) }
   }
 
-  var names = sources.map(source => source.offer.name)
+  var names = sources.map(source => source.name)
   for format in TextFormat.all { _ = names.push_unique(name_of(format)) }
 
   names.filter_map(name => best_route(sources, name))

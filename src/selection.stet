@@ -7,10 +7,8 @@ pub data Selection {
   id: SelectionId,
   owner: ClientId?,  // It's none once the application has left.
   sources: List<Source>,
-  given_up: List<Offer> = [],  // the formats that the owner failed to hand over as it quit
+  given_up: List<Offer> = [],  // the groups that the owner failed to hand over as it quit
 }
-
-pub fn Selection.offers(self) -> List<Offer> { @sources.map(source => source.offer) }
 
 // The originals that can be read.
 fn Selection.available(self, vault: Vault) -> List<Source> {
@@ -47,9 +45,14 @@ pub fn Selection.route_for(self, vault: Vault, name: Name) -> Route? {
 
   // An original is used whenever its owner is there or it has been saved.
   claim every source in @sources {
-    if source.offer.name == name and (@owner is not none or vault.has_whole(@id, source.offer)) {
-      result is some(route) and route.source.name == name and route.fidelity is :original
+    if source.name == name and (@owner is not none or vault.has_whole(@id, source.offer)) {
+      result is some(route) and route.fidelity is :original
     }
+  }
+
+  // An original is read from the bytes that were announced for its name.
+  claim if result is some(route) and route.fidelity is :original {
+    @sources.any(source => source.name == name and source.offer == route.source)
   }
 
   // The label is that of its source, and is only lossy if no available source is lossless.

@@ -35,10 +35,10 @@ pub fn Session.run(edit self, command: Command, take body: List<u8>, edit out: L
   client = @id()
   match command {
     :announce(_) | :quit if @is_quitting() => out.push(:busy)
-    :announce(offers) => {
+    :announce(sources) => {
       id = shared_state.change(
         Shared,
-        (clipboard, tx) => clipboard.announce(edit tx, client, offers),
+        (clipboard, tx) => clipboard.announce(edit tx, client, sources),
       )
       out.push(:copied(id))
     }
@@ -163,7 +163,7 @@ fn Session.continue_rescue(edit self, edit out: List<Message>) {
   match shared_state.change(Shared, (clipboard, _) => clipboard.continue_rescue(client)) {
     :save(offer, announced) => @activity = :saving(Audit.new(offer, announced))
     :done(saved) => {
-      out.push(:saved(saved))
+      out.push(:saved(saved.map(source => source.name)))
       @activity = :lingering
     }
   }
@@ -173,14 +173,14 @@ fn Session.advance_rescue(edit self, edit out: List<Message>) -> Duration {
   client = @id()
   :saving(audit) = edit @activity else panic("nothing is being saved")
   if not audit.has_read_all() {
-    progress = save_piece(client) catch _ { return @end_format(false, edit out) }
+    progress = save_piece(client) catch _ { return @end_group([], edit out) }
     match progress {
       :ready(piece) => audit.add(piece.value)
       :wait(patience) => return patience
     }
   }
 
-  if audit.has_read_all() { @end_format(audit.finish(), edit out) } else { 0s }
+  if audit.has_read_all() { @end_group(audit.finish(), edit out) } else { 0s }
 }
 
 fn save_piece(client: ClientId) -> Progress fails Failure {
@@ -188,12 +188,9 @@ fn save_piece(client: ClientId) -> Progress fails Failure {
   shared_state.change(Shared, (clipboard, tx) => clipboard.save_piece(edit tx, client, now))
 }
 
-fn Session.end_format(edit self, is_faithful: Bool, edit out: List<Message>) -> Duration {
+fn Session.end_group(edit self, unfaithful: [Name], edit out: List<Message>) -> Duration {
   client = @id()
-  shared_state.change(
-    Shared,
-    (clipboard, tx) => clipboard.stop_saving(edit tx, client, is_faithful),
-  )
+  shared_state.change(Shared, (clipboard, tx) => clipboard.stop_saving(edit tx, client, unfaithful))
   @continue_rescue(edit out)
   0s
 }

@@ -2,7 +2,7 @@
 import tasks
 import ./fetching { Fetch, fetch_timeout }
 import ./model { html, latin1, utf16, utf8 }
-import ./offers { Offer }
+import ./offers { Name, Offer }
 import ./routes { Route, Source }
 
 // ## An owner's formats
@@ -41,6 +41,7 @@ fn Format.offer(self) -> Offer {
 fn sources_of(formats: [Format]) -> List<Source> {
   unicode = formats.filter(format => format.name == utf8 or format.name == utf16)
   formats.map(format => Source {
+    name: format.name,
     offer: format.offer(),
     is_faithful: format.text is not none and unicode.all(other => other.text == format.text),
   })
@@ -71,7 +72,7 @@ fn Session.has_news(self) -> Bool {
 data Handover {
   supplied: List<Text> = [],  // the formats that it has supplied whole, in order
   failed: List<Text> = [],
-  saved: List<Offer>? = none,
+  saved: List<Name>? = none,
   unanswered: Fetch? = none,
 }
 
@@ -101,7 +102,7 @@ fn Handover.answer(edit self, edit owner: Session, fetch: Fetch, format: Format)
 // An owner copies the formats and quits. It disconnects if it's asked for more than so many pieces.
 fn hand_over(formats: [Format], max_answers: Size? = none) -> Handover {
   var owner = Session.new(), handover = Handover {}, answers = 0
-  expect owner.ask(:announce(formats.map(format => format.offer()))) is [:copied(_)]
+  expect owner.ask(:announce(formats.map(format => Source.new(format.offer())))) is [:copied(_)]
   var heard = owner.ask(:quit)
   while heard is [:notice(:fetch(fetch))] {
     // What has failed isn't asked for again, and nothing is fetched without end.
@@ -157,12 +158,12 @@ fn check_rescue(formats: [Format], memory: Size) -> List<Text> {
     handover = hand_over(formats)
     saved = handover.saved else panic("the rescue didn't end")
     announced = sources_of(formats)
-    kept = announced.filter(source => saved.has(source.offer))
-    expect kept.map(source => source.offer) == saved
+    kept = announced.filter(source => saved.has(source.name))
+    expect kept.map(source => source.name) == saved
     candidates = announced.filter(source => not handover.failed.has(source.offer.name))
     model.expect_best(announced, candidates, kept, memory)
     check_offers(formats, kept)
-    saved.map(offer => "{offer.name}")
+    saved.map(name => "{name}")
   }
 }
 
@@ -320,13 +321,13 @@ type BusyOwner {
   formats: List<Format>,
   fetches: Deque<Fetch> = Deque(),
   viewers: List<Session> = [],
-  saved: List<Offer>? = none,
+  saved: List<Name>? = none,
 }
 
 fn BusyOwner.hear(edit self, messages: [Message]) {
   for message in messages {
     if message is :notice(:fetch(fetch)) { @fetches.push_back(fetch) }
-    if message is :saved(offers) { @saved = copy offers }
+    if message is :saved(names) { @saved = copy names }
   }
 
   // However their pastes have ended, it never has more than eight to answer beside the rescue's.
@@ -367,7 +368,7 @@ test "whatever others paste, an owner that keeps answering has its best set save
   formats = [Format.new("a", 1, :plain), Format.new("b", 5, :plain), Format.new("big", 9, :plain)]
   with Shared = clipboard.new(4, 8) {
     var owner = BusyOwner { session: Session.new(), formats }
-    _ = owner.session.ask(:announce(formats.map(format => format.offer())))
+    _ = owner.session.ask(:announce(formats.map(format => Source.new(format.offer()))))
     for burst in before {
       owner.add_viewers(burst)
       owner.answer_next()
@@ -381,6 +382,6 @@ test "whatever others paste, an owner that keeps answering has its best set save
 
     while owner.saved is none and not owner.fetches.is_empty() { owner.answer_next() }
 
-    expect owner.saved == formats[..2].map(format => format.offer())
+    expect owner.saved == formats[..2].map(format => format.offer().name)
   }
 }

@@ -4,11 +4,11 @@ part of plan
 
 spec fn texts_of(sources: [Source]) -> [Source] { sources.filter(source => is_text(source.offer)) }
 
-spec fn announced_texts(announced: [Offer]) -> [Source] {
-  announced.filter(offer => is_text(offer)).map(offer => Source { offer })
+spec fn announced_texts(announced: [Source]) -> [Source] {
+  as_announced(announced.filter(source => is_text(source.offer)))
 }
 
-spec fn merit(announced: [Offer], kept: [Source]) -> (Int, Bool) {
+spec fn merit(announced: [Source], kept: [Source]) -> (Int, Bool) {
   (preserved_count(announced, kept), has_exact_text(kept))
 }
 
@@ -30,11 +30,11 @@ proof fn more_preserves_more(before: [Source], fewer: [Source], more: [Source]) 
 }
 
 // Only the text formats that were announced matter.
-proof fn only_texts_matter(announced: [Offer], after: [Source]) {
+proof fn only_texts_matter(announced: [Source], after: [Source]) {
   claim texts_preserved(announced_texts(announced), after)
-    == texts_preserved(announced.map(offer => Source { offer }), after)
+    == texts_preserved(as_announced(announced), after)
 
-  spec all = announced.map(offer => Source { offer })
+  spec all = as_announced(announced)
   spec texts = announced_texts(announced)
   prove every source in texts { all.has(source) }
   prove every source in all { not is_text(source.offer) or texts.has(source) }
@@ -63,7 +63,7 @@ proof fn picks_add_up(singles: [Offer], offers: [Offer]) {
 
 // Any choice is a set of texts and some picks of the singles, of the same size and no less worth.
 proof fn choice_is_a_packing(
-  announced: [Offer],
+  announced: [Source],
   candidates: [Source],
   singles: [Offer],
   choice: [Offer],
@@ -87,7 +87,7 @@ proof fn choice_is_a_packing(
 
 // A choice that has all of a packing preserves at least what that's worth.
 proof fn packing_is_preserved(
-  announced: [Offer],
+  announced: [Source],
   candidates: [Source],
   texts: [Source],
   singles: [Offer],
