@@ -35,8 +35,8 @@ None.
   sets, the server chooses one that keeps the most whole copies, and a group is one copy.
 - A tie that's left is settled first by the groups that have a text format: the set that wins is the
   one without the last of them on which the two differ. Then the other groups go by the fewest bytes
-  in all, and then likewise by doing without the last. A group's place in its owner's order is that
-  of its first name, and a format with no alias is a group by itself.
+  in all, and then likewise by doing without the last one that has an alias. Those with no alias go
+  by size, and then by their owner's order. A group's place in that order is its first name's.
 - Each text format in a group is checked by itself. So if UTF-8 `é` is also named as Latin-1, only
   what's derived from the Latin-1 counts as lossy.
 - Only a COPY that has an alias may be longer than 36,736 bytes, and it may have up to 65,920.

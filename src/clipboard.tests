@@ -130,7 +130,7 @@ fn World.announce(edit self, who: Who, formats: [Bool; 5], has_euro: Bool) {
 
   @apps[who].owned.push(copied.id)
   @copies.push(copied)
-  @command(who, :announce(copied.sources().map(source => Source { ..source, is_faithful: true })))
+  @command(who, :announce(copied.sources().map(source => source.as_announced())))
 }
 
 fn World.answer(edit self, who: Who, manner: Manner) -> Bool {

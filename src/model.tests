@@ -1,5 +1,6 @@
 // A slow model of which formats are worth saving, written from README.md and NOTES.md. It tries
 // every set, and calls none of the server's code.
+import ./offers { Offer }
 import ./routes { Source }
 
 pub const utf8 = "text/plain;charset=utf-8"
@@ -42,25 +43,30 @@ pub fn merit(announced: [Source], kept: [Source]) -> (Int, Bool, Int) {
   (preserved(announced, kept), has_exact_text(kept), kept.size)
 }
 
-pub fn size_of(sources: [Source]) -> Int { sources.sum(each => each.offer.size) }
+// One offer for each group.
+pub fn groups_of(sources: [Source]) -> List<Offer> {
+  Set.of(sources.map(each => each.offer)).keys()
+}
 
+pub fn size_of(sources: [Source]) -> Int { groups_of(sources).sum(offer => offer.size) }
+
+// A set has all of a group's names, or none.
 pub fn sets_that_fit(candidates: [Source], room: Size) -> List<List<Source>> {
+  groups = groups_of(candidates)
   var sets = List<List<Source>>()
-  for bits in 0..1 << candidates.size {
-    var set = List<Source>()
-    for i, each in candidates {
-      if (bits >> i) % 2 == 1 { set.push(each) }
-    }
-
+  for bits in 0..1 << groups.size {
+    set = candidates.filter(each => groups.find(each.offer) is some(i) and (bits >> i) % 2 == 1)
     if size_of(set) <= room { sets.push(set) }
   }
 
   sets
 }
 
-// Expects that `kept` fits, and that no set of the candidates that fits is better.
+// Expects that `kept` is whole groups that fit, and that no set of the candidates that fits is
+// better.
 pub fn expect_best(announced: [Source], candidates: [Source], kept: [Source], room: Size) {
   expect size_of(kept) <= room
+  expect kept == announced.filter(each => groups_of(kept).has(each.offer))
   best = merit(announced, kept)
   for other in sets_that_fit(candidates, room) { expect merit(announced, other) <= best }
 }

@@ -1,107 +1,146 @@
-// Packs the most worth into a given room: one bundle out of several, and any number of single
-// items that are worth 1 each. Once the bundle is chosen, it's best to take the smallest singles.
+// Packs the most worth into a given room: one bundle out of several, and any number of items.
+// Of the singles, which are worth 1 each, it's best to take the smallest. The other items make it a
+// knapsack, but worths are small, so the lightest way to each can be kept.
+import ./offers { Offer }
 
-// A bundle of `count` items, whose worth has been judged as a whole. `held` of them are in hand.
+// A bundle whose worth has been judged as a whole. It has `count` originals, and `held` copies that
+// are in hand.
 pub data Bundle { size: i128, count: Size, worth: Size, wins_ties: Bool = false, held: Size = 0 }
   where size >= 0
 
-// The bundle at this index, and the first `singles` single items.
-pub data Packing { bundle: Size, singles: Size }
+// An item has as many originals as it's worth.
+pub data Item { offer: Offer, worth: Size, is_held: Bool = false }
 
-pub spec fn Bundle.merit_with(self, singles: Int) -> (Int, Bool) { (@worth + singles, @wins_ties) }
+// The bundle at this index, and the items that have these offers.
+pub data Packing { bundle: Size, picks: List<Offer> }
 
-pub spec fn picked_size(sizes: [Size], picks: [Bool]) -> Int {
-  if sizes.size == 0 or picks.size != sizes.size { return 0 }
-  last = sizes.size - 1
-  picked_size(sizes[..last], picks[..last]) + if picks[last] { sizes[last] } else { 0 }
+// What some items come to.
+data Load { size: Int = 0, worth: Int = 0, held: Int = 0 }
+
+pub spec fn Bundle.merit_with(self, worth: Int) -> (Int, Bool) { (@worth + worth, @wins_ties) }
+
+pub spec fn picked_size(items: [Item], picks: [Offer]) -> Int {
+  items.sum(item => if picks.has(item.offer) { item.offer.size } else { 0 })
 }
 
-// `picks` says which of the singles to take, and they fit in the room.
-pub spec fn fits(sizes: [Size], picks: [Bool], room: Int) -> Bool {
-  picks.size == sizes.size and picked_size(sizes, picks) <= room
+pub spec fn picked_worth(items: [Item], picks: [Offer]) -> Int {
+  items.sum(item => if picks.has(item.offer) { item.worth } else { 0 })
 }
 
 // Of packings that are worth the same, this takes one whose bundle wins ties, then the one with the
-// most items, then the one with the most in hand, and then the one with the earliest bundle. The
-// first `held` singles are in hand. The first bundle has to be empty, so that there's always an
-// answer.
-pub fn best_packing(bundles: [Bundle], sizes: [Size], room: Size, held: Size = 0) -> Packing {
-  require bundles.size > 0 and bundles[0].size == 0, sizes.is_sorted()
+// most originals, then the one with the most in hand, then the one with the earliest bundle, then
+// the lightest, and then the one without the last item on which they differ, with singles counted
+// first. Those in hand have to be the smallest and earliest of the singles. The first bundle has to
+// be empty, so that there's always an answer.
+pub fn best_packing(bundles: [Bundle], items: [Item], room: Size) -> Packing {
+  require bundles.size > 0 and bundles[0].size == 0
 
   // It fits.
-  claim result.bundle < bundles.size and result.singles <= sizes.size
-  claim bundles[result.bundle].size + sizes[..result.singles].sum() <= room
+  claim result.bundle < bundles.size
+  claim every offer in result.picks { items.any(item => item.offer == offer) }
+  claim bundles[result.bundle].size + result.picks.sum(offer => offer.size) <= room
 
   // Nothing else that fits is worth more, or would win a tie with it.
   claim every bundle in bundles {
-    every picks: List<Bool> {
-      if fits(sizes, picks, room - bundle.size) {
-        bundle.merit_with(picks.count_of(true)) <= bundles[result.bundle].merit_with(result.singles)
+    every picks: List<Offer> {
+      if bundle.size + picked_size(items, picks) <= room {
+        bundle.merit_with(picked_worth(items, picks))
+          <= bundles[result.bundle].merit_with(picked_worth(items, result.picks))
       }
     }
   }
 
-  var best = Packing { bundle: 0, singles: most_that_fit(sizes, room) }
+  var singles = items.filter(item => item.worth == 1)
+  singles.sort_by(item => item.offer.size)
+  others = items.filter(item => item.worth != 1)
+  var stages: List<List<Load>> = [first_stage(singles, room)]
+  for index, item in others { stages.push(next_stage(stages[index], item, room)) }
+
+  loads = stages[others.size]
+  var best = 0, best_load = best_within(loads, room)
   for index, bundle in bundles {
-    invariant every earlier in bundles[..index] {
-      every picks: List<Bool> {
-        if fits(sizes, picks, room - earlier.size) {
-          earlier.merit_with(picks.count_of(true)) <= bundles[best.bundle].merit_with(best.singles)
-        }
-      }
-    }
-
     if bundle.size > room { continue }
-    packing = Packing { bundle: index, singles: most_that_fit(sizes, Size(room - bundle.size)) }
-    if packing.score(bundles, held) > best.score(bundles, held) { best = packing }
+    load = best_within(loads, Size(room - bundle.size))
+    if bundle.score_with(load) > bundles[best].score_with(best_load) {
+      best = index
+      best_load = load
+    }
   }
 
-  best
+  Packing { bundle: best, picks: unpack(best_load, singles, others, stages) }
 }
 
-fn Packing.score(self, bundles: [Bundle], held: Size) -> (Int, Bool, Int, Int) {
-  bundle = bundles[@bundle]
-  (
-    bundle.worth + @singles,
-    bundle.wins_ties,
-    bundle.count + @singles,
-    bundle.held + min(@singles, held),
-  )
+fn Bundle.score_with(self, load: Load) -> (Int, Bool, Int, Int) {
+  (@worth + load.worth, @wins_ties, @count + load.worth, @held + load.held)
 }
 
-fn most_that_fit(sizes: [Size], room: Size) -> Size {
-  require sizes.is_sorted()
-  claim result <= sizes.size and sizes[..result].sum() <= room
-  claim every picks: List<Bool> {
-    if fits(sizes, picks, room) { picks.count_of(true) <= result }
+fn Load.score(self) -> (Int, Int) { (@worth, @held) }
+
+fn Load.is_as_good_as(self, other: Load) -> Bool {
+  @size <= other.size and @score() >= other.score()
+}
+
+fn Load.plus(self, item: Item) -> Load {
+  Load {
+    size: @size + item.offer.size,
+    worth: @worth + item.worth,
+    held: @held + Int(item.is_held),
+  }
+}
+
+fn best_within(loads: [Load], room: Size) -> Load {
+  loads.filter(load => load.size <= room).max_by(load => load.score()) else panic("a load is empty")
+}
+
+// A stage has the loads that are worth trying, of the items so far. They're lightest first, and no
+// two have the same score, so there are few whatever the sizes are.
+fn first_stage(singles: [Item], room: Size) -> List<Load> {
+  var stage: List<Load> = [Load {}]
+  for count, single in singles {
+    load = stage[count].plus(single)
+    if load.size > room { break }
+    stage.push(load)
   }
 
-  var left = room
-  for count, size in sizes {
-    if size > left {
-      prove every picks: List<Bool> {
-        if fits(sizes, picks, room) { picks.count_of(true) <= count }
-      } by {
-        smallest_are_lightest(sizes, picks)
-      }
+  stage
+}
 
-      return count
+// Merges the loads that leave the item out with those that take it.
+fn next_stage(loads: [Load], item: Item, room: Size) -> List<Load> {
+  var stage = List<Load>(), merged = 0
+  for load in loads {
+    heavier = load.plus(item)
+    if heavier.size > room { continue }
+    while merged < loads.size and loads[merged].size <= heavier.size {
+      keep_if_useful(edit stage, loads[merged])
+      merged += 1
     }
 
-    left -= size
+    keep_if_useful(edit stage, heavier)
   }
 
-  sizes.size
+  for load in loads[merged..] { keep_if_useful(edit stage, load) }
+
+  stage
 }
 
-// Any n items are at least as large as the n smallest.
-proof fn smallest_are_lightest(sizes: [Size], picks: [Bool]) {
-  require sizes.is_sorted()
-  claim if picks.size == sizes.size {
-    sizes[..picks.count_of(true)].sum() <= picked_size(sizes, picks)
+fn keep_if_useful(edit stage: List<Load>, load: Load) {
+  if stage.last() is some(last) {
+    if last.is_as_good_as(load) { return }
+    if load.is_as_good_as(last) { _ = stage.pop() }
   }
 
-  if sizes.size > 0 and picks.size == sizes.size {
-    smallest_are_lightest(sizes[..sizes.size - 1], picks[..sizes.size - 1])
+  stage.push(load)
+}
+
+// Finds the items of a load in the last stage. It leaves out the last item whenever it can.
+fn unpack(load: Load, singles: [Item], others: [Item], stages: [List<Load>]) -> List<Offer> {
+  var left = load, offers = List<Offer>()
+  for index, item in reverse others {
+    if stages[index].has(left) { continue }
+    left = stages[index].first_where(each => each.plus(item) == left) else panic("it came from one")
+    offers.push(item.offer)
   }
+
+  singles[..left.worth].map(single => single.offer) + offers
 }

@@ -2,7 +2,7 @@
 // of each.
 part of clipboard
 
-pub type RescueStep = save(Offer, announced: List<Source>) | done(saved: List<Source>)
+pub type RescueStep = save(Offer, texts: List<Source>) | done(saved: List<Source>)
 
 // Starts on the next group. It plans afresh each time, since the last one may have failed or
 // turned out unfaithful. Neither is ever undone, so the plans come to an end.
@@ -24,19 +24,17 @@ pub fn Clipboard.continue_rescue(edit self, owner: ClientId) -> RescueStep {
 
   if not @owns_current(owner) { return :done([]) }
   selection = @selections.at(@current)
-  announced = selection.sources
-  candidates = selection.sources.filter(source => not selection.given_up.has(source.offer))
-  saved = announced.filter(source => @vault.has_whole(@current, source.offer))
-  whole = saved.filter(source => source.name == source.offer.name).map(source => source.offer)
-  chosen = plan.choose(announced, candidates, whole, @vault.limit)
-  next = chosen.first_where(offer => not whole.has(offer)) else return :done(saved)
+  whole = selection.groups().filter(offer => @vault.has_whole(@current, offer))
+  chosen = plan.choose(selection.sources, selection.given_up, whole, @vault.limit)
+  next = chosen.first_where(offer => not whole.has(offer))
+    else return :done(selection.sources.filter(source => @vault.has_whole(@current, source.offer)))
 
   // A copy that the plan leaves out stays until its room is needed, in case the owner disconnects.
   // They go in the opposite order to that in which a plan takes them.
   spare = whole.filter(offer => not chosen.has(offer)).sorted_by(offer => offer.size).reversed()
   @vault.start(@current, next, spare)
   @readers.put(owner, Reader { selection: @current, offer: next, is_rescue: true })
-  :save(next, announced)
+  :save(next, selection.sources.filter(source => source.is_text()))
 }
 
 fn Clipboard.owns_current(self, client: ClientId) -> Bool {

@@ -10,6 +10,11 @@ pub data Source { name: Name, offer: Offer, is_faithful: Bool = true }
 // The first format of the offer's group.
 pub fn Source.new(offer: Offer) -> Source { Source { name: offer.name, offer } }
 
+// The source as it was before it was checked.
+pub fn Source.as_announced(self) -> Source { Source { ..self, is_faithful: true } }
+
+pub fn Source.is_text(self) -> Bool { text_format(@name) is not none }
+
 // How the format `name` is supplied. Unless it's an original, `source` is converted between the two
 // text formats.
 pub data Route { name: Name, source: Offer, fidelity: Fidelity, from: TextFormat?, to: TextFormat? }

@@ -10,6 +10,11 @@ pub data Selection {
   given_up: List<Offer> = [],  // the groups that the owner failed to hand over as it quit
 }
 
+// One offer for each group, in the order of their first names.
+pub fn Selection.groups(self) -> List<Offer> {
+  @sources.filter_map(source => if source.name == source.offer.name { source.offer } else { none })
+}
+
 // The originals that can be read.
 fn Selection.available(self, vault: Vault) -> List<Source> {
   @sources.filter(source => @owner is not none or vault.has_whole(@id, source.offer))

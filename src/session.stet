@@ -161,7 +161,7 @@ fn Session.end_paste(edit self) {
 fn Session.continue_rescue(edit self, edit out: List<Message>) {
   client = @id()
   match shared_state.change(Shared, (clipboard, _) => clipboard.continue_rescue(client)) {
-    :save(offer, announced) => @activity = :saving(Audit.new(offer, announced))
+    :save(offer, texts) => @activity = :saving(Audit.new(offer, texts))
     :done(saved) => {
       out.push(:saved(saved.map(source => source.name)))
       @activity = :lingering
