@@ -139,8 +139,8 @@ fn unpack(load: Load, singles: [Item], others: [Item], stages: [List<Load>]) -> 
   for index, item in reverse others {
     if stages[index].has(left) { continue }
     left = stages[index].first_where(each => each.plus(item) == left) else panic("it came from one")
-    offers.push(item.offer)
+    offers.insert(0, item.offer)
   }
 
-  singles[..left.worth].map(single => single.offer) + offers
+  offers + singles[..left.worth].map(single => single.offer)
 }

@@ -5,7 +5,10 @@ import ./offers { Name, Offer, SelectionId, max_formats, max_name_size }
 import ./routes { Route, Source }
 
 // This has room for a COPY with the most formats, each with the longest name and size.
-pub const max_line_size = max_formats * (max_name_size + 32)
+const max_plain_line_size = max_formats * (max_name_size + 32)
+
+// An alias takes two names, so only a COPY that has one may be this long.
+pub const max_line_size = max_formats * (2 * max_name_size + 5)
 
 pub type Command =
   | announce(List<Source>)
@@ -30,7 +33,12 @@ pub type Message =
 
 // Returns none if the line isn't a valid command.
 pub fn parse_command(line: [u8]) -> Command? {
-  words = (try line.utf8()).words().list()
+  command = try parse_words((try line.utf8()).words().list())
+  has_alias = command is :announce(sources) and sources.any(source => source.is_alias())
+  if line.size <= max_plain_line_size or has_alias { command } else { none }
+}
+
+fn parse_words(words: [Str]) -> Command? {
   match words {
     ["COPY", ..] => :announce(try parse_sources(words[1..]))
     ["FORMATS"] => :list_formats
@@ -55,18 +63,31 @@ pub fn Command.body_size(self) -> Size {
 fn parse_sources(words: [Str]) -> List<Source>? {
   var sources = List<Source>()
   for fields in words.chunks(3) {
-    [name, size, checksum] = fields else return none
-    offer = Offer {
-      name: try parse_name(name),
-      size: try parse_size(size),
-      checksum: try parse_checksum(checksum),
+    source = try parse_source(fields, sources)
+    if sources.size == max_formats or sources.any(other => other.name == source.name) {
+      return none
     }
 
-    if sources.size == max_formats or sources.any(other => other.name == offer.name) { return none }
-    sources.push(Source.new(offer))
+    sources.push(source)
   }
 
   sources
+}
+
+fn parse_source(fields: [Str], earlier: [Source]) -> Source? {
+  match fields {
+    [alias, "=", target] => {
+      name = try parse_name(target)
+      source = try earlier.first_where(each => each.name == name)
+      Source { name: try parse_name(alias), offer: source.offer }
+    }
+    [name, size, checksum] => Source.new(Offer {
+      name: try parse_name(name),
+      size: try parse_size(size),
+      checksum: try parse_checksum(checksum),
+    })
+    else => none
+  }
 }
 
 fn parse_name(word: Str) -> Name? { Name.of(word.lower_ascii()) }

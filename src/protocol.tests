@@ -28,3 +28,27 @@ test "a piece can have up to a mebibyte" {
   expect parse_command("PIECE 7 1048576 ff") == :piece(7, 1 << 20, 0xff)
   expect parse_command("PIECE 7 1048577 ff") is none
 }
+
+test "an alias has the offer of an earlier name, which may be an alias or be spelled `=`" {
+  first = Offer { name: "=", size: 1, checksum: 2 }
+  second = Offer { ..first, name: "b" }
+  expect parse_command("COPY = 1 2 b 1 2 C = = d = B e = c") == :announce([
+    Source.new(first),
+    Source.new(second),
+    Source { name: "c", offer: first },
+    Source { name: "d", offer: second },
+    Source { name: "e", offer: first },
+  ])
+}
+
+test "an alias needs a valid name of its own" {
+  alias = each("é = a", "{"b".repeat(256)} = a", "b = a b = a", "b = a B 1 0", "b = b", "b = c")
+  expect parse_command("COPY a 1 0 {alias}") is none
+}
+
+test "only a COPY with an alias may be longer than the longest without one" {
+  line = each("COPY a 1 0", "COPY = 1 0", "FORMATS", "PASTE =")
+  expect parse_command(line.pad_end(36_736)) is not none
+  expect parse_command(line.pad_end(36_737)) is none
+  expect parse_command("COPY a 1 0 b = a".pad_end(36_737)) is not none
+}

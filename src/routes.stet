@@ -13,6 +13,8 @@ pub fn Source.new(offer: Offer) -> Source { Source { name: offer.name, offer } }
 // The source as it was before it was checked.
 pub fn Source.as_announced(self) -> Source { Source { ..self, is_faithful: true } }
 
+pub fn Source.is_alias(self) -> Bool { @name != @offer.name }
+
 pub fn Source.is_text(self) -> Bool { text_format(@name) is not none }
 
 // How the format `name` is supplied. Unless it's an original, `source` is converted between the two

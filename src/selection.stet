@@ -12,7 +12,7 @@ pub data Selection {
 
 // One offer for each group, in the order of their first names.
 pub fn Selection.groups(self) -> List<Offer> {
-  @sources.filter_map(source => if source.name == source.offer.name { source.offer } else { none })
+  @sources.filter_map(source => if source.is_alias() { none } else { source.offer })
 }
 
 // The originals that can be read.
