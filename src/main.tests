@@ -646,6 +646,27 @@ test "an alias that's named as a text format is converted" with scenarios {
   })
 }
 
+test "a conversion supplies the other names of a text that wasn't saved" with scenarios {
+  with_server(memory: 4, () => {
+    formats = [("utf8_string", "漢字"), (utf16, kanji_utf16)]
+    copied = "{offer("utf8_string", "漢字")} {utf8} = utf8_string {offer(utf16, kanji_utf16)}"
+    expect send("app", "COPY {copied}\n") == "COPIED 1\n"
+    expect serve("app", "QUIT\n", formats) == "SAVED {utf16}\nBYE\n"
+    expect send("viewer", "FORMATS\n")
+      == "FORMATS 1 {utf16} original {utf8} lossless {latin1} lossy utf8_string lossless\n"
+    expect paste_saved("utf8_string") == ("lossless", "漢字")
+  })
+}
+
+test "the exact text wins a tie with Latin-1 and its alias, which is then lossy" with scenarios {
+  with_server(piece_size: 100, memory: 5, () => {
+    formats = [(utf8, "5 €"), (latin1, "5 ?")]
+    announce_with(formats, "STRING = {latin1}")
+    expect serve("app", "QUIT\n", formats) == "SAVED {utf8}\nBYE\n"
+    expect send("viewer", "PASTE STRING\n") == "BEGIN 1 string lossy\n" + chunk("5 ?") + end("5 ?")
+  })
+}
+
 test "formats that only share a size and a crc stay separate" with scenarios {
   with_server(piece_size: 100, memory: 8, () => {
     formats = [("a", "plumless"), ("b", "buckeroo")]

@@ -8,12 +8,27 @@ pub const utf16 = "text/plain;charset=utf-16le"
 pub const latin1 = "text/plain;charset=iso-8859-1"
 pub const html = "text/html"
 
+pub fn is_text(name: Str) -> Bool { [utf8, utf16, latin1, html].has(name) }
+
 // 2 if the format can be had without loss, 1 if it can only be had lossily, and otherwise 0.
-pub fn quality(sources: [Source], name: Str) -> Int {
+pub fn quality(announced: [Source], kept: [Source], name: Str) -> Int {
+  own_quality(kept, leader(announced, kept, name))
+}
+
+// The text format that a name in an unsaved group follows, or else the name itself.
+pub fn leader(announced: [Source], kept: [Source], name: Str) -> Text {
+  source = announced.first_where(each => each.name == name) else return name
+  if is_text(name) or kept.any(each => each.name == name) { return name }
+  texts = announced.filter(each => each.offer == source.offer and is_text(each.name))
+  best = texts.max_by(each => own_quality(kept, each.name)) else return name
+  "{best.name}"
+}
+
+fn own_quality(sources: [Source], name: Str) -> Int {
   qualities = sources.map(each => {
     from = each.name
     if from == name { return 2 }
-    if not from.starts_with("text/") or not name.starts_with("text/plain") { return 0 }
+    if not is_text(from) or not is_text(name) or name == html { return 0 }
     if from == html or name == latin1 or not each.is_faithful { 1 } else { 2 }
   })
 
@@ -31,7 +46,7 @@ pub fn names_for(sources: [Source]) -> List<Text> {
 // Nothing has been found unfaithful when formats are announced.
 pub fn preserved(announced: [Source], kept: [Source]) -> Int {
   before = announced.map(each => Source { ..each, is_faithful: true })
-  names_for(before).count(name => 0 < quality(before, name) <= quality(kept, name))
+  names_for(before).count(name => 0 < quality(before, before, name) <= quality(before, kept, name))
 }
 
 pub fn has_exact_text(sources: [Source]) -> Bool {

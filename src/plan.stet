@@ -5,7 +5,7 @@
 import ./conversion { TextFormat }
 import ./offers { Offer }
 import ./packing { Bundle, Item }
-import ./routes { Source, best_route, name_of, text_format }
+import ./routes { Source, best_route, has_group, name_of, text_format }
 
 // 2 if the source gives the format without loss, 1 if it gives it lossily, and otherwise 0.
 spec fn quality(source: Source, name: Str) -> Int {
@@ -30,10 +30,22 @@ spec fn among(sources: [Source], groups: [Offer]) -> [Source] {
   sources.filter(source => groups.has(source.offer))
 }
 
+// One of the group's text formats can be had without loss from the sources `after`.
+spec fn has_lossless_text(sources: [Source], group: Offer, after: [Source]) -> Bool {
+  sources.any(
+    text => text.offer == group
+      and text.is_text()
+      and after.any(source => quality(source, text.name) == 2)
+  )
+}
+
 // How many formats are preserved by saving these groups.
 spec fn preserved_count(sources: [Source], kept: [Offer]) -> Int {
-  texts_preserved(sources.map(source => source.as_announced()), among(sources, kept))
-    + sources.count(source => not source.is_text() and kept.has(source.offer))
+  after = among(sources, kept)
+  texts_preserved(sources.map(source => source.as_announced()), after) + sources.count(
+    source => not source.is_text()
+      and (kept.has(source.offer) or has_lossless_text(sources, source.offer, after))
+  )
 }
 
 // The owner's own UTF-8 or UTF-16 is in these groups.
@@ -70,20 +82,16 @@ pub fn choose(sources: [Source], given_up: [Offer], whole: [Offer], room: Size) 
   }
 
   texts = sources.filter(source => source.is_text())
-  companions = sources.filter(source => not source.is_text() and has_group(texts, source.offer))
+  followers = routes.followers(sources)
   var items = items_of(sources, whole)
   items.retain(item => not given_up.has(item.offer))
   text_sets = subsets(items.filter(item => has_group(texts, item.offer)))
-  bundles = text_sets.map(set => bundle_of(set, texts, companions))
+  bundles = text_sets.map(set => bundle_of(set, texts, followers))
   items.retain(item => not has_group(texts, item.offer))
   best = packing.best_packing(bundles, items, room)
   var chosen = text_sets[best.bundle].map(item => item.offer) + best.picks
   chosen.sort_by(offer => offer.size)
   chosen
-}
-
-fn has_group(sources: [Source], offer: Offer) -> Bool {
-  sources.any(source => source.offer == offer)
 }
 
 // An item for each group, in the order of their first names.
@@ -95,16 +103,18 @@ fn items_of(sources: [Source], whole: [Offer]) -> List<Item> {
   counts.map((offer, worth) => Item { offer, worth, is_held: held.has(offer) })
 }
 
-// `companions` are the other names in the groups of the `texts`.
-fn bundle_of(set: [Item], texts: [Source], companions: [Source]) -> Bundle {
+// `followers` are the other names in the groups of the `texts`.
+fn bundle_of(set: [Item], texts: [Source], followers: [Source]) -> Bundle {
   groups = set.map(item => item.offer)
   before = texts.map(text => text.as_announced())
   after = texts.filter(text => groups.has(text.offer))
+  lossless =
+    texts.filter(text => best_route(after, text.name)?.fidelity is some(:original | :lossless))
   Bundle {
     size: groups.sum(offer => i128(offer.size)),
     count: set.sum(item => item.worth),
     worth: TextFormat.all.count(format => is_preserved(format, before, after))
-      + companions.count(source => groups.has(source.offer)),
+      + followers.count(follower => has_group(lossless, follower.offer)),
     wins_ties: after.any(text => text_format(text.name) is some(:utf8 | :utf16)),
     held: set.count(item => item.is_held),
   }

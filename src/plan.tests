@@ -57,6 +57,18 @@ test "a text counts with its group's other names, and wins ties under any of the
   expect saved(group(["a", "b", "c", "d", "e"], 5) + group(["text", utf8], 5), 5) == "a"
 }
 
+test "a name that follows a lossless text is preserved, even if its group was refused" {
+  wide = group([utf16, "a", "b"], 9)
+  sources = wide + [source(utf8, 5)] + group(["c", "d", "e", "f"], 5)
+  given_up = if each(false, true) { [wide[0].offer][..] } else { [] }
+  expect choose(sources, given_up, [], 5) == [source(utf8, 5).offer]
+}
+
+test "a name that follows a lossy text isn't preserved" {
+  sources = group([latin1, "a", "b"], 9) + [source(utf8, 5)] + group(["c", "d", "e"], 5)
+  expect saved(sources, 5) == "c"
+}
+
 test "a tie that's left goes to the fewest bytes, and then does without the last group" {
   expect saved(group(["a", "b"], 5) + [source("c", 2), source("d", 2)], 5) == "c d"
   expect saved(group(["a", "b"], 4) + [source("c", 2), source("d", 2)], 5) == "c d"

@@ -87,16 +87,50 @@ fn Source.rank_for(self, name: Name) -> (Int, Int) {
   (Int(fidelity), if text_format(@name) is some(format) { Int(format) } else { 0 })
 }
 
-// Every format that can be pasted: the originals in their owner's order, and then the derived ones.
-pub fn all_routes(sources: [Source]) -> List<Route> {
+pub fn has_group(sources: [Source], offer: Offer) -> Bool {
+  sources.any(source => source.offer == offer)
+}
+
+// The names that aren't text formats, but share a group with one.
+pub fn followers(announced: [Source]) -> List<Source> {
+  texts = announced.filter(source => source.is_text())
+  announced.filter(source => not source.is_text() and has_group(texts, source.offer))
+}
+
+// This is a text format, and `name` is in its group and isn't one.
+pub fn Source.leads(self, name: Name, announced: [Source]) -> Bool {
+  @is_text()
+    and announced.any(each => each.name == name and each.offer == @offer and not each.is_text())
+}
+
+// Supplies a follower by the conversion that supplies a text format in its group. It takes the one
+// with the best label, and of those the earliest announced.
+fn stand_in(sources: [Source], announced: [Source], name: Name) -> Route? {
+  conversions = announced
+    .filter(leader => leader.leads(name, announced))
+    .filter_map(leader => best_route(sources, leader.name))
+    .filter(route => route.fidelity is not :original)
+  best = try conversions.min_by(route => Int(route.fidelity))
+  Route { ..best, name }
+}
+
+// `sources` are those of the `announced` formats that can be read.
+pub fn route_for(sources: [Source], announced: [Source], name: Name) -> Route? {
+  best_route(sources, name) else stand_in(sources, announced, name)
+}
+
+// Every format that can be pasted: the originals in their owner's order, then the derived text
+// formats, and then the names that follow those, in their owner's order.
+pub fn all_routes(sources: [Source], announced: [Source]) -> List<Route> {
   claim every route in result { sources.any(source => source.offer == route.source) }
-  claim every route in result { best_route(sources, route.name) == route }
+  claim every route in result { route_for(sources, announced, route.name) == route }
   claim every name: Name {
-    if best_route(sources, name) is some(route) { result.has(route) }
+    if route_for(sources, announced, name) is some(route) { result.has(route) }
   }
 
   var names = sources.map(source => source.name)
   for format in TextFormat.all { _ = names.push_unique(name_of(format)) }
+  for follower in followers(announced) { _ = names.push_unique(follower.name) }
 
-  names.filter_map(name => best_route(sources, name))
+  names.filter_map(name => route_for(sources, announced, name))
 }

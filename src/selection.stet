@@ -42,7 +42,7 @@ pub fn Selection.formats(self, vault: Vault) -> List<Route> {
     }
   }
 
-  routes.all_routes(@available(vault))
+  routes.all_routes(@available(vault), @sources)
 }
 
 pub fn Selection.route_for(self, vault: Vault, name: Name) -> Route? {
@@ -60,10 +60,16 @@ pub fn Selection.route_for(self, vault: Vault, name: Name) -> Route? {
     @sources.any(source => source.name == name and source.offer == route.source)
   }
 
-  // The label is that of its source, and is only lossy if no available source is lossless.
+  // The label is the one that its source gives it, or gives the text format that it follows. It's
+  // only lossy if no available source is lossless.
   claim if result is some(route) {
     @sources.any(
-      source => source.offer == route.source and source.label_for(name) == route.fidelity
+      source => source.offer == route.source
+        and (source.label_for(name) == route.fidelity
+          or @sources.any(
+            leader => leader.leads(name, @sources)
+              and source.label_for(leader.name) == route.fidelity
+          ))
     )
   }
 
@@ -74,5 +80,5 @@ pub fn Selection.route_for(self, vault: Vault, name: Name) -> Route? {
     }
   }
 
-  routes.best_route(@available(vault), name)
+  routes.route_for(@available(vault), @sources, name)
 }

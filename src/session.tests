@@ -137,11 +137,12 @@ fn pasted(route: Route) -> List<u8> {
 // Exactly what can be had from the saved formats is on offer, is truly labeled and can be pasted.
 fn check_offers(formats: [Format], kept: [Source]) {
   routes = routes_on_offer()
-  names = model.names_for(kept).filter(name => model.quality(kept, name) > 0)
+  announced = sources_of(formats)
+  names = model.names_for(announced).filter(name => model.quality(announced, kept, name) > 0)
   expect routes.map(route => "{route.name}").sorted() == names.sorted()
   for route in routes {
     expect (route.fidelity is :original) == kept.any(source => source.offer.name == route.name)
-    expect (route.fidelity is :lossy) == (model.quality(kept, route.name) == 1)
+    expect (route.fidelity is :lossy) == (model.quality(announced, kept, route.name) == 1)
     bytes = pasted(route)
     if route.fidelity is :lossy { continue }
     if formats.first_where(format => format.name == route.name) is some(original) {
