@@ -7,14 +7,17 @@ import ./protocol { Command, Message }
 import ./session { Session }
 
 const memory = 12
-const names: List<Text> = [utf8, latin1, "text/html", "small", "large"]
+const names: List<Text> = [utf8, latin1, "text/html", "small", "large", "string", "tiny", "huge"]
+
+// A COPY may give these formats a second name.
+const aliases: List<(Text, Text)> = [("string", utf8), ("tiny", "small"), ("huge", "large")]
 
 type Who = Int where 0 <= it < 3
-type Which = Int where 0 <= it < 5
+type Which = Int where 0 <= it < 8
 type Manner = honest | refusing | garbled | from_other_contents
 
 type Step =
-  | announce(Who, formats: [Bool; 5], has_euro: Bool)
+  | announce(Who, formats: [Bool; 5], has_euro: Bool, has_aliases: Bool)
   | paste(Who, Which)
   | cancel(Who)
   | quit(Who)
@@ -26,6 +29,7 @@ type Step =
 data Copied {
   id: SelectionId,
   contents: Map<Text, List<u8>>,
+  has_aliases: Bool,
   is_released: Bool = false,
   spoiled: List<Text> = [],   // the formats with a piece that wasn't honestly supplied after QUIT
   saved: List<Name>? = none,  // what SAVED named
@@ -33,11 +37,19 @@ data Copied {
 
 // Only Latin-1 can be unfaithful here, by lacking the euro sign of the UTF-8.
 fn Copied.sources(self) -> List<Source> {
-  @contents.map((name, contents) => Source {
+  firsts = @contents.map((name, contents) => Source {
     name,
     offer: offer_of(name, contents),
     is_faithful: name != latin1 or (@contents.get(utf8) else contents) == contents,
   })
+
+  if not @has_aliases { return firsts }
+  firsts
+    + aliases.filter_map(
+      ((name, first)) => firsts
+        .first_where(each => each.name == first)
+        .map(each => Source { ..each, name })
+    )
 }
 
 fn Copied.source(self, name: Str) -> Source {
@@ -80,7 +92,7 @@ fn offer_of(name: Str, contents: [u8]) -> Offer {
 
 fn World.take_step(edit self, step: Step) {
   match step {
-    :announce(who, formats, has_euro) => @announce(who, formats, has_euro)
+    :announce(who, formats, has_euro, has_aliases) => @announce(who, formats, has_euro, has_aliases)
     :paste(who, which) => @command(who, :paste(names[which]))
     :cancel(who) => @command(who, :cancel)
     :quit(who) => {
@@ -119,10 +131,16 @@ fn World.check_formats(self) {
   }
 }
 
-fn World.announce(edit self, who: Who, formats: [Bool; 5], has_euro: Bool) {
+fn World.announce(
+  edit self,
+  who: Who,
+  formats: [Bool; 5],
+  has_euro: Bool,
+  has_aliases: Bool = false,
+) {
   if @apps[who].is_quitting { return }
-  var copied = Copied { id: @copies.size + 1, contents: Map() }
-  for which, name in names {
+  var copied = Copied { id: @copies.size + 1, contents: Map(), has_aliases }
+  for which, name in names[..formats.size] {
     if formats[which] {
       copied.contents[name] = contents_of(name, copied.id, has_euro)
     }
@@ -196,7 +214,7 @@ fn World.hear(edit self, who: Who, message: Message) {
   match message {
     :begin(selection, route) => {
       expect selection == @copies.size and @apps[who].pasting is none
-      is_announced = @copies[selection - 1].contents.has(route.name)
+      is_announced = @copies[selection - 1].sources().any(each => each.name == route.name)
       if is_announced and @has_owner(selection) { expect route.fidelity is :original }
       @apps[who].pasting = Pasting { selection, route }
     }
@@ -251,7 +269,9 @@ fn World.check_saved(edit self, who: Who, saved: [Name]) {
 }
 
 fn World.check_contents(self, pasting: Pasting) {
-  original = @copies[pasting.selection - 1].contents.get(pasting.route.name)
+  name = pasting.route.name
+  first = aliases.first_where(alias => alias.0 == name)?.1 else "{name}"
+  original = @copies[pasting.selection - 1].contents.get(first)
   if original is some(contents) and pasting.route.fidelity is not :lossy {
     expect pasting.bytes == contents
   } else {
@@ -323,16 +343,26 @@ const everything: [Bool; 5] = [true; 5]
 test "the rules hold, whatever happens in the middle of a rescue" (
   steps: List<Step>,
   has_euro: Bool,
+  has_aliases: Bool,
 ) {
-  start: List<Step> = [:announce(0, everything, has_euro), :paste(1, 0), :paste(2, 4), :quit(0)]
+  start: List<Step> = [
+    :announce(0, everything, has_euro, has_aliases),
+    :paste(1, if has_aliases { 5 } else { 0 }),
+    :paste(2, if has_aliases { 7 } else { 4 }),
+    :quit(0),
+  ]
   play(start + steps)
 }
 
 test "the rules hold, whatever happens while a replaced selection is pasted from its copy" (
   steps: List<Step>,
+  has_aliases: Bool,
 ) {
-  saving: List<Step> = [:announce(0, everything, true), :quit(0)]
-  replacing: List<Step> = [:paste(1, 0), :announce(2, everything, false)]
+  saving: List<Step> = [:announce(0, everything, true, has_aliases), :quit(0)]
+  replacing: List<Step> = [
+    :paste(1, if has_aliases { 5 } else { 0 }),
+    :announce(2, everything, false, has_aliases),
+  ]
   play(saving + List.filled(50, Step.everyone_works) + replacing + steps)
 }
 

@@ -13,8 +13,7 @@ type Wording = plain | euro | byte_order_mark | malformed
 // How an owner fails to supply the last piece of a format.
 type Fault = refuses | garbles | changes | is_silent | refuses_second_time
 
-// `text` is what the contents say, and is none if they're malformed.
-data Format { name: Text, contents: List<u8>, text: Text?, fault: Fault? = none }
+data Format { name: Text, contents: List<u8>, fault: Fault? = none, aliases: List<Text> = [] }
 
 fn Format.new(name: Str, length: Size, wording: Wording, fault: Fault? = none) -> Format {
   text = "abcdefghi"[..length] + match wording {
@@ -25,7 +24,7 @@ fn Format.new(name: Str, length: Size, wording: Wording, fault: Fault? = none) -
 
   is_malformed = wording is :malformed and (name == utf8 or name == utf16)
   contents = encoded(name, text) + if is_malformed { [0xff] } else { [] }
-  Format { name, contents, text: if is_malformed { none } else { text }, fault }
+  Format { name, contents, fault }
 }
 
 fn encoded(name: Str, text: Str) -> List<u8> {
@@ -33,17 +32,40 @@ fn encoded(name: Str, text: Str) -> List<u8> {
   text.char_list().flat_map(char => copy u16(Int(char)).le_bytes()[..])
 }
 
+// What the contents say under this name, or none if they're malformed.
+fn Format.text_as(self, name: Str) -> Text? {
+  if name == latin1 { return Text.from_latin1(@contents) }
+  if name != utf16 { return @contents.utf8().map(text => "{text}") }
+  if @contents.size % 2 == 1 { return none }
+  Text.from_utf16(@contents.chunks(2).map(pair => u16(pair[0]) | u16(pair[1]) << 8))
+}
+
+fn Format.has(self, name: Str) -> Bool { @name == name or @aliases.has(name) }
+
+fn text_named(formats: [Format], name: Str) -> Text? {
+  (try formats.first_where(format => format.has(name))).text_as(name)
+}
+
 fn Format.offer(self) -> Offer {
   Offer { name: @name, size: @contents.size, checksum: crc.crc32(0, @contents) }
 }
 
+// The aliases come last, and in the opposite order to their groups.
+fn announced_as(formats: [Format]) -> List<Source> {
+  formats.map(format => Source.new(format.offer()))
+    + formats.reversed()
+      .flat_map(format => format.aliases.map(name => Source { name, offer: format.offer() }))
+}
+
 // A text is faithful if it's well formed, and its owner's UTF-8 and UTF-16 say the same.
 fn sources_of(formats: [Format]) -> List<Source> {
-  unicode = formats.filter(format => format.name == utf8 or format.name == utf16)
-  formats.map(format => Source {
-    name: format.name,
-    offer: format.offer(),
-    is_faithful: format.text is not none and unicode.all(other => other.text == format.text),
+  unicode = [utf8, utf16].filter(name => formats.any(format => format.has(name)))
+  announced_as(formats).map(source => {
+    text = text_named(formats, source.name)
+    Source {
+      ..source,
+      is_faithful: text is not none and unicode.all(name => text_named(formats, name) == text),
+    }
   })
 }
 
@@ -102,7 +124,7 @@ fn Handover.answer(edit self, edit owner: Session, fetch: Fetch, format: Format)
 // An owner copies the formats and quits. It disconnects if it's asked for more than so many pieces.
 fn hand_over(formats: [Format], max_answers: Size? = none) -> Handover {
   var owner = Session.new(), handover = Handover {}, answers = 0
-  expect owner.ask(:announce(formats.map(format => Source.new(format.offer())))) is [:copied(_)]
+  expect owner.ask(:announce(announced_as(formats))) is [:copied(_)]
   var heard = owner.ask(:quit)
   while heard is [:notice(:fetch(fetch))] {
     // What has failed isn't asked for again, and nothing is fetched without end.
@@ -140,15 +162,29 @@ fn check_offers(formats: [Format], kept: [Source]) {
   announced = sources_of(formats)
   names = model.names_for(announced).filter(name => model.quality(announced, kept, name) > 0)
   expect routes.map(route => "{route.name}").sorted() == names.sorted()
+
+  // The originals are first, and the names that follow a text are last.
+  originals = kept.map(source => "{source.name}")
+  followers = names.filter(name => not originals.has(name) and not model.is_text(name))
+  expect routes.first_items(originals.size).map(route => "{route.name}") == originals
+  expect routes.last_items(followers.size).map(route => "{route.name}") == followers
   for route in routes {
-    expect (route.fidelity is :original) == kept.any(source => source.offer.name == route.name)
+    expect (route.fidelity is :original) == originals.has(route.name)
     expect (route.fidelity is :lossy) == (model.quality(announced, kept, route.name) == 1)
     bytes = pasted(route)
+    if followers.has(route.name) {
+      name = model.leader(announced, kept, route.name)
+      expect routes.first_where(each => each.name == name) is some(leader)
+        and bytes == pasted(leader)
+    }
+
     if route.fidelity is :lossy { continue }
-    if formats.first_where(format => format.name == route.name) is some(original) {
+    if formats.first_where(format => format.has(route.name)) is some(original) {
       expect bytes == original.contents
     } else {
-      expect formats.any(format => format.text is some(text) and bytes == encoded(route.name, text))
+      expect [utf8, utf16, latin1].any(
+        name => text_named(formats, name) is some(text) and bytes == encoded(route.name, text)
+      )
     }
   }
 }
@@ -199,6 +235,28 @@ test "a rescue ends with the best set of what its owner would supply" (
   memory: Memory,
 ) {
   _ = check_rescue(stock.formats(), memory)
+}
+
+type Pick = Int where 0 <= it < 7
+
+// Which format each of `alias_names` is an alias of, unless it's a format itself.
+type Aliases = [Pick?; 10]
+
+const alias_names: List<Text> = ["p", latin1, "q", utf16, utf8, html, "r", "s", "t", "u"]
+
+fn Stock.with_aliases(self, aliases: Aliases) -> List<Format> {
+  var formats = @formats()
+  for i, name in alias_names {
+    pick = aliases[i] else continue
+    if formats.is_empty() or formats.any(format => format.has(name)) { continue }
+    formats[pick % formats.size].aliases.push(name)
+  }
+
+  formats
+}
+
+test "a rescue ends with the best set of groups" (stock: Stock, aliases: Aliases, memory: Memory) {
+  _ = check_rescue(stock.with_aliases(aliases), memory)
 }
 
 test "a rescue can choose again after an unfaithful text, and again after a refusal" {
@@ -258,12 +316,13 @@ fn check_losses(formats: [Format], memory: Size, before: Cut, after: Cut) {
 }
 
 fn rank(announced: [Source], set: [Source], whole: [Source]) -> ((Int, Bool, Int), Int) {
-  (model.merit(announced, set), set.count(each => whole.has(each)))
+  (model.merit(announced, set), model.groups_of(set.filter(each => whole.has(each))).size)
 }
 
 fn are_largest_left_out(lost: [Source], whole: [Source], set: [Source]) -> Bool {
-  left_out = whole.filter(each => not set.has(each)).sorted_by(each => each.offer.size)
-  lost.all(each => left_out.last_items(lost.size).has(each))
+  left_out = model.groups_of(whole.filter(each => not set.has(each))).sorted_by(offer => offer.size)
+  groups = model.groups_of(lost)
+  groups.all(offer => left_out.last_items(groups.size).has(offer))
 }
 
 fn has_offer(sources: [Source], source: Source) -> Bool {
@@ -278,11 +337,50 @@ fn check_cuts(formats: [Format], memory: Size) -> List<Text> {
     check_losses(formats, memory, cuts[cuts.size - 2], cuts[cuts.size - 1])
   }
 
-  cuts.map(cut => cut.kept.map(each => "{each.offer.name}").join(" "))
+  cuts.map(cut => cut.kept.map(each => "{each.name}").join(" "))
 }
 
 test "a whole copy only gives way when a better set needs its room" (stock: Stock, memory: Memory) {
   _ = check_cuts(stock.formats(), memory)
+}
+
+test "a whole group only gives way when a better set needs its room" (
+  stock: Stock,
+  aliases: Aliases,
+  memory: Memory,
+) {
+  _ = check_cuts(stock.with_aliases(aliases), memory)
+}
+
+fn group(name: Str, length: Size, names: Size, fault: Fault? = none) -> Format {
+  Format {
+    ..Format.new(name, length, :plain, fault),
+    aliases: List.filled_by(names - 1, i => "{name}{i}"),
+  }
+}
+
+test "after a refusal, a whole group doesn't give way to a lighter set that's only as good" {
+  formats = [group("a", 3, 2), group("b", 6, 5, :refuses), group("c", 6, 3), group("d", 7, 5)]
+  expect check_rescue(formats, 9) == ["a", "c", "c0", "c1", "a0"]
+  _ = check_cuts(formats, 9)
+}
+
+// Drawn cases seldom have a text that's supplied for its followers, so this tries every memory.
+test "texts with aliases are rescued by the same rules, at every memory" {
+  wording = each(Wording.plain, :euro)
+  formats = [
+    Format {
+      ..Format.new(utf8, 2, wording, if each(false, true) { :refuses } else { none }),
+      aliases: ["p", "q"],
+    },
+    Format { ..Format.new(latin1, 2, wording), aliases: ["r"] },
+    Format.new(utf16, 2, wording),
+    group("a", 2, each(2, 4)),
+  ]
+  for memory in 0..=formats.sum(format => format.contents.size) {
+    _ = check_rescue(formats, memory)
+    _ = check_cuts(formats, memory)
+  }
 }
 
 test "a copy that a new plan leaves out stays while there's room, and may be wanted again" {
@@ -369,7 +467,7 @@ test "whatever others paste, an owner that keeps answering has its best set save
   formats = [Format.new("a", 1, :plain), Format.new("b", 5, :plain), Format.new("big", 9, :plain)]
   with Shared = clipboard.new(4, 8) {
     var owner = BusyOwner { session: Session.new(), formats }
-    _ = owner.session.ask(:announce(formats.map(format => Source.new(format.offer()))))
+    _ = owner.session.ask(:announce(announced_as(formats)))
     for burst in before {
       owner.add_viewers(burst)
       owner.answer_next()
