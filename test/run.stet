@@ -14,8 +14,8 @@ const memory = 256 << 20
 // differ.
 const block_size = 1_000_003
 
-data Format { name: Text, size: Size }
-type Client { socket: net.Conn, connection: listener.Connection }
+data Format { name: Text, size: Size, aliases: List<Text> = [] }
+type Client { socket: net.Conn, connection: listener.Connection, fetched: Size = 0 }
 
 fn noise() -> List<u8> {
   var rng = random.new(1)
@@ -59,6 +59,7 @@ fn Client.hear(edit self, blocks: [u8]) -> Text {
     line = @connection.read_line(1 << 16).utf8_lossy()
     ["FETCH", ticket, _, _, offset, size] = line.words().list() else return line
     piece = contents(blocks, number(offset), number(size))
+    @fetched += piece.size
     @connection.send(concat(["PIECE {ticket} {size} {crc.crc32(0, piece).hex(8)}\n", piece]))
   }
 }
@@ -66,7 +67,8 @@ fn Client.hear(edit self, blocks: [u8]) -> Text {
 fn Client.announce(edit self, blocks: [u8], formats: [Format]) {
   offers =
     formats.map(format => "{format.name} {format.size} {checksum_of(blocks, format.size).hex(8)}")
-  @say("COPY {offers.join(" ")}")
+  aliases = formats.flat_map(format => format.aliases.map(alias => "{alias} = {format.name}"))
+  @say("COPY {(offers + aliases).join(" ")}")
   check(@hear(blocks).first_bytes(6), "COPIED")
 }
 
@@ -126,6 +128,45 @@ fn hand_over_the_most_formats(port: net.Port, blocks: [u8]) {
   owner.announce(blocks, formats)
   owner.quit(blocks, formats.map(format => format.name).join(" "))
   for format in formats { viewer.paste(blocks, format) }
+}
+
+// A replaced selection's copy is kept for a paste of its alias.
+fn hand_over_an_alias(port: net.Port, blocks: [u8]) {
+  picture = Format { name: "image/bmp", size: 200 << 20, aliases: ["image/x-bmp"] }
+  var owner = Client.new(port), viewer = Client.new(port), next_owner = Client.new(port)
+  owner.announce(blocks, [picture])
+  owner.quit(blocks, "image/bmp image/x-bmp")
+  check("{owner.fetched}", "{picture.size}")
+
+  viewer.start_paste(blocks, "image/x-bmp")
+  next_owner.announce(blocks, [Format { name: "small", size: 1 << 20 }])
+  next_owner.quit(blocks, "small")
+  check(
+    viewer.finish_paste(blocks),
+    "END {picture.size} {checksum_of(blocks, picture.size).hex(8)}",
+  )
+}
+
+// The longest line that a COPY needs.
+fn hand_over_the_most_aliases(port: net.Port, blocks: [u8]) {
+  names = List.filled_by(128, i => i.zero_pad(255))
+  var owner = Client.new(port), viewer = Client.new(port)
+  owner.announce(blocks, [Format { name: names[0], size: memory, aliases: copy names[1..] }])
+  owner.quit(blocks, names.join(" "))
+  viewer.paste(blocks, Format { name: names[127], size: memory })
+}
+
+// There are 2^64 sets of these groups, and the server chooses again after each that it saves.
+fn choose_among_the_most_groups(port: net.Port, blocks: [u8]) {
+  formats =
+    List.filled_by(64, i => Format { name: "a{i}", size: (8 << 20) + i * i, aliases: ["b{i}"] })
+  var owner = Client.new(port)
+  owner.announce(blocks, formats)
+  saved = formats[..31]
+  owner.quit(
+    blocks,
+    (saved.map(format => format.name) + saved.map(format => format.aliases[0])).join(" "),
+  )
 }
 
 // The owner quits as soon as the pastes have begun, and is kept until they can all finish.
@@ -245,6 +286,9 @@ fn main() {
   blocks = noise()
   hand_over_a_full_memory(port, blocks)
   hand_over_the_most_formats(port, blocks)
+  hand_over_an_alias(port, blocks)
+  hand_over_the_most_aliases(port, blocks)
+  choose_among_the_most_groups(port, blocks)
   paste_in_a_crowd(port, blocks)
   close_the_sending_side(port, blocks)
   stop(server)
