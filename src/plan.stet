@@ -2,9 +2,11 @@
 //
 // Only the groups that have a text format bear on one another, and there are few. So every set of
 // them is judged as a bundle, and each other group is an item that preserves just its names.
+part proofs/plan
+
 import ./conversion { TextFormat }
 import ./offers { Offer }
-import ./packing { Bundle, Item }
+import ./packing { Bundle, Item, picked_size, picked_worth }
 import ./routes { Source, best_route, has_group, name_of, text_format }
 
 // 2 if the source gives the format without loss, 1 if it gives it lossily, and otherwise 0.
@@ -83,21 +85,67 @@ pub fn choose(sources: [Source], given_up: [Offer], whole: [Offer], room: Size) 
 
   texts = sources.filter(source => source.is_text())
   followers = routes.followers(sources)
+  prove texts == texts_of(sources)
+  prove followers == followers_of(sources) by { followers_are_listed(sources) }
   var items = items_of(sources, whole)
+  spec all_items = items
   items.retain(item => not given_up.has(item.offer))
-  text_sets = subsets(items.filter(item => has_group(texts, item.offer)))
+  text_items = items.filter(item => has_group(texts, item.offer))
+  text_sets = subsets(text_items)
   bundles = text_sets.map(set => bundle_of(set, texts, followers))
   items.retain(item => not has_group(texts, item.offer))
   best = packing.best_packing(bundles, items, room)
+  spec picks = best.picks
+  spec set = text_sets[best.bundle]
+  spec best_merit = bundles[best.bundle].merit_with(picked_worth(items, picks))
   var chosen = text_sets[best.bundle].map(item => item.offer) + best.picks
+  spec unsorted = chosen
+  prove chosen.sum(offer => offer.size) <= room
   chosen.sort_by(offer => offer.size)
+  prove is_split(sources, given_up, text_items, items) by { splits(sources, given_up, all_items) }
+
+  // This choice has at least the packing's merit, and no other that fits has more.
+  prove every item in set { text_items.has(item) }
+  prove every offer: Offer { chosen.has(offer) == unsorted.has(offer) }
+  proof packing_is_preserved(sources, given_up, text_items, items, set, picks, chosen)
+  prove best_merit.0
+    == text_worth(texts, followers, among(texts, offers_of(set))) + picked_worth(items, picks)
+  prove best_merit.0 <= preserved_count(sources, chosen)
+  prove best_merit.1 == has_exact_text(sources, chosen)
+  prove best_merit <= merit(sources, chosen)
+  prove every other: List<Offer> {
+    if is_possible(other, given_up, room) { merit(sources, other) <= best_merit }
+  } by {
+    spec other_set = text_items.filter(item => other.has(item.offer))
+    choice_is_a_packing(sources, given_up, text_items, items, other)
+    spec index = text_sets.find(other_set) else 0
+    prove text_sets[index] == other_set
+
+    // So best_packing has weighed it.
+    prove bundles[index].size + picked_size(items, other) <= room
+    spec other_merit = bundles[index].merit_with(picked_worth(items, other))
+    prove other_merit <= best_merit
+    prove preserved_count(sources, other) == other_merit.0
+    prove has_exact_text(sources, other) == other_merit.1
+  }
+
   chosen
 }
 
 // An item for each group, in the order of their first names.
 fn items_of(sources: [Source], whole: [Offer]) -> List<Item> {
+  claim are_groups_of(result, sources)
+  claim every source in sources { has_item(result, source.offer) }
+
   var counts = Map<Offer, Int>()
-  for source in sources { counts.increment(source.offer) }
+  for index, source in sources {
+    invariant every offer: Offer {
+      (counts.get(offer) else 0) == sources[..index].count(each => each.offer == offer)
+        and counts.has(offer) == has_group(sources[..index], offer)
+    }
+
+    counts.increment(source.offer)
+  }
 
   held = Set.of(whole)
   counts.map((offer, worth) => Item { offer, worth, is_held: held.has(offer) })
@@ -105,11 +153,23 @@ fn items_of(sources: [Source], whole: [Offer]) -> List<Item> {
 
 // `followers` are the other names in the groups of the `texts`.
 fn bundle_of(set: [Item], texts: [Source], followers: [Source]) -> Bundle {
+  claim result.size == offers_of(set).sum(offer => offer.size)
+  claim result.worth == text_worth(texts, followers, among(texts, offers_of(set)))
+  claim result.wins_ties == has_unicode(among(texts, offers_of(set)))
+
   groups = set.map(item => item.offer)
   before = texts.map(text => text.as_announced())
   after = texts.filter(text => groups.has(text.offer))
   lossless =
     texts.filter(text => best_route(after, text.name)?.fidelity is some(:original | :lossless))
+  prove every text in texts {
+    lossless.has(text) == after.any(source => quality(source, text.name) == 2)
+  }
+
+  prove every follower in followers {
+    has_group(lossless, follower.offer) == is_led(texts, follower.offer, after)
+  }
+
   Bundle {
     size: groups.sum(offer => i128(offer.size)),
     count: set.sum(item => item.worth),

@@ -17,6 +17,13 @@ pub fn Clipboard.continue_rescue(edit self, owner: ClientId) -> RescueStep {
     every source in saved { @vault.has_whole(@current, source.offer) }
   }
 
+  // It names all of a group or none.
+  claim if result is :done(saved) and @selections.get(@current) is some(selection) {
+    every source in selection.sources {
+      if saved.any(other => other.offer == source.offer) { saved.has(source) }
+    }
+  }
+
   // No copy is dropped, unless there's no room for the group that's being started.
   claim if result is not :save(next, _) or next.size <= (old @vault).room() {
     @vault.keeps_all_of(old @vault)

@@ -93,6 +93,12 @@ pub fn has_group(sources: [Source], offer: Offer) -> Bool {
 
 // The names that aren't text formats, but share a group with one.
 pub fn followers(announced: [Source]) -> List<Source> {
+  claim every leader in announced {
+    every name: Name {
+      if leader.leads(name, announced) { result.any(source => source.name == name) }
+    }
+  }
+
   texts = announced.filter(source => source.is_text())
   announced.filter(source => not source.is_text() and has_group(texts, source.offer))
 }
@@ -106,6 +112,25 @@ pub fn Source.leads(self, name: Name, announced: [Source]) -> Bool {
 // Supplies a follower by the conversion that supplies a text format in its group. It takes the one
 // with the best label, and of those the earliest announced.
 fn stand_in(sources: [Source], announced: [Source], name: Name) -> Route? {
+  // It has the label and the bytes of a text format in its group, which isn't an original.
+  claim if result is some(route) {
+    route.fidelity is not :original
+      and announced.any(
+        leader => leader.leads(name, announced)
+          and best_route(sources, leader.name) is some(led)
+          and route == Route { ..led, name }
+      )
+  }
+
+  // It's supplied if any of those is converted, and none has a better label.
+  claim every leader in announced {
+    if leader.leads(name, announced)
+        and best_route(sources, leader.name) is some(led)
+        and led.fidelity is not :original {
+      result is some(route) and Int(route.fidelity) <= Int(led.fidelity)
+    }
+  }
+
   conversions = announced
     .filter(leader => leader.leads(name, announced))
     .filter_map(leader => best_route(sources, leader.name))
@@ -130,7 +155,20 @@ pub fn all_routes(sources: [Source], announced: [Source]) -> List<Route> {
 
   var names = sources.map(source => source.name)
   for format in TextFormat.all { _ = names.push_unique(name_of(format)) }
-  for follower in followers(announced) { _ = names.push_unique(follower.name) }
+  following = followers(announced)
+  for follower in following { _ = names.push_unique(follower.name) }
+
+  prove every follower in following { names.has(follower.name) }
+
+  prove every source in sources { names.has(source.name) }
+  prove every format in TextFormat.all { names.has(name_of(format)) }
+  prove every name: Name {
+    if best_route(sources, name) is not none { names.has(name) }
+  }
+
+  prove every name: Name {
+    if stand_in(sources, announced, name) is not none { names.has(name) }
+  }
 
   names.filter_map(name => route_for(sources, announced, name))
 }

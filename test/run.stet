@@ -151,9 +151,9 @@ fn hand_over_an_alias(port: net.Port, blocks: [u8]) {
 fn hand_over_the_most_aliases(port: net.Port, blocks: [u8]) {
   names = List.filled_by(128, i => i.zero_pad(255))
   var owner = Client.new(port), viewer = Client.new(port)
-  owner.announce(blocks, [Format { name: names[0], size: memory, aliases: copy names[1..] }])
+  owner.announce(blocks, [Format { name: names[0], size: 1 << 20, aliases: copy names[1..] }])
   owner.quit(blocks, names.join(" "))
-  viewer.paste(blocks, Format { name: names[127], size: memory })
+  viewer.paste(blocks, Format { name: names[127], size: 1 << 20 })
 }
 
 // There are 2^64 sets of these groups, and the server chooses again after each that it saves.
