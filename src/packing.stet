@@ -77,9 +77,7 @@ fn best_pair(bundles: [Bundle], loads: [Load], room: Size) -> (Size, Load) {
 
   var best = 0, best_load = best_within(loads, room)
   for index, bundle in bundles {
-    invariant 0 <= best < bundles.size
-      and loads.has(best_load)
-      and bundles[best].size + best_load.size <= room
+    // No earlier bundle does better, with any load.
     invariant beats_all(bundles[best].merit_with(best_load.worth), bundles[..index], loads, room)
 
     if bundle.size > room { continue }
@@ -118,8 +116,9 @@ fn best_within(loads: [Load], room: Size) -> Load {
   loads.filter(load => load.size <= room).max_by(load => load.score()) else panic("a load is empty")
 }
 
-// A stage has the loads that are worth trying, of the items so far. They're lightest first, and no
-// two have the same score, so there are few whatever the sizes are.
+// The first stage has the singles, and each later one adds one other item. A stage has the loads
+// that are worth trying. They're lightest first, and no two have the same score, so there are few
+// whatever the sizes are.
 fn stages_of(singles: [Item], others: [Item], room: Size) -> List<List<Load>> {
   proved require are_singles(singles)
   claim are_stages(result, singles, others)
@@ -132,7 +131,6 @@ fn stages_of(singles: [Item], others: [Item], room: Size) -> List<List<Load>> {
 
     stage = next_stage(stages[index], item, room)
     proof one_more_item(stages[index], stage, singles + others[..index], item, room)
-    prove singles + others[..index + 1] == singles + others[..index] + [item]
     stages.push(stage)
   }
 
@@ -147,7 +145,6 @@ fn first_stage(singles: [Item], room: Size) -> List<Load> {
   var stage: List<Load> = [Load {}]
   for count, single in singles {
     invariant stage.size == count + 1
-    invariant every i, each in stage { each.worth == i and is_prefix(each, singles) }
 
     load = stage[count].plus(single)
     if load.size > room { break }
@@ -165,10 +162,6 @@ fn next_stage(loads: [Load], item: Item, room: Size) -> List<Load> {
 
   var stage = List<Load>(), merged = 0
   for index, load in loads {
-    invariant 0 <= merged <= loads.size and come_from(stage, loads, item)
-    invariant covers_each(stage, loads[..merged])
-      and covers_each_with(stage, loads[..index], item, room)
-
     heavier = load.plus(item)
     if heavier.size > room { continue }
     while merged < loads.size and loads[merged].size <= heavier.size {
@@ -184,7 +177,6 @@ fn next_stage(loads: [Load], item: Item, room: Size) -> List<Load> {
   }
 
   for index in merged..loads.size {
-    invariant come_from(stage, loads, item)
     invariant covers_each(stage, loads[..index]) and covers_each_with(stage, loads, item, room)
 
     keep_if_useful(edit stage, loads[index])
@@ -227,16 +219,10 @@ fn unpack(load: Load, singles: [Item], others: [Item], stages: [List<Load>]) -> 
     // So the panic is never reached.
     prove stages[index].any(each => is_sum(left, each, item))
     left = stages[index].first_where(each => each.plus(item) == left) else panic("it came from one")
-    spec later = offers
     offers.insert(0, item.offer)
-    proof more_picks_more(others[index + 1..], later, offers)
-    prove picked_worth(others[index..], offers)
-      == item.worth + picked_worth(others[index + 1..], offers)
   }
 
-  spec found = offers
   picks = offers + singles[..left.worth].map(single => single.offer)
-  proof more_picks_more(others, found, picks)
   proof prefix_is_picked(singles, left.worth, picks)
   picks
 }

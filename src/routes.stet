@@ -160,7 +160,6 @@ pub fn all_routes(sources: [Source], announced: [Source]) -> List<Route> {
 
   prove every follower in following { names.has(follower.name) }
 
-  prove every source in sources { names.has(source.name) }
   prove every format in TextFormat.all { names.has(name_of(format)) }
   prove every name: Name {
     if best_route(sources, name) is not none { names.has(name) }

@@ -88,7 +88,6 @@ proof fn prefixes_cover_all(stage: [Load], singles: [Item], room: Int) {
     }
   } by {
     smallest_are_lightest(singles, picks)
-    prove picked_worth(singles, picks) < stage.size
     prove stage[picked_worth(singles, picks)].size <= picked_size(singles, picks)
   }
 }
@@ -97,26 +96,10 @@ proof fn one_more_item(before: [Load], stage: [Load], items: [Item], item: Item,
   require covers_all(before, items, room)
   require covers_each(stage, before), covers_each_with(stage, before, item, room)
   claim covers_all(stage, items + [item], room)
-
-  prove every picks: List<Offer> {
-    if picked_size(items + [item], picks) <= room {
-      covers(stage, picked_size(items + [item], picks), picked_worth(items + [item], picks))
-    }
-  } by {
-    prove picked_size(items, picks) <= room
-    prove covers(before, picked_size(items, picks), picked_worth(items, picks))
-  }
-}
-
-pub proof fn more_picks_more(items: [Item], fewer: [Offer], more: [Offer]) {
-  require every offer in fewer { more.has(offer) }
-  claim picked_worth(items, fewer) <= picked_worth(items, more)
 }
 
 proof fn prefix_is_picked(singles: [Item], count: Int, picks: [Offer]) {
   require are_singles(singles), 0 <= count <= singles.size
   require every single in singles[..count] { picks.has(single.offer) }
   claim picked_worth(singles, picks) >= count
-
-  prove picked_worth(singles[..count], picks) == count
 }

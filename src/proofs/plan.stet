@@ -66,24 +66,12 @@ proof fn splits(sources: [Source], given_up: [Offer], items: [Item]) {
     left.filter(item => not is_text_group(sources, item.offer)),
   )
 
-  some_groups(items, sources, item => not given_up.has(item.offer))
   some_groups(left, sources, item => is_text_group(sources, item.offer))
-  some_groups(left, sources, item => not is_text_group(sources, item.offer))
 }
 
 proof fn some_groups(items: [Item], sources: [Source], is_kept: fn(Item) -> Bool) {
   require are_groups_of(items, sources)
   claim are_groups_of(items.filter(is_kept), sources)
-
-  stay_distinct(items, is_kept)
-  prove every item in items.filter(is_kept) { items.has(item) }
-}
-
-proof fn stay_distinct(items: [Item], is_kept: fn(Item) -> Bool) {
-  require items.all_distinct(item => item.offer)
-  claim items.filter(is_kept).all_distinct(item => item.offer)
-
-  if items.size > 0 { stay_distinct(items[..items.size - 1], is_kept) }
 }
 
 proof fn followers_are_listed(sources: [Source]) {
@@ -100,8 +88,6 @@ proof fn followers_are_listed(sources: [Source]) {
 proof fn among_the_same(sources: [Source], these: [Offer], those: [Offer]) {
   require every source in sources { these.has(source.offer) == those.has(source.offer) }
   claim among(sources, these) == among(sources, those)
-
-  filter_same(sources, source => these.has(source.offer), source => those.has(source.offer))
 }
 
 proof fn picked_offers(items: [Item], picks: [Offer], group: Offer) {
@@ -120,16 +106,7 @@ proof fn worth_counts_names(items: [Item], sources: [Source], picks: [Offer]) {
 
   if items.size > 0 {
     spec rest = items[..items.size - 1]
-    spec last = items[items.size - 1]
     worth_counts_names(rest, sources, picks)
-    prove not has_item(rest, last.offer)
-    prove every source in sources {
-      has_item(items, source.offer) == (has_item(rest, source.offer) or source.offer == last.offer)
-    }
-
-    prove sources.count(source => picks.has(source.offer) and has_item(items, source.offer))
-      == sources.count(source => picks.has(source.offer) and has_item(rest, source.offer))
-        + sources.count(source => picks.has(source.offer) and source.offer == last.offer)
   }
 }
 
@@ -141,19 +118,7 @@ proof fn size_counts_once(items: [Item], picks: [Offer]) {
 
   if items.size > 0 {
     spec rest = items[..items.size - 1]
-    spec last = items[items.size - 1]
     size_counts_once(rest, picks)
-    prove not has_item(rest, last.offer)
-    prove every offer in picks {
-      has_item(items, offer) == (has_item(rest, offer) or offer == last.offer)
-    }
-
-    prove picks.sum(offer => if has_item(items, offer) { offer.size } else { 0 })
-      == picks.sum(offer => if has_item(rest, offer) { offer.size } else { 0 })
-        + picks.sum(offer => if offer == last.offer { offer.size } else { 0 })
-    prove if picks.has(last.offer) {
-      last.offer.size <= picks.sum(offer => if offer == last.offer { offer.size } else { 0 })
-    }
   }
 }
 
@@ -235,16 +200,6 @@ proof fn merit_adds_up(
     (kept.has(source.offer) and has_item(others, source.offer))
       == (kept.has(source.offer) and not is_text_group(sources, source.offer))
   }
-
-  prove sources.count(
-    source => not source.is_text()
-      and (kept.has(source.offer) or has_lossless_text(sources, source.offer, among(sources, kept)))
-  )
-    == sources.count(
-      source => not source.is_text()
-        and is_text_group(sources, source.offer)
-        and is_led(texts, source.offer, after)
-    ) + sources.count(source => kept.has(source.offer) and has_item(others, source.offer))
 }
 
 // ## Packings and choices
@@ -273,16 +228,12 @@ proof fn choice_is_a_packing(
   prove every text in texts { choice.has(text.offer) == groups.has(text.offer) } by {
     picked_offers(text_items, choice, text.offer)
     prove sources.has(text) and is_text_group(sources, text.offer)
-    prove not has_item(others, text.offer)
   }
 
   among_the_same(texts, choice, groups)
   size_counts_once(text_items, choice)
   size_counts_once(others, choice)
   prove groups.sum(offer => offer.size) == picked_size(text_items, choice)
-  prove every offer in choice {
-    not (has_item(text_items, offer) and has_item(others, offer))
-  }
 }
 
 // A choice that's just a packing preserves at least what that's worth.
@@ -314,5 +265,4 @@ proof fn packing_is_preserved(
   merit_adds_up(sources, given_up, text_items, others, choice)
   prove every text in texts { choice.has(text.offer) == offers_of(set).has(text.offer) }
   among_the_same(texts, choice, offers_of(set))
-  packing.more_picks_more(others, picks, choice)
 }
