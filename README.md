@@ -34,7 +34,7 @@ A message is a line of words. Sizes are in bytes, and a `crc` is zlib's CRC-32 i
 
 | Send | Receive |
 |-|-|
-| `COPY`, then `name size crc` for each of up to 128 formats | `COPIED selection`, the number of the new selection. With no formats, this clears the clipboard |
+| `COPY`, then `name size crc` or `name = earlier` for each of up to 128 formats | `COPIED selection`, the number of the new selection. With no formats, this clears the clipboard |
 | `FORMATS` | `FORMATS selection`, then `name fidelity` for each format on offer. The selection is 0 until the first COPY |
 | `PASTE name` | `BEGIN selection name fidelity`, any number of `DATA size crc` that are each followed by their bytes, and `END size crc`. Or `FAILED reason` at any point |
 | `CANCEL` | `FAILED canceled` if a paste was running, and otherwise nothing |
@@ -64,6 +64,36 @@ of its own:
 `ERROR busy` answers a PASTE during a paste, or a COPY, PASTE or QUIT after QUIT. The connection is
 closed after `ERROR bad-request`, `ERROR full` (there's room for up to 1,024 clients) and
 `ERROR stopping`.
+
+## Aliases
+`name = earlier` announces an *alias*: a format with exactly the bytes of a name that comes before it
+in the same COPY. A name with a size and crc, and all of its aliases, make a *group*. Here a terminal
+gives its text three names, and it's fetched once.
+
+    terminal > COPY text/plain;charset=utf-8 5 3610a686 text/plain = text/plain;charset=utf-8 UTF8_STRING = text/plain
+    terminal < COPIED 1
+    terminal > QUIT
+    terminal < FETCH 1 1 text/plain;charset=utf-8 0 5
+    terminal > PIECE 1 5 3610a686
+    terminal > hello
+    terminal < SAVED text/plain;charset=utf-8 text/plain utf8_string
+    terminal < BYE
+    editor   > PASTE UTF8_STRING
+    editor   < BEGIN 1 utf8_string original
+    editor   < DATA 5 3610a686
+    editor   < hello
+    editor   < END 5 3610a686
+
+- `earlier` may itself be an alias. If it doesn't come before its alias, or a name is repeated, the
+  COPY gets `ERROR bad-request`. Formats that merely share a size and crc stay separate.
+- An alias is an original like any other, and is converted if it's named as a text format. Every
+  FETCH names its group's first name.
+- A group counts once against `--memory`, and its names are saved, fail or give way together. Each
+  name counts as a format when the server chooses, so a large group may beat several small formats.
+- If a group wasn't saved, but a conversion supplies one of its text formats, then its names that
+  aren't text formats *follow* that one, with the same label and bytes. Of several, they follow the
+  one with the best label, and then the earliest announced. FORMATS lists them last. They count as
+  preserved if they're `lossless`.
 
 ## Conversions
 A format's `fidelity` is `original`, `lossless` or `lossy`, and the server uses the best there is.
@@ -101,6 +131,11 @@ Proved, of what's on offer:
 - Labels follow the table of conversions. When a format's owner is there or its original has been
   saved, the original is chosen, and a lossy conversion is chosen only if there's no lossless one.
   Finding out that a text's conversions have to count as lossy is only tested.
+- A format that's labeled `original` is read from the group that was announced for its name. Reading
+  the groups from a COPY's line is only tested.
+- A name is listed if it can follow a text format. It has the source, conversion and label of one in
+  its group, and no other there has a better label. That it's the earliest of those, and the order of
+  FORMATS, are only tested.
 - Once the owner has left, each format on offer comes from a saved copy whose pieces, with no gap or
   overlap, make up bytes of the announced size and crc. Noticing that it has left is only tested.
 
@@ -117,11 +152,14 @@ Proved, of a paste:
 Proved, of a rescue:
 - The saved copies' bytes never add up to more than the memory limit.
 - Each time that the server chooses what to save, its choice fits, and no other choice from the same
-  formats that fits would preserve more, going by what it knows of their conversions. If one that
-  would preserve as many has the owner's own UTF-8 or UTF-16 text, the server's has one of those
-  too. Keeping track of the conversions, and of which formats have failed, is only tested.
-- SAVED only names whole copies. The current selection keeps its whole copies until it's replaced,
-  unless there's no room for the format that its rescue is starting.
+  groups that fits would preserve more formats, going by what it knows of their conversions. That
+  counts every name, and each group's size once. If one that would preserve as many has the owner's
+  own UTF-8 or UTF-16 text, the server's has one of those too. The other ties, and keeping track of
+  the conversions and of which groups have failed, are only tested.
+- SAVED only names whole copies, and names all of a group or none. That a group is fetched and
+  stored only once is only tested.
+- The current selection keeps its whole copies until it's replaced, unless there's no room for the
+  group that its rescue is starting.
 - In making that room, a replaced selection's copy is only dropped if it wouldn't then fit. Keeping
   it until then, for as long as it's being pasted, is only tested.
 
@@ -129,7 +167,7 @@ Checked on every paste: END is sent only if what was read has the size and crc t
 for the selection that the paste began with. If the paste is labeled `lossless`, the converter also
 mustn't have met malformed text.
 
-Tested on generated cases, against a model that tries every set:
+Tested on generated cases, with aliases and without, against a model that tries every set:
 - A whole rescue ends with the best set, however often failures and unfaithful texts make the server
   choose again, and all that's then on offer can be pasted.
 - A whole copy gives way only as NOTES.md says, at whichever FETCH its owner disconnects.
