@@ -42,10 +42,10 @@ None.
 - Only a COPY that has an alias may be longer than 36,736 bytes, and it may have up to 65,920.
 - During a rescue, a whole copy gives way to one that hasn't arrived exactly when all of these are
   true. It isn't brought back if the owner then disconnects, so there may be nothing left on offer.
-  - The server has chosen again, after a format wasn't handed over or a text turned out unfaithful,
+  - The server has chosen again, after a group wasn't handed over or a text turned out unfaithful,
     and the new set leaves the copy out. So that set is better than any that keeps all the whole
     copies, supposing that what hasn't been tried yet will arrive and be faithful.
-  - The server is about to ask for the first piece of a format in that set, and all of that format
+  - The server is about to ask for the first piece of a group in that set, and all of that group
     doesn't fit in the memory that's free.
   - It still doesn't fit once any larger copies that the set leaves out have gone. Of two that are
     the same size, the later in their owner's order goes first.

@@ -37,7 +37,7 @@ pub fn Clipboard.continue_rescue(edit self, owner: ClientId) -> RescueStep {
     else return :done(selection.sources.filter(source => @vault.has_whole(@current, source.offer)))
 
   // A copy that the plan leaves out stays until its room is needed, in case the owner disconnects.
-  // They go in the opposite order to that in which a plan takes them.
+  // The largest goes first, and of two that are the same size, the later.
   spare = whole.filter(offer => not chosen.has(offer)).sorted_by(offer => offer.size).reversed()
   @vault.start(@current, next, spare)
   @readers.put(owner, Reader { selection: @current, offer: next, is_rescue: true })

@@ -15,7 +15,11 @@ pub fn Source.as_announced(self) -> Source { Source { ..self, is_faithful: true 
 
 pub fn Source.is_alias(self) -> Bool { @name != @offer.name }
 
-pub fn Source.is_text(self) -> Bool { text_format(@name) is not none }
+pub fn Source.is_text(self) -> Bool {
+  claim result == (is_plain_text(@name) or @name == "text/html")
+
+  text_format(@name) is not none
+}
 
 // How the format `name` is supplied. Unless it's an original, `source` is converted between the two
 // text formats.

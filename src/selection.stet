@@ -80,5 +80,24 @@ pub fn Selection.route_for(self, vault: Vault, name: Name) -> Route? {
     }
   }
 
+  // Any other name is only converted by following a text format, and it follows the best there is.
+  claim if result is some(route)
+      and route.fidelity is not :original
+      and routes.text_format(name) is none {
+    @sources.any(
+      leader => leader.leads(name, @sources)
+        and routes.best_route(@available(vault), leader.name) is some(led)
+        and route == Route { ..led, name }
+    )
+  }
+
+  claim every leader in @sources {
+    if leader.leads(name, @sources)
+        and routes.best_route(@available(vault), leader.name) is some(led)
+        and led.fidelity is not :original {
+      result is some(route) and Int(route.fidelity) <= Int(led.fidelity)
+    }
+  }
+
   routes.route_for(@available(vault), @sources, name)
 }
