@@ -66,9 +66,9 @@ closed after `ERROR bad-request`, `ERROR full` (there's room for up to 1,024 cli
 `ERROR stopping`.
 
 ## Aliases
-`name = earlier` announces an *alias*: a format with exactly the bytes of a name that comes before it
-in the same COPY. A name with a size and crc, and all of its aliases, make a *group*. Here a terminal
-gives its text three names, and it's fetched once.
+`name = earlier` announces an *alias*: a format with exactly the bytes of a name that comes before
+it in the same COPY. A name with a size and crc, and all of its aliases, make a *group*. Here a
+terminal gives its text three names, and it's fetched once.
 
     terminal > COPY text/plain;charset=utf-8 5 3610a686 text/plain = text/plain;charset=utf-8 UTF8_STRING = text/plain
     terminal < COPIED 1
@@ -134,8 +134,8 @@ Proved, of what's on offer:
 - A format that's labeled `original` is read from the group that was announced for its name. Reading
   the groups from a COPY's line is only tested.
 - A name is listed if it can follow a text format. It has the source, conversion and label of one in
-  its group, and no other there has a better label. That it's the earliest of those, and the order of
-  FORMATS, are only tested.
+  its group, and no other there has a better label. That it's the earliest of those, and the order
+  of FORMATS, are only tested.
 - Once the owner has left, each format on offer comes from a saved copy whose pieces, with no gap or
   overlap, make up bytes of the announced size and crc. Noticing that it has left is only tested.
 

@@ -94,6 +94,7 @@ pub fn choose(sources: [Source], given_up: [Offer], whole: [Offer], room: Size) 
   text_sets = subsets(text_items)
   bundles = text_sets.map(set => bundle_of(set, texts, followers))
   items.retain(item => not has_group(texts, item.offer))
+  proof splits(sources, given_up, all_items, text_items, items)
   best = packing.best_packing(bundles, items, room)
   spec picks = best.picks
   spec set = text_sets[best.bundle]
@@ -102,7 +103,6 @@ pub fn choose(sources: [Source], given_up: [Offer], whole: [Offer], room: Size) 
   spec unsorted = chosen
   prove chosen.sum(offer => offer.size) <= room
   chosen.sort_by(offer => offer.size)
-  prove is_split(sources, given_up, text_items, items) by { splits(sources, given_up, all_items) }
 
   // This choice has at least the packing's merit, and no other that fits has more.
   prove every item in set { text_items.has(item) }

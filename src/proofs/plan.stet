@@ -16,6 +16,10 @@ spec fn is_text_group(sources: [Source], group: Offer) -> Bool {
   sources.any(source => source.is_text() and source.offer == group)
 }
 
+spec fn has_group_in(sources: [Source], group: Offer) -> Bool {
+  sources.any(source => source.offer == group)
+}
+
 spec fn offers_of(items: [Item]) -> [Offer] { items.map(item => item.offer) }
 
 spec fn has_item(items: [Item], group: Offer) -> Bool { items.any(item => item.offer == group) }
@@ -55,18 +59,29 @@ spec fn is_split(sources: [Source], given_up: [Offer], text_items: [Item], other
     }
 }
 
-proof fn splits(sources: [Source], given_up: [Offer], items: [Item]) {
+proof fn splits(
+  sources: [Source],
+  given_up: [Offer],
+  items: [Item],
+  text_items: [Item],
+  others: [Item],
+) {
   require are_groups_of(items, sources), every source in sources { has_item(items, source.offer) }
 
   spec left = items.filter(item => not given_up.has(item.offer))
-  claim is_split(
-    sources,
-    given_up,
-    left.filter(item => is_text_group(sources, item.offer)),
-    left.filter(item => not is_text_group(sources, item.offer)),
-  )
 
-  some_groups(left, sources, item => is_text_group(sources, item.offer))
+  require text_items == left.filter(item => has_group_in(texts_of(sources), item.offer))
+  require others == left.filter(item => not has_group_in(texts_of(sources), item.offer))
+
+  claim is_split(sources, given_up, text_items, others)
+
+  // Each filter leaves groups that are all different.
+  some_groups(items, sources, item => not given_up.has(item.offer))
+  some_groups(left, sources, item => has_group_in(texts_of(sources), item.offer))
+  some_groups(left, sources, item => not has_group_in(texts_of(sources), item.offer))
+  prove every group: Offer {
+    has_group_in(texts_of(sources), group) == is_text_group(sources, group)
+  }
 }
 
 proof fn some_groups(items: [Item], sources: [Source], is_kept: fn(Item) -> Bool) {
