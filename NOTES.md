@@ -1,7 +1,8 @@
 # Notes
 
 ## Open questions
-None.
+- What does a second RESUME get, after the first got `FAILED gone`? For now it gets `unavailable`,
+  since the paste has then failed for a reason that can't be resumed.
 
 ## Rules that always hold
 1. My paste gives me all of the selection that it began with, or tells me that it failed, even if
@@ -20,6 +21,9 @@ None.
    those names are saved or none is.
 10. A paste labeled `original` gives the bytes that I announced for that name, and never another
     format's.
+11. A paste that I resume sends me no byte twice, and skips none.
+12. Until I resume it, my stopped paste counts as ended. It keeps no owner waiting and no saved copy
+    in memory, and slows nobody.
 
 ## Other rules
 - A format is *preserved* if it was on offer, announced or derived, and is still on offer no more
@@ -61,7 +65,14 @@ None.
 - A paste's 30 seconds include its wait for a turn, so a crowd of pastes can fail though their owner
   is answering.
 - A paste isn't cached, so each one fetches from the owner afresh until the format has been saved.
-- A paste never switches to another format or source, even if its own fails.
+- A paste never switches to another format or source, even if its own fails. A resumed one has the
+  BEGIN that it first had, whatever FORMATS now lists.
+- The rest of a stopped paste can be had if its owner is there or its source is saved. Once its
+  selection has been replaced, that only lasts while someone else is still reading the selection,
+  and a saved source only lasts while someone is reading that source.
+- A paste that was canceled after its last piece lacks nothing, so it can always be resumed.
+- A resumed paste's FETCH has a new ticket, a new 30 seconds and the last place in line. An answer
+  to the FETCH from before it stopped is dropped.
 - `--memory` counts the saved bytes alone, and not bookkeeping or the pieces on their way to
   clients. The server won't start if the process can't hold that much with its bookkeeping. That
   adds at least a third, unless `--piece-size` is a power of two from 64 KiB up.
