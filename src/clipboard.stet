@@ -6,6 +6,7 @@ import shared_state { SharedState, Table, Tx, Visitor }
 import tasks
 import ./fetching { Answer, Failure, Fetch, Notice, Piece, PieceSize, Ticket, fetch_timeout }
 import ./offers { ClientId, Name, Offer, SelectionId }
+import ./paste { Paste }
 import ./plan
 import ./routes { Route, Source }
 import ./selection { Selection }
@@ -59,7 +60,7 @@ pub type Clipboard {
     }
   }
   // Whatever anyone does, a reader stays with its selection and its source until it stops.
-  claim every method except [start_paste, continue_rescue] {
+  claim every method except [start_paste, resume_paste, continue_rescue] {
     every client: ClientId {
       if @readers.get(client) is some(reader) {
         (old @readers).get(client) is some(was)
@@ -69,7 +70,7 @@ pub type Clipboard {
     }
   }
   // It only moves on by being given a piece.
-  claim every method except [start_paste, continue_rescue, next_piece, save_piece] {
+  claim every method except [start_paste, resume_paste, continue_rescue, next_piece, save_piece] {
     every client: ClientId {
       if @readers.get(client) is some(reader) {
         (old @readers).get(client)?.offset == reader.offset
@@ -211,6 +212,40 @@ pub fn Clipboard.start_paste(edit self, client: ClientId, name: Name) -> Route f
   route = selection.route_for(@vault, name) else fail Failure.unavailable
   @readers.put(client, Reader { selection: @current, offer: route.source })
   route
+}
+
+// Puts the client back where its paste stopped. Nothing was kept for it meanwhile.
+pub fn Clipboard.resume_paste(edit self, client: ClientId, paste: Paste) fails Failure {
+  // It carries on exactly if it lacks nothing, or if the rest can be had from a selection that's
+  // still in use.
+  spec lacks_nothing = paste.read.bytes.size == paste.route.source.size
+  spec can_be_had = (old @selections).get(paste.selection) is some(selection)
+    and (old self).is_in_use(paste.selection)
+    and (selection.owner is not none or (old @vault).has_whole(paste.selection, paste.route.source))
+  claim if lacks_nothing or can_be_had { succeeds } else { fails :gone }
+
+  // It reads the same source in the same selection, from the first byte that it lacks.
+  claim if succeeds and not lacks_nothing {
+    @readers.get(client)
+      == Reader { selection: paste.selection, offer: paste.route.source, offset: paste.read.size }
+  }
+
+  // The client of an original is sent no byte twice, and misses none.
+  claim if succeeds and not lacks_nothing and paste.route.fidelity is :original {
+    @readers.get(client) is some(reader) and reader.offset == paste.sent.bytes.size
+  }
+
+  claim every other: ClientId {
+    (other == client and succeeds and not lacks_nothing)
+      or @readers.get(other) == (old @readers).get(other)
+  }
+
+  if paste.has_read_all() { return }
+  id = paste.selection
+  offer = paste.route.source
+  if not @is_in_use(id) { fail Failure.gone }
+  if @selections.at(id).owner is none and not @vault.has_whole(id, offer) { fail Failure.gone }
+  @readers.put(client, Reader { selection: id, offer, offset: paste.read.size })
 }
 
 // Returns the reader's next piece if it's saved or has arrived, and otherwise sees that it's been

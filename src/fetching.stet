@@ -25,4 +25,7 @@ pub type Notice = fetch(Fetch) | release(SelectionId)
 // Why a paste didn't finish. README.md explains each.
 pub type Failure = unavailable | gone | refused | corrupt | changed | malformed | timeout | canceled
 
+// After one of these, nothing is wrong with what the paste has sent, and the rest may yet be had.
+pub fn Failure.is_resumable(self) -> Bool { self is :timeout | :refused | :corrupt | :canceled }
+
 pub type Answer = piece(Piece) | failed(Failure)

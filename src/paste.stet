@@ -2,19 +2,23 @@
 import crc
 import ./conversion { Converter }
 import ./fetching { Failure, Piece }
+import ./offers { SelectionId }
 import ./protocol { Message }
 import ./routes { Route }
 import ./tally { Tally }
 
 pub type Paste {
-  route: Route,
+  pub readonly selection: SelectionId,
+  pub readonly route: Route,
   converter: Converter?,
-  read: Tally = Tally.new(),
-  sent: Tally = Tally.new(),
+  pub readonly read: Tally = Tally.new(),
+  pub readonly sent: Tally = Tally.new(),
 }
   // A paste of an original has sent just what it has read.
   claim (@converter is none) == (@route.fidelity is :original)
   claim if @route.fidelity is :original { @sent.bytes == @read.bytes }
+  // It stays with the selection that it began with.
+  claim every method { @selection == old @selection }
 
 // The only new message is a DATA with these bytes, and there's none if they're empty.
 spec fn adds_data(before: [Message], after: [Message], bytes: [u8]) -> Bool {
@@ -22,13 +26,14 @@ spec fn adds_data(before: [Message], after: [Message], bytes: [u8]) -> Bool {
   after.last() is some(:data(piece)) and piece.value == bytes and after[..after.size - 1] == before
 }
 
-pub fn Paste.new(route: Route) -> Paste {
-  claim result.route == route and result.read.bytes == [] and result.sent.bytes == []
+pub fn Paste.new(selection: SelectionId, route: Route) -> Paste {
+  claim result.selection == selection and result.route == route
+  claim result.read.bytes == [] and result.sent.bytes == []
 
-  if route.fidelity is :original { return Paste { route, converter: none } }
+  if route.fidelity is :original { return Paste { selection, route, converter: none } }
   from = route.from else panic("only text is converted")
   to = route.to else panic("only text is converted")
-  Paste { route, converter: Converter.new(from, to) }
+  Paste { selection, route, converter: Converter.new(from, to) }
 }
 
 pub fn Paste.has_read_all(self) -> Bool { @read.size == @route.source.size }

@@ -14,6 +14,7 @@ pub type Command =
   | announce(List<Source>)
   | list_formats
   | paste(Name)
+  | resume
   | cancel
   | quit
   | piece(Ticket, size: Size, checksum: u32)
@@ -43,6 +44,7 @@ fn parse_words(words: [Str]) -> Command? {
     ["COPY", ..] => :announce(try parse_sources(words[1..]))
     ["FORMATS"] => :list_formats
     ["PASTE", name] => :paste(try parse_name(name))
+    ["RESUME"] => :resume
     ["CANCEL"] => :cancel
     ["QUIT"] => :quit
     ["PIECE", ticket, size, checksum] => {

@@ -15,8 +15,9 @@ fn leave(client: ClientId) {
   shared_state.change(Shared, (clipboard, tx) => clipboard.leave(edit tx, client))
 }
 
+// A stopped paste is only kept here, so the clipboard treats it like any other that has ended.
 // After QUIT, a session is saving, then waiting for the pastes that need it, and then it has left.
-type Activity = idle | pasting(Paste) | saving(Audit) | lingering | left
+type Activity = idle | pasting(Paste) | stopped(Paste) | saving(Audit) | lingering | left
 
 pub type Session { member: Member, activity: Activity = :idle }
 
@@ -28,7 +29,9 @@ pub fn Session.id(self) -> ClientId { @member.id }
 
 pub fn Session.has_left(self) -> Bool { @activity is :left }
 
-fn Session.is_quitting(self) -> Bool { @activity is not :idle | :pasting(_) }
+fn Session.is_quitting(self) -> Bool { @activity is :saving(_) | :lingering | :left }
+
+fn Session.is_busy(self) -> Bool { @activity is not :idle | :stopped(_) }
 
 // Carries out a command. `body` is the bytes that followed its line.
 pub fn Session.run(edit self, command: Command, take body: List<u8>, edit out: List<Message>) {
@@ -44,6 +47,7 @@ pub fn Session.run(edit self, command: Command, take body: List<u8>, edit out: L
     }
     :list_formats => out.push(list_formats())
     :paste(name) => out.push(@start_paste(name))
+    :resume => out.push(@resume_paste())
 
     // A paste may end while its CANCEL is on the way, so one with no paste isn't an error.
     :cancel => if @activity is :pasting(_) { @fail_paste(:canceled, edit out) }
@@ -85,7 +89,7 @@ pub fn Session.advance(edit self, edit out: List<Message>) -> Duration {
 fn Session.advance_activity(edit self, edit out: List<Message>) -> Duration {
   client = @id()
   match @activity {
-    :idle => forever
+    :idle | :stopped(_) => forever
     :left => panic("the session is over")
     :saving(_) => @advance_rescue(edit out)
     :lingering => {
@@ -109,7 +113,8 @@ fn Session.advance_activity(edit self, edit out: List<Message>) -> Duration {
 // ## Pasting
 
 fn Session.start_paste(edit self, name: Name) -> Message {
-  if @activity is not :idle { return :busy }
+  if @is_busy() { return :busy }
+  @activity = :idle  // Even a PASTE that doesn't begin takes the place of a stopped one.
   client = @id()
   (selection, route) = shared_state.change(
     Shared,
@@ -118,8 +123,23 @@ fn Session.start_paste(edit self, name: Name) -> Message {
     return :failed(failure)
   }
 
-  @activity = :pasting(Paste.new(route))
+  @activity = :pasting(Paste.new(selection, route))
   :begin(selection, route)
+}
+
+fn Session.resume_paste(edit self) -> Message {
+  if @is_busy() { return :busy }
+  client = @id()
+  :stopped(paste) = replace(edit @activity, :idle) else return :failed(:unavailable)
+  shared_state.change(
+    Shared,
+    (clipboard, _) => clipboard.resume_paste(client, paste),
+  ) catch failure {
+    return :failed(failure)
+  }
+
+  @activity = :pasting(paste)
+  :begin(paste.selection, paste.route)
 }
 
 fn Session.advance_paste(edit self, edit out: List<Message>) -> Duration fails Failure {
@@ -127,7 +147,7 @@ fn Session.advance_paste(edit self, edit out: List<Message>) -> Duration fails F
   :pasting(paste) = edit @activity else panic("there's no paste")
   if paste.has_read_all() {
     paste.finish(edit out)
-    @end_paste()
+    _ = @end_paste()
     return 0s
   }
 
@@ -147,13 +167,15 @@ fn next_piece(client: ClientId) -> Progress fails Failure {
 
 fn Session.fail_paste(edit self, failure: Failure, edit out: List<Message>) {
   out.push(:failed(failure))
-  @end_paste()
+  paste = @end_paste()
+  if failure.is_resumable() { @activity = :stopped(paste) }
 }
 
-fn Session.end_paste(edit self) {
+fn Session.end_paste(edit self) -> Paste {
   client = @id()
   shared_state.change(Shared, (clipboard, tx) => clipboard.stop_reading(edit tx, client))
-  @activity = :idle
+  :pasting(paste) = replace(edit @activity, :idle) else panic("there's no paste")
+  paste
 }
 
 // ## Quitting
