@@ -24,11 +24,13 @@ type Stage =
   | sent(Ticket, deadline: MonotonicTime)
   | answered(Answer)
 
+type Purpose = paste | resumed_paste | rescue
+
 // A client's place in the format that it's reading. It stays with one selection to the end.
 data Reader {
   selection: SelectionId,
   offer: Offer,
-  is_rescue: Bool = false,
+  purpose: Purpose = :paste,
   offset: Size = 0,
   stage: Stage = :not_asked,
 }
@@ -226,8 +228,12 @@ pub fn Clipboard.resume_paste(edit self, client: ClientId, paste: Paste) fails F
 
   // It reads the same source in the same selection, from the first byte that it lacks.
   claim if succeeds and not lacks_nothing {
-    @readers.get(client)
-      == Reader { selection: paste.selection, offer: paste.route.source, offset: paste.read.size }
+    @readers.get(client) == Reader {
+      selection: paste.selection,
+      offer: paste.route.source,
+      purpose: :resumed_paste,
+      offset: paste.read.size,
+    }
   }
 
   // The client of an original is sent no byte twice, and misses none.
@@ -245,7 +251,12 @@ pub fn Clipboard.resume_paste(edit self, client: ClientId, paste: Paste) fails F
   offer = paste.route.source
   if not @is_in_use(id) { fail Failure.gone }
   if @selections.at(id).owner is none and not @vault.has_whole(id, offer) { fail Failure.gone }
-  @readers.put(client, Reader { selection: id, offer, offset: paste.read.size })
+  @readers.put(client, Reader {
+    selection: id,
+    offer,
+    purpose: :resumed_paste,
+    offset: paste.read.size,
+  })
 }
 
 // Returns the reader's next piece if it's saved or has arrived, and otherwise sees that it's been
@@ -341,8 +352,15 @@ fn Clipboard.take_fetches(edit self, owner: ClientId, now: MonotonicTime) -> Lis
   turns.end_overdue(now)
   var fetches = List<Fetch>()
   for (ticket, client, deadline) in queue {
-    if not @readers.at(client).is_rescue and not turns.start(ticket, now) { continue }
     edit reader = @readers.at_to_edit(client)
+
+    // Its source was saved while it waited. It has been woken, and asks again if the copy has gone.
+    if reader.purpose is :resumed_paste and @vault.has_whole(reader.selection, reader.offer) {
+      reader.stage = :not_asked
+      continue
+    }
+
+    if reader.purpose is not :rescue and not turns.start(ticket, now) { continue }
     reader.stage = :sent(ticket, deadline)
     fetches.push(Fetch {
       ticket,

@@ -939,6 +939,24 @@ test "a client that has sent QUIT can't resume" with scenarios {
   })
 }
 
+test "a resumed paste that's waiting its turn fetches nothing once it's saved" with scenarios {
+  with_server(() => {
+    too_big = List.filled_by(127, i => "{i.zero_pad(255)} 11 0").join(" ")
+    _ = send("app", "COPY {offer("a", "abc")} {too_big}\n")
+    for _ in 0..8 { _ = send("viewer", "PASTE a\n") + send("viewer", "CANCEL\n") }
+
+    expect send("viewer", "RESUME\n") == "BEGIN 1 a original\n"
+    expect receive("app").lines().size == 8
+    expect send("app", "QUIT\n") == "FETCH 10 1 a 0 3\n"
+
+    // The viewer isn't reading, so a turn comes free before its paste has found the copy.
+    _ = write_bytes("viewer", "FORMATS\n".repeat(10), 0s)
+    expect send("app", piece(10, "abc") + piece(1, "abc")) == "SAVED a\nBYE\n"
+    heard = receive("viewer")
+    expect heard.count(chunk("abc")) == 1 and heard.count(end("abc")) == 1
+  })
+}
+
 // ## Races
 
 // Returns all that the paste is sent, however long its owner takes.

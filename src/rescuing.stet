@@ -40,7 +40,7 @@ pub fn Clipboard.continue_rescue(edit self, owner: ClientId) -> RescueStep {
   // The largest goes first, and of two that are the same size, the later.
   spare = whole.filter(offer => not chosen.has(offer)).sorted_by(offer => offer.size).reversed()
   @vault.start(@current, next, spare)
-  @readers.put(owner, Reader { selection: @current, offer: next, is_rescue: true })
+  @readers.put(owner, Reader { selection: @current, offer: next, purpose: :rescue })
   :save(next, selection.sources.filter(source => source.is_text()))
 }
 
