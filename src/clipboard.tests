@@ -20,6 +20,7 @@ type Step =
   | announce(Who, formats: [Bool; 5], has_euro: Bool, has_aliases: Bool)
   | paste(Who, Which)
   | cancel(Who)
+  | resume(Who)
   | quit(Who)
   | crash(Who)
   | run(Who)
@@ -31,6 +32,7 @@ data Copied {
   contents: Map<Text, List<u8>>,
   has_aliases: Bool,
   is_released: Bool = false,
+  has_changed: Bool = false,  // whether a piece has come from other contents
   spoiled: List<Text> = [],   // the formats with a piece that wasn't honestly supplied after QUIT
   saved: List<Name>? = none,  // what SAVED named
 }
@@ -64,6 +66,7 @@ type App {
   has_work: Bool = false,
   fetches: Deque<Fetch> = Deque(),
   pasting: Pasting? = none,
+  stopped: Pasting? = none,  // what RESUME would carry on
   owned: List<SelectionId> = [],
   is_quitting: Bool = false,
 }
@@ -93,7 +96,8 @@ fn offer_of(name: Str, contents: [u8]) -> Offer {
 fn World.take_step(edit self, step: Step) {
   match step {
     :announce(who, formats, has_euro, has_aliases) => @announce(who, formats, has_euro, has_aliases)
-    :paste(who, which) => @command(who, :paste(names[which]))
+    :paste(who, which) => @paste(who, names[which])
+    :resume(who) => @resume(who)
     :cancel(who) => @command(who, :cancel)
     :quit(who) => {
       // A rescue may need the memory of a selection that has been replaced.
@@ -151,6 +155,37 @@ fn World.announce(
   @command(who, :announce(copied.sources().map(source => source.as_announced())))
 }
 
+fn World.paste(edit self, who: Who, name: Name) {
+  @apps[who].stopped = none
+  @command(who, :paste(name))
+}
+
+// A resumed paste keeps the bytes that it had, so its END is checked against all of them.
+fn World.resume(edit self, who: Who) {
+  var out = List<Message>()
+  @apps[who].session.run(:resume, [], edit out)
+  if @apps[who].pasting is not none or @apps[who].is_quitting {
+    expect out == [:busy]
+  } else if @apps[who].stopped.take() is some(stopped) {
+    id = stopped.selection
+    is_replaced = id != @copies.size
+    if out == [:failed(:gone)] {
+      expect not @has_owner(id) or (is_replaced and not @is_being_pasted(id))
+      expect not shared_state.read(Shared, state => state.vault.has_whole(id, stopped.route.source))
+    } else {
+      expect out == [:begin(id, stopped.route)]
+
+      // Whatever stopped it doesn't excuse another failure.
+      may_fail = @copies[id - 1].has_changed or (is_replaced and @apps.any(app => app.is_quitting))
+      @apps[who].pasting = Pasting { ..stopped, may_fail }
+    }
+  } else {
+    expect out == [:failed(:unavailable)]
+  }
+
+  @run(who)
+}
+
 fn World.answer(edit self, who: Who, manner: Manner) -> Bool {
   fetch = @apps[who].fetches.pop_front() else return false
   if manner is not :honest {
@@ -162,7 +197,11 @@ fn World.answer(edit self, who: Who, manner: Manner) -> Bool {
   var body = copy contents[fetch.offset..][..fetch.size]
   var checksum = crc.crc32(0, body)
   if manner is :garbled | :from_other_contents { body[0] ^= 1 }
-  if manner is :from_other_contents { checksum = crc.crc32(0, body) }
+  if manner is :from_other_contents {
+    checksum = crc.crc32(0, body)
+    @copies[fetch.selection - 1].has_changed = true
+  }
+
   if manner is :refusing {
     @command(who, :refuse(fetch.ticket))
   } else {
@@ -231,6 +270,7 @@ fn World.hear(edit self, who: Who, message: Message) {
     :failed(failure) => {
       pasting = @apps[who].pasting.take() else panic("a failure outside a paste")
       expect failure is :canceled or pasting.may_fail
+      if failure is :refused | :corrupt | :canceled { @apps[who].stopped = pasting }
     }
     :notice(:fetch(fetch)) => {
       expect @apps[who].owned.has(fetch.selection) and not @copies[fetch.selection - 1].is_released
@@ -304,6 +344,12 @@ fn World.settle(edit self) {
   while @work() {}
 
   expect @apps.all(app => app.pasting is none and not app.is_quitting)
+
+  // Stopped pastes hold on to nothing that has been replaced.
+  for copied in @copies {
+    if copied.id == @copies.size { continue }
+    expect saved_size_of(copied) == 0 and (copied.is_released or not @has_owner(copied.id))
+  }
 }
 
 fn play(steps: [Step]) {
@@ -312,12 +358,15 @@ fn play(steps: [Step]) {
     for step in steps { world.take_step(step) }
 
     world.settle()
+    for who in 0..3 { world.resume(who) }
+
+    world.settle()
 
     // Whatever is on offer can be had whole, before everyone leaves and after.
     for _ in 0..2 {
       for route in shared_state.read(Shared, state => state.formats()) {
         if not names.has(route.name) { continue }
-        world.command(0, :paste(route.name))
+        world.paste(0, route.name)
         expect world.apps[0].pasting is not none
         world.settle()
       }
@@ -364,6 +413,41 @@ test "the rules hold, whatever happens while a replaced selection is pasted from
     :announce(2, everything, false, has_aliases),
   ]
   play(saving + List.filled(50, Step.everyone_works) + replacing + steps)
+}
+
+test "the rules hold, whatever happens before and after two pastes are resumed" (
+  formats: [Which; 2],
+  is_saved: Bool,
+  before: List<Step>,
+  after: List<Step>,
+) {
+  var start: List<Step> = [:announce(0, everything, true, true)]
+  if is_saved {
+    start += [Step.quit(0)] + List.filled(50, Step.everyone_works)
+  }
+
+  start += [Step.paste(1, formats[0]), :paste(2, formats[1])]
+  if not is_saved { start += List.filled(2, Step.everyone_works) }
+  start += [Step.cancel(1), :cancel(2)]
+  play(start + before + [Step.resume(1), :resume(2)] + after)
+}
+
+test "a replaced selection's copy is only there to resume while another paste reads it" {
+  with Shared = new(2, memory) {
+    var world = World.new()
+    world.announce(0, [true, false, false, true, false], true)
+    world.take_step(:quit(0))
+    world.settle()
+    world.paste(1, utf8)
+    world.take_step(:cancel(1))
+
+    other = each(utf8, "small")
+    world.paste(2, other)
+    world.announce(0, everything, true)
+    world.resume(1)
+    expect world.is_being_pasted(1) and (world.apps[1].pasting is not none) == (other == utf8)
+    world.settle()
+  }
 }
 
 test "a paste from a replaced selection's copy fails only if a rescue needs that room" {

@@ -960,8 +960,8 @@ test "a resumed paste that's waiting its turn fetches nothing once it's saved" w
 // ## Races
 
 // Returns all that the paste is sent, however long its owner takes.
-fn paste_whole(connection: Str) -> Text {
-  write_bytes_until(connection, "PASTE a\n", 10s, reply => reply.bytes().contains("END"))
+fn paste_whole(connection: Str, line: Str = "PASTE a\n") -> Text {
+  write_bytes_until(connection, line, 10s, reply => reply.bytes().contains("END"))
     .bytes()
     .utf8_lossy()
 }
@@ -983,5 +983,24 @@ test "pastes that race a quit and a new copy each get one selection whole" with 
       expect paste == "BEGIN 1 a original\n" + chunk("abcd") + chunk("ef") + end("abcdef")
         or paste == "BEGIN 2 a original\n" + chunk("uvwx") + chunk("yz") + end("uvwxyz")
     }
+  })
+}
+
+test "resumes that race their owner's quit each get just the rest" with scenarios {
+  with_server(() => {
+    paste_first_digits()
+    refuse(2)
+    expect send("other", "PASTE a\nCANCEL\n") == begin_digits + "FAILED canceled\n"
+    (farewell, pastes) = simulate(
+      only: [],
+      () => tasks.all(
+        () => serve("app", "QUIT\n", [("a", digits)]),
+        () => tasks.map(["viewer", "other"], connection => paste_whole(connection, "RESUME\n")),
+      ),
+    )
+
+    rest = chunk("4567") + chunk("89") + end_digits
+    expect farewell == "SAVED a\nBYE\n"
+    expect pastes == [begin_digits + rest, begin_digits + chunk("0123") + rest]
   })
 }

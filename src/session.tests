@@ -1,4 +1,5 @@
-// Whole rescues, as their owner and a later viewer see them, checked against model.tests.
+// Whole rescues, as their owner and a later viewer see them, checked against model.tests, and
+// resumed pastes, checked against ones that never stopped.
 import tasks
 import ./fetching { Fetch, fetch_timeout }
 import ./model { html, latin1, utf16, utf8 }
@@ -482,5 +483,101 @@ test "whatever others paste, an owner that keeps answering has its best set save
     while owner.saved is none and not owner.fetches.is_empty() { owner.answer_next() }
 
     expect owner.saved == formats[..2].map(format => format.offer().name)
+  }
+}
+
+// ## A paste that's resumed
+
+type Stop = refusal | wrong_checksum | wrong_size | silence | cancel | cancel_after_answer
+
+// An owner of one format, and a viewer that's pasting from it.
+type Pair { owner: Session, viewer: Session, format: Format }
+
+fn Pair.new(format: Format) -> Pair {
+  var owner = Session.new()
+  _ = owner.ask(:announce(announced_as([format])))
+  Pair { owner, viewer: Session.new(), format }
+}
+
+// The owner has to have been sent just one fetch, and for this offset.
+fn Pair.fetch_at(edit self, offset: Size) -> Fetch {
+  heard = @owner.catch_up()
+  [:notice(:fetch(fetch))] = heard else panic("expected one fetch")
+  expect fetch.offset == offset
+  fetch
+}
+
+fn Pair.supply(edit self, fetch: Fetch) {
+  body = copy @format.contents[fetch.offset..][..fetch.size]
+  expect @owner.ask(:piece(fetch.ticket, body.size, crc.crc32(0, body)), body).is_empty()
+}
+
+// However the paste stops, the owner supplies the piece too late.
+fn Pair.stop_and_resume(edit self, fetch: Fetch, stop: Stop) -> List<Message> {
+  match stop {
+    :refusal => _ = @owner.ask(:refuse(fetch.ticket))
+    :wrong_checksum => _ = @owner.ask(:piece(fetch.ticket, 0, 1))
+    :wrong_size => @supply(Fetch { ..fetch, size: fetch.size - 1 })
+    :silence => _ = tasks.sleep(fetch_timeout)
+    :cancel => {}
+    :cancel_after_answer => @supply(fetch)
+  }
+
+  heard = if stop is :cancel | :cancel_after_answer {
+    @viewer.ask(:cancel)
+  } else {
+    @viewer.catch_up()
+  }
+
+  expect heard is [:failed(_)]
+  @supply(fetch)
+  @viewer.ask(:resume)
+}
+
+// Returns all that follows the BEGINs of a paste that stops in these ways before each piece.
+fn paste_with_stops(format: Format, name: Str, piece_size: Size, stops: [Stop]) -> List<Message> {
+  with Shared = clipboard.new(piece_size, 0) {
+    var pair = Pair.new(format), heard = List<Message>()
+    beginning = pair.viewer.ask(:paste(name))
+    expect beginning is [:begin(_, _)]
+    for offset in 0..format.contents.size by piece_size {
+      for stop in stops {
+        expect pair.stop_and_resume(pair.fetch_at(offset), stop) == beginning
+      }
+
+      pair.supply(pair.fetch_at(offset))
+      heard += pair.viewer.catch_up()
+    }
+
+    heard
+  }
+}
+
+test "wherever and however often a paste stops, it has the DATA and END of one that doesn't" {
+  from = each(utf8, utf16, latin1, html)
+  text = "<tr><td a='>'>é<!--x--><td>&euro; €</tr>&lt"
+  face: List<u8> = if from == utf16 { [0x3d, 0xd8, 0x00, 0xde] } else { copy "😀".bytes }
+  format = Format { name: from, contents: face + encoded(from, text) }
+  to = each(utf8, utf16, latin1)
+  piece_size = each(1, 3)
+
+  unstopped = paste_with_stops(format, to, piece_size, [])
+  expect unstopped.last() is some(:end(_, _))
+  expect paste_with_stops(format, to, piece_size, Stop.all) == unstopped
+}
+
+test "a paste that was canceled after its last piece ends without its selection" {
+  with Shared = clipboard.new(4, 0) {
+    var pair = Pair.new(Format { name: html, contents: copy "a&lt".bytes }), heard = List<Message>()
+    beginning = pair.viewer.ask(:paste(utf8))
+    pair.supply(pair.fetch_at(0))
+    _ = pair.viewer.advance(edit heard)
+    expect heard is [:data(first)] and first.value == "a"
+    expect pair.viewer.ask(:cancel) == [:failed(:canceled)]
+    expect pair.owner.ask(:announce([])) == [:copied(2), :notice(:release(1))]
+
+    // The converter still held the end of the text.
+    rest = paste_with_stops(pair.format, utf8, 4, [])[1..]
+    expect rest is [:data(_), :end(_, _)] and pair.viewer.ask(:resume) == beginning + rest
   }
 }
