@@ -1,104 +1,12 @@
 // Runs the built server over real sockets, at its default sizes. Its path is in PROGRAM, and a free
 // port in PORT.
-import crc
 import exec
 import net
-import random
 import settings
 import tasks
-import server/listener
+import ./harness { Client, Format, check, checksum_of, noise, start, stop }
 
 const memory = 256 << 20
-
-// A format's contents are the same block of noise over and over. Its size is odd, so that pieces
-// differ.
-const block_size = 1_000_003
-
-data Format { name: Text, size: Size, aliases: List<Text> = [] }
-type Client { socket: net.Conn, connection: listener.Connection, fetched: Size = 0 }
-
-fn noise() -> List<u8> {
-  var rng = random.new(1)
-  block = List.filled_by(block_size, _ => u8(rng.below(256)))
-  block + block
-}
-
-fn contents(blocks: [u8], offset: Size, size: Size) -> [u8] {
-  blocks[offset % block_size..][..size]
-}
-
-fn checksum_of(blocks: [u8], size: Size) -> u32 {
-  var checksum: u32 = 0
-  for offset in 0..size by block_size {
-    checksum = crc.crc32(checksum, contents(blocks, offset, min(block_size, size - offset)))
-  }
-
-  checksum
-}
-
-fn number(word: Str) -> Size { Size(word.to_int() else panic("not a number: {word}")) }
-
-fn check(actual: Str, expected: Str) {
-  if actual != expected { panic("expected {expected}, but got {actual}") }
-}
-
-fn Client.new(port: net.Port) -> Client {
-  socket = net.connect("127.0.0.1", port)
-  connection = listener.wrap_outgoing(socket.id(), 60s)
-  Client { socket, connection }
-}
-
-fn Client.say(edit self, line: Str) {
-  @connection.send("{line}\n")
-  @connection.flush()
-}
-
-// Answers fetches, and returns the next other line.
-fn Client.hear(edit self, blocks: [u8]) -> Text {
-  loop {
-    line = @connection.read_line(1 << 16).utf8_lossy()
-    ["FETCH", ticket, _, _, offset, size] = line.words().list() else return line
-    piece = contents(blocks, number(offset), number(size))
-    @fetched += piece.size
-    @connection.send(concat(["PIECE {ticket} {size} {crc.crc32(0, piece).hex(8)}\n", piece]))
-  }
-}
-
-fn Client.announce(edit self, blocks: [u8], formats: [Format]) {
-  offers =
-    formats.map(format => "{format.name} {format.size} {checksum_of(blocks, format.size).hex(8)}")
-  aliases = formats.flat_map(format => format.aliases.map(alias => "{alias} = {format.name}"))
-  @say("COPY {(offers + aliases).join(" ")}")
-  check(@hear(blocks).first_bytes(6), "COPIED")
-}
-
-fn Client.quit(edit self, blocks: [u8], saved: Str) {
-  @say("QUIT")
-  check(@hear(blocks), "SAVED {saved}")
-  check(@hear(blocks), "BYE")
-}
-
-fn Client.start_paste(edit self, blocks: [u8], name: Str) {
-  @say("PASTE {name}")
-  check(@hear(blocks).first_bytes(5), "BEGIN")
-}
-
-// Checks each byte that arrives, and returns the line that ends the paste.
-fn Client.finish_paste(edit self, blocks: [u8]) -> Text {
-  var offset = 0
-  loop {
-    line = @hear(blocks)
-    ["DATA", size, _] = line.words().list() else return line
-    piece = @connection.read_exact(number(size))
-    if piece != contents(blocks, offset, piece.size) { panic("wrong bytes at {offset}") }
-    offset += piece.size
-  }
-}
-
-fn Client.paste(edit self, blocks: [u8], format: Format) {
-  @start_paste(blocks, format.name)
-  check(@finish_paste(blocks), "END {format.size} {checksum_of(blocks, format.size).hex(8)}")
-}
 
 fn hand_over_a_full_memory(port: net.Port, blocks: [u8]) {
   too_big = Format { name: "too-big", size: memory + 1 }
@@ -269,20 +177,12 @@ fn fill_the_most_memory(program: Str, port: net.Port, blocks: [u8], fill: Fill) 
   stop(server)
 }
 
-fn stop(take server: exec.Child) {
-  if exec.stop(server, :term, 10s) is not :exited(0) { panic("the server didn't stop cleanly") }
-}
-
 fn main() {
   program = Env.get("PROGRAM") else panic("PROGRAM isn't set")
   port = settings.port("PORT") else panic("PORT isn't set")
   ask_for_too_much_memory(program, port)
 
-  command = exec.any_program(program, ["--port", "{port}"])
-  :started(server) = exec.start(command, exec.Start { output: :pipe, error: :inherit })
-    else panic("the server didn't start")
-  if Exec.stream(server, :output)?.next() is none { panic("the server didn't start") }
-
+  server = start(program, port)
   blocks = noise()
   hand_over_a_full_memory(port, blocks)
   hand_over_the_most_formats(port, blocks)
