@@ -10,7 +10,13 @@ import server/listener
 const block_size = 1_000_003
 
 pub data Format { name: Text, size: Size, aliases: List<Text> = [] }
-pub data Client { socket: net.Conn, connection: listener.Connection, fetched: Size = 0 }
+
+pub data Client {
+  socket: net.Conn,
+  connection: listener.Connection,
+  fetched: Size = 0,
+  pasted: Size = 0,
+}
 
 pub fn noise() -> List<u8> {
   var rng = random.new(1)
@@ -52,11 +58,23 @@ pub fn Client.say(edit self, line: Str) {
 pub fn Client.hear(edit self, blocks: [u8]) -> Text {
   loop {
     line = @connection.read_line(1 << 16).utf8_lossy()
-    ["FETCH", ticket, _, _, offset, size] = line.words().list() else return line
-    piece = contents(blocks, number(offset), number(size))
-    @fetched += piece.size
-    @connection.send(concat(["PIECE {ticket} {size} {crc.crc32(0, piece).hex(8)}\n", piece]))
+    if not @answer(blocks, line) { return line }
   }
+}
+
+// Returns false if the line isn't a fetch.
+fn Client.answer(edit self, blocks: [u8], line: Str) -> Bool {
+  ["FETCH", ticket, _, _, offset, size] = line.words().list() else return false
+  piece = contents(blocks, number(offset), number(size))
+  @fetched += piece.size
+  @connection.send(concat(["PIECE {ticket} {size} {crc.crc32(0, piece).hex(8)}\n", piece]))
+  true
+}
+
+pub fn Client.answer_next(edit self, blocks: [u8]) {
+  line = @connection.read_line(1 << 16).utf8_lossy()
+  if not @answer(blocks, line) { panic("expected a FETCH, but got {line}") }
+  @connection.flush()
 }
 
 pub fn Client.announce(edit self, blocks: [u8], formats: [Format]) {
@@ -74,20 +92,26 @@ pub fn Client.quit(edit self, blocks: [u8], saved: Str) {
 }
 
 pub fn Client.start_paste(edit self, blocks: [u8], name: Str) {
+  @pasted = 0
   @say("PASTE {name}")
   check(@hear(blocks).first_bytes(5), "BEGIN")
 }
 
-// Checks each byte that arrives, and returns the line that ends the paste.
+// Returns the line that ends the paste.
 pub fn Client.finish_paste(edit self, blocks: [u8]) -> Text {
-  var offset = 0
   loop {
     line = @hear(blocks)
-    ["DATA", size, _] = line.words().list() else return line
-    piece = @connection.read_exact(number(size))
-    if piece != contents(blocks, offset, piece.size) { panic("wrong bytes at {offset}") }
-    offset += piece.size
+    if not @take_data(blocks, line) { return line }
   }
+}
+
+// Checks each byte that follows the line. Returns false if it isn't a DATA.
+pub fn Client.take_data(edit self, blocks: [u8], line: Str) -> Bool {
+  ["DATA", size, _] = line.words().list() else return false
+  piece = @connection.read_exact(number(size))
+  if piece != contents(blocks, @pasted, piece.size) { panic("wrong bytes at {@pasted}") }
+  @pasted += piece.size
+  true
 }
 
 pub fn Client.paste(edit self, blocks: [u8], format: Format) {
