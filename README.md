@@ -37,6 +37,7 @@ A message is a line of words. Sizes are in bytes, and a `crc` is zlib's CRC-32 i
 | `COPY`, then `name size crc` or `name = earlier` for each of up to 128 formats | `COPIED selection`, the number of the new selection. With no formats, this clears the clipboard |
 | `FORMATS` | `FORMATS selection`, then `name fidelity` for each format on offer. The selection is 0 until the first COPY |
 | `PASTE name` | `BEGIN selection name fidelity`, any number of `DATA size crc` that are each followed by their bytes, and `END size crc`. Or `FAILED reason` at any point |
+| `RESUME` | The rest of your last paste, if it stopped partway. See [Resuming](#resuming) |
 | `CANCEL` | `FAILED canceled` if a paste was running, and otherwise nothing |
 | `QUIT` | FETCHes for what's to be saved, and then `SAVED` with the names of those formats. `BYE` follows once no paste needs you, and the connection closes. You can leave sooner, but then those pastes fail |
 
@@ -48,12 +49,14 @@ of its own:
 | `FETCH ticket selection name offset size` | Send `PIECE ticket size crc` followed by those bytes, or `REFUSE ticket`. Answer every one. The selection may be one that has since been replaced |
 | `RELEASE selection` | Free that selection. It has been replaced, and nobody is pasting it |
 
-**A paste has only succeeded when END arrives.** Otherwise, discard its data.
+**A paste has only succeeded when END arrives.** After `timeout`, `refused`, `corrupt` or
+`canceled`, you may keep its data for RESUME to complete. After any other failure, or if the
+connection closes or you don't resume, discard it.
 
 | FAILED | Because |
 |-|-|
-| `unavailable` | The format isn't on offer. There's no BEGIN |
-| `gone` | The owner has left, and there's no saved copy, or no longer one |
+| `unavailable` | The format isn't on offer, or there's nothing to resume. There's no BEGIN |
+| `gone` | The owner has left, and there's no saved copy, or no longer one. Or the selection that you're resuming has been replaced, and nobody is pasting it |
 | `refused` | The owner sent REFUSE |
 | `corrupt` | A piece had the wrong size or crc |
 | `changed` | The pieces together don't have the crc that was announced |
@@ -61,9 +64,47 @@ of its own:
 | `timeout` | A piece didn't arrive within 30 seconds |
 | `canceled` | You sent CANCEL or QUIT |
 
-`ERROR busy` answers a PASTE during a paste, or a COPY, PASTE or QUIT after QUIT. The connection is
-closed after `ERROR bad-request`, `ERROR full` (there's room for up to 1,024 clients) and
-`ERROR stopping`.
+`ERROR busy` answers a PASTE or RESUME during a paste, or a COPY, PASTE, RESUME or QUIT after QUIT.
+The connection is closed after `ERROR bad-request`, `ERROR full` (there's room for up to 1,024
+clients) and `ERROR stopping`.
+
+## Resuming
+`RESUME` carries on the last PASTE of its own connection, if that stopped with `timeout`, `refused`,
+`corrupt` or `canceled`. It gets the same BEGIN, DATA for just the bytes that haven't been sent, and
+an END with the size and crc of the whole paste. Here the server has `--piece-size 4`.
+
+    editor   > COPY a 10 a684c7c6
+    editor   < COPIED 1
+    terminal > PASTE a
+    terminal < BEGIN 1 a original
+    editor   < FETCH 1 1 a 0 4
+    editor   > PIECE 1 4 a6669d7d
+    editor   > 0123
+    terminal < DATA 4 a6669d7d
+    terminal < 0123
+    editor   < FETCH 2 1 a 4 4
+    editor   > REFUSE 2
+    terminal < FAILED refused
+    terminal > RESUME
+    terminal < BEGIN 1 a original
+    editor   < FETCH 3 1 a 4 4
+    editor   > PIECE 3 4 4d0ca3eb
+    editor   > 4567
+    terminal < DATA 4 4d0ca3eb
+    terminal < 4567
+    editor   < FETCH 4 1 a 8 2
+    editor   > PIECE 4 2 0943260c
+    editor   > 89
+    terminal < DATA 2 0943260c
+    terminal < 89
+    terminal < END 10 a684c7c6
+
+- You can resume any number of times, however much later, and even in the middle of a character or a
+  tag that's being converted. The owner is only asked for what's lacking and hasn't been saved.
+- Until it's resumed, a stopped paste counts as ended. It doesn't put off RELEASE or BYE, and keeps
+  no saved copy. If the rest can't then be had, RESUME gets `FAILED gone`, with no BEGIN.
+- RESUME gets `FAILED unavailable` if you haven't pasted, or if your last paste ended with END or
+  failed for any other reason, even with no BEGIN.
 
 ## Aliases
 `name = earlier` announces an *alias*: a format with exactly the bytes of a name that comes before
@@ -148,6 +189,11 @@ Proved, of a paste:
 - A paste of an original sends just the bytes that it's given, in order. The bytes that a conversion
   makes are only tested.
 - END has the size and crc of all the paste's DATA.
+- A stopped paste can be resumed exactly if it has read all of its source, or if its selection is
+  current or being read and has its owner or a whole copy of that source. Otherwise it's `gone`.
+- It's resumed in the same source and selection, at the first byte that it hasn't read, and moves no
+  other paste. For an original, that's the first byte that it hasn't sent. Which failures can be
+  resumed, and keeping the paste until then, are only tested.
 
 Proved, of a rescue:
 - The saved copies' bytes never add up to more than the memory limit.
@@ -176,6 +222,10 @@ Also tested on generated cases: an owner that answers each FETCH within 3 second
 saved, however many pastes others begin and abandon, and no text is lost between HTML's markup. A
 plain table's values keep their rows and columns, and merged or nested cells lose no word and join
 no two.
+
+RESUME is tested in generated races, where a stopped paste has to hold on to nothing. Each
+conversion is also stopped in every way at every byte of a sample, and has to give the DATA and END
+of a paste that never stopped.
 
 The rest is only tested too. That includes the protocol and its timeouts, that nothing is fetched
 until it's needed, that a waiting client is woken, that pastes finish while others copy, quit and
