@@ -155,6 +155,9 @@ pub fn Clipboard.announce(
 }
 
 fn Clipboard.is_in_use(self, id: SelectionId) -> Bool {
+  spec is_being_read = any client: ClientId { @readers.get(client)?.selection == id }
+  claim result == (id == @current or is_being_read)
+
   id == @current or @readers.any((_, reader) => reader.selection == id)
 }
 
