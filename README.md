@@ -167,6 +167,7 @@ size and CRC-32, so two that share both can't be told apart.
 
 Proved, of what's on offer:
 - A COPY makes just what was announced the current selection, and nothing else changes which one is.
+  That it's then kept as announced, for as long as it's current or being pasted, is only tested.
 - FORMATS lists every format that can be had from an original that's saved or whose owner is there.
   A paste begins exactly if its format is listed, and has the label that's listed.
 - Labels follow the table of conversions. When a format's owner is there or its original has been
@@ -174,40 +175,45 @@ Proved, of what's on offer:
   Finding out that a text's conversions have to count as lossy is only tested.
 - A format that's labeled `original` is read from the group that was announced for its name. Reading
   the groups from a COPY's line is only tested.
-- A name is listed if it can follow a text format. It has the source, conversion and label of one in
-  its group, and no other there has a better label. That it's the earliest of those, and the order
-  of FORMATS, are only tested.
+- If a group wasn't saved but a conversion supplies one of its text formats, its names that aren't
+  text formats, such as `UTF8_STRING`, are listed too. They're converted and labeled like whichever
+  of its text formats has the best label. That a tie goes to the earliest, and the order of FORMATS,
+  are only tested.
 - Once the owner has left, each format on offer comes from a saved copy whose pieces, with no gap or
   overlap, make up bytes of the announced size and crc. Noticing that it has left is only tested.
 
 Proved, of a paste:
-- It starts on the current selection, and nothing that another client does moves it to another
-  selection, source or place in that source.
-- While its source has a whole copy, it's given the bytes of that copy that come next. Otherwise
-  it's given only a piece that came with the ticket that it was waiting on, and has the right size.
-  That the FETCH named the right bytes, and that only its owner can answer it, are only tested.
+- It starts on the current selection, and reads one original, which is its *source*. Nothing that
+  another client does moves it to another selection, source or place in that source.
+- While its source is saved, it's given the next bytes of the saved copy. Otherwise it's only given
+  a piece that has the right size and the ticket that it was waiting on. The rest of fetching is
+  only tested: that the FETCH names the right bytes, that only the owner can answer, that each
+  piece's crc is checked, and that no ticket or piece is used twice.
 - A paste of an original sends just the bytes that it's given, in order. The bytes that a conversion
   makes are only tested.
 - END has the size and crc of all the paste's DATA.
-- A stopped paste can be resumed exactly if it has read all of its source, or if its selection is
-  current or being read and has its owner or a whole copy of that source. Otherwise it's `gone`.
+- A stopped paste can be resumed if it had already read all of its source. Otherwise it can be
+  resumed if both of these hold, and is `gone` if not:
+  - Its selection is the current one, or someone else is still reading it.
+  - The owner is still there, or the source is saved.
 - It's resumed in the same source and selection, at the first byte that it hasn't read, and moves no
   other paste. For an original, that's the first byte that it hasn't sent. Which failures can be
   resumed, and keeping the paste until then, are only tested.
 
 Proved, of a rescue:
 - The saved copies' bytes never add up to more than the memory limit.
-- Each time that the server chooses what to save, its choice fits, and no other choice from the same
-  groups that fits would preserve more formats, going by what it knows of their conversions. That
-  counts every name, and each group's size once. If one that would preserve as many has the owner's
-  own UTF-8 or UTF-16 text, the server's has one of those too. The other ties, and keeping track of
-  the conversions and of which groups have failed, are only tested.
-- SAVED only names whole copies, and names all of a group or none. That a group is fetched and
-  stored only once is only tested.
+- Given the groups, a limit and what's known so far of their conversions, the server chooses a set
+  that fits, and no other set that fits would preserve more formats. That counts every name, and
+  each group's size once. A tie goes to a set with the owner's own UTF-8 or UTF-16 text.
+- SAVED only names whole copies, and names all of a group or none.
 - The current selection keeps its whole copies until it's replaced, unless there's no room for the
   group that its rescue is starting.
 - In making that room, a replaced selection's copy is only dropped if it wouldn't then fit. Keeping
   it until then, for as long as it's being pasted, is only tested.
+
+**Choosing the best set is proved, but saving it is only tested.** That includes choosing with all
+of `--memory`, keeping track of conversions and failed groups, settling the other ties, and fetching
+and storing one copy for all of a group's names.
 
 Checked on every paste: END is sent only if what was read has the size and crc that were announced
 for the selection that the paste began with. If the paste is labeled `lossless`, the converter also
@@ -228,5 +234,6 @@ conversion is also stopped in every way at every byte of a sample, and has to gi
 of a paste that never stopped.
 
 The rest is only tested too. That includes the protocol and its timeouts, that nothing is fetched
-until it's needed, that a waiting client is woken, that pastes finish while others copy, quit and
-crash, the limit of 1,024 clients, and that the process can hold all of `--memory`.
+until it's needed, that a waiting client is woken, that RELEASE and BYE wait for the pastes that
+need the owner, that pastes finish while others copy, quit and crash, the limit of 1,024 clients,
+and that the process can hold all of `--memory`.
