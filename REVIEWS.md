@@ -69,3 +69,89 @@ is sent for a selection that's in use, and BYE doesn't wait for a paste that nee
 program has none of them. README.md now says that those jobs are only tested. It also said that a
 group is fetched only once, but one that gives way can be chosen and fetched again, as happened in
 41 of the 3,900 rescues.
+
+## 2027-01-08, at 7016692
+A second review of the same code, which looked where the first didn't. It found four more bugs, and
+two of them can lose a quitting owner's data. The first review's two are still there.
+
+### Bugs
+The options are the defaults unless given. `U8` and `U16` stand for the names of UTF-8 and UTF-16LE
+text. HTML is copied as `text/html` and pasted as `U8`, and each such paste ends with END.
+
+**1. A piece that arrived in time is treated as a timeout.** README.md says that `timeout` means
+"A piece didn't arrive within 30 seconds". This was seen in two ways.
+
+*The server is paused, and a rescue is lost* (3 runs of 3).
+1. The owner sends `COPY a 5 3610a686`, a client sends `PASTE a`, and the owner sends QUIT. The
+   owner reads both FETCHes.
+2. Send the server SIGSTOP. The owner at once answers both with `hello`, in order.
+3. Send SIGCONT 33 seconds later.
+
+The owner should get `SAVED a`, as it does if nobody is pasting. It got an empty SAVED and BYE, and
+nothing was on offer. A rescue of 200 MiB beside one paste was lost likewise, in 3 runs of 4.
+
+*The owner is slow to read a paste of its own* (3 runs of 3, with no signals).
+1. A sends `COPY a 5 3610a686`, B sends `PASTE a`, and A reads the FETCH.
+2. C copies 20 MiB as `big`, and quits, so that it's saved.
+3. A sends `PASTE big`. A second later it sends the PIECE with `hello`. It reads nothing for 35
+   seconds, where NOTES.md allows 60.
+
+B should get `hello` and END. It got `FAILED timeout` 29 seconds after the piece was sent, and its
+RESUME got `FAILED gone`. A stayed connected, and its own paste reached END.
+
+**2. With little memory, slow pastes get a quitting owner disconnected** (6 runs of 6). Start
+`STET_MEMORY=64M tmp/main --port 7070 --memory 33554432 --piece-size 1048576`, which logs that it
+has room for 8 clients. The owner copies 32 MiB of `e` as `U8`. Seven clients send `PASTE U16`, and
+wait 4 seconds before they read. Meanwhile the owner sends QUIT, and answers every FETCH.
+
+The text should be saved, or the server should refuse those settings or clients. Instead the owner's
+connection was reset, all seven got `FAILED gone`, and nothing was on offer. The log said
+`task stopped`. With five such clients, one of them was reset. This wasn't seen with the default
+piece size, or with the default `--memory` and up to 60 pastes in 512 MB.
+
+**3. `<pre>` ends in the wrong place when it's nested.** NOTES.md says that "Text inside `<pre>` is
+kept as it is", and that one "that's left open ends with its cell". `\t` is a tab.
+
+| HTML | Right | Got |
+|-|-|-|
+| `<pre><pre>a</pre>if x:\n    y = 1\nz = 2</pre>` | `a\nif x:\n    y = 1\nz = 2` | `a\nif x: y = 1 z = 2` |
+| `<table><tr><td><table><tr><td><pre>a</td></tr></table>\n</td><td>b</td></tr></table>` | `a\tb` | `a\n\n\tb` |
+
+**4. Words in drop-down lists and SVG are joined or lost.** As in the first review's bug 1, the
+paste has a number or a word that the page doesn't, but that review's cases don't cover these.
+
+| HTML | Right | Got |
+|-|-|-|
+| `<table><tr><td><select><option>1<option selected>2<option>3</select><td>b</table>` | `2`, or the three kept apart, and then `\tb` | `123\tb` |
+| `<svg><text x=0>12</text><text x=90>34</text></svg>` | `12` and `34`, kept apart | `1234` |
+| `<svg><text><![CDATA[5 > 3]]></text></svg>` | `5 > 3` | `3]]>` |
+
+### For the owner to decide
+1. **An owner that's pasting slowly can't be pasted from.** A client read a 50 MiB paste at a steady
+   30 KB/s, as a terminal might, and copied 5 bytes meanwhile. It answered each FETCH as soon as it
+   came to it, but another client's PASTE and RESUME both got `FAILED timeout`. At 100 KB/s, the 5
+   bytes took 16 seconds.
+2. **Hidden text is pasted, and can change a value or its column.**
+   `<span style="display:none">9</span>7` gave `97`. A `<td hidden>`, or a cell in a `<template>`,
+   adds a column. An SVG icon's `<desc>` is joined to the word before it.
+3. **Code that's laid out by a style loses its indentation.**
+   `<div style="white-space: pre"><div>if x:</div><div>    y = 1</div></div>` gave `if x:\ny = 1`.
+4. **One oversized piece loses the whole selection.** A PIECE of 1 MiB and a byte got
+   `ERROR bad-request`, so its paste got `FAILED gone`, and not `corrupt`, which can be resumed.
+
+### What else was tried
+All of this ran on the built server, over real sockets, and gave the right answers.
+- 15,000 conversions of random, often malformed text against Python's codecs, and 5,000 of broken
+  HTML against the same in one piece, with pieces of 1 to 64 bytes. All 2,231 named character
+  references, and every numeric one.
+- Rescues during floods of CANCEL, PASTE and FORMATS, a rescue that took 100 seconds, 8 MiB of late
+  answers before the owner read BYE, and announced sizes up to 2^56.
+- Twelve rescues in a row at the largest `--memory` that a 64 MB process accepts, with five pastes
+  each, at three piece sizes up to 256 KiB.
+- CANCEL and RESUME inside a tag of 2,900 MiB, clients that were idle for 190 seconds, and clients
+  that read 4 KB/s for 200 seconds. One that read 1 KB/s was reset by the server library.
+- A restart on the same port during a paste, and a second server on a port that's in use.
+- 1,000 pastes of 4 MiB at once, each of a different selection of one owner. They took 71 seconds,
+  against 4 for one selection. That isn't counted as a bug, since no real user would have it.
+
+What's called proved wasn't checked again.
