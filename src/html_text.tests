@@ -61,6 +61,30 @@ test "outside a table, line breaks add up and stray tags start no cell" {
   expect_text("</td>a<tbody>b</td></td>c</tr><br>d", "ab\tc\n\nd")
 }
 
+test "a block keeps words apart" {
+  (source, text) = each(
+    ("<table><tr><td>Flat 4<address>12 High St</address></td></tr></table>", "Flat 4\n12 High St"),
+    ("<table><tr><td><center>12</center><center>34</center></td></tr></table>", "12\n34"),
+    ("<details><summary>Total</summary>due</details>", "Total\ndue"),
+    ("1<figure>2</figure>3", "1\n2\n3"),
+  )
+  expect_text(source, text)
+}
+
+test "a list's options and SVG's texts are kept apart by a space" {
+  (source, text) = each(
+    (
+      "<table><tr><td><select><option>1<option selected>2<option>3</select><td>b</table>",
+      "1 2 3\tb",
+    ),
+    ("<svg><text x=0>12</text><text x=90>34</text></svg>", "12 34"),
+    ("<svg><text>1<tspan>2</tspan></text></svg>", "12"),
+    ("<td><select><optgroup><option>1</optgroup><optgroup><option>2</select><td>b", "1 2\tb"),
+    ("1<text>2</text><svg/><text>3</text>", "123"),
+  )
+  expect_text(source, text)
+}
+
 test "an endless name or reference isn't kept in memory" {
   var extractor = TextExtractor.new()
   _ = extractor.add(each("<", "&") + "a".repeat(1000))
