@@ -262,3 +262,27 @@ test "however tables are merged, nested or broken, they lose no word and join no
   expect text_of([source]).words().list().join(" ")
     == List.filled_by(gaps.size + 1, i => "{i}").join(" ")
 }
+
+// ## Every element
+
+// These lists follow the style sheet in the HTML standard's section on rendering.
+const blocks = "html body address blockquote center dialog div figure figcaption footer form "
+  + "header hr legend listing main p plaintext pre search xmp article aside h1 h2 h3 h4 h5 h6 "
+  + "hgroup nav section dir dd dl dt menu ol ul li fieldset details summary"
+
+const phrases = "a abbr b bdi bdo big cite code data del dfn em font i ins kbd label mark nobr "
+  + "output s samp small span strike strong sub sup time tt u var wbr"
+
+test "each element parts its words just as the page does, in a cell or outside one" {
+  (names, gap) = each((blocks, "\n"), ("select option text", " "), (phrases + " tspan", ""))
+  for name in names.words() {
+    opening = if name is "text" | "tspan" { "<svg>" } else { "" }
+    source = "{opening}1<{name}>2</{name.upper_ascii()}>3"
+    text = "1{gap}2{gap}3"
+    expect_text(source, text)
+    expect_text("<table><tr><td>{source}<td>4</table>", "{text}\t4")
+
+    // At the edges of a cell, it moves no value.
+    expect_text("<tr><td>{opening}<{name}>1</{name}><td><{name}></{name}><td>2", "1\t\t2")
+  }
+}
