@@ -1,8 +1,7 @@
 # Notes
 
 ## Open questions
-- What does a second RESUME get, after the first got `FAILED gone`? For now it gets `unavailable`,
-  since the paste has then failed for a reason that can't be resumed.
+None.
 
 ## Rules that always hold
 1. My paste gives me all of the selection that it began with, or tells me that it failed, even if
@@ -33,6 +32,7 @@
   labeled `lossy` may stand in for it.
 - An owner that disconnects without QUIT has nothing saved. One that disconnects partway through
   keeps the groups that had arrived whole and haven't given way. They're fetched smallest first.
+- A rescue doesn't ask again for a piece that failed.
 - One set is *better* than another by the first of these that tells them apart: it preserves more
   formats; it has the owner's own UTF-8 or UTF-16LE text, even if that's malformed, and the other
   has neither; it has more originals. Each name counts as a format and as an original. Of the best
@@ -70,6 +70,7 @@
 - The rest of a stopped paste can be had if its owner is there or its source is saved. Once its
   selection has been replaced, that only lasts while someone else is still reading the selection,
   and a saved source only lasts while someone is reading that source.
+- After a RESUME gets `FAILED gone`, another gets `FAILED unavailable`.
 - A paste that was canceled after its last piece lacks nothing, so it can always be resumed.
 - A resumed paste's FETCH has a new ticket, a new 30 seconds and the last place in line. An answer
   to the FETCH from before it stopped is dropped.
@@ -84,9 +85,10 @@
 - A client that closes its sending side has disconnected, which ends its paste.
 - A client is disconnected if a message of its takes 30 seconds to arrive, or if it reads nothing
   for 60 seconds while the server writes to it.
-- Text from HTML leaves out scripts, styles and titles. Paragraphs, headings and list items start a
-  line. It isn't a browser's parser: tags inside a `<textarea>` are dropped, and a script ends at
-  its first `</script>`.
+- Text from HTML leaves out scripts, styles and titles. It isn't a browser's parser: tags inside a
+  `<textarea>` are dropped, and a script ends at its first `</script>`.
+- Each element that the HTML standard shows as a block starts a line, even `<body>`. The tags of
+  `select`, `option` and SVG's `text` count as a space, and all of a list's options are pasted.
 - In a table's cell, white space, the edges of blocks and `<br>` add nothing before the first word
   or after the last. Between two words, any run of block edges and `<br>` gives one line break.
   White space that's written as a reference, such as `&#9;`, counts too, but `&nbsp;` is a word.

@@ -6,7 +6,17 @@ import html
 const max_word_size = 40
 
 // What an element does to the text in and around it.
-type Role = inline | block | tabular(TablePart) | line_break | preformatted | hidden | svg
+type Role =
+  | inline
+  | spaced
+  | block
+  | tabular(TablePart)
+  | line_break
+  | preformatted
+  | hidden
+  | svg
+  | svg_text
+
 type TablePart = whole | section | row | cell
 
 table role_of(name: Str) -> Role {
@@ -14,6 +24,13 @@ table role_of(name: Str) -> Role {
   "ul" or "ol" or "dl" or "blockquote"         => :block
   "h1" or "h2" or "h3" or "h4" or "h5" or "h6" => :block
   "article" or "section" or "header" or "footer" or "aside" => :block
+  "html" or "body" or "main" or "nav" or "search" => :block
+  "address" or "center" or "hgroup" or "dialog" => :block
+  "figure" or "figcaption" or "dir" or "menu"  => :block
+  "form" or "fieldset" or "legend"             => :block
+  "details" or "summary"                       => :block
+  "listing" or "plaintext" or "xmp"            => :block
+  "select" or "option"                         => :spaced
   "table"                                      => :tabular(:whole)
   "caption" or "thead" or "tbody" or "tfoot"   => :tabular(:section)
   "tr"                                         => :tabular(:row)
@@ -22,6 +39,7 @@ table role_of(name: Str) -> Role {
   "pre"                                        => :preformatted
   "script" or "style" or "title"               => :hidden
   "svg"                                        => :svg
+  "text"                                       => :svg_text
   else                                         => :inline
 }
 
@@ -188,6 +206,8 @@ fn TextExtractor.end_tag(edit self, edit out: List<u8>) {
   @place = :text
   match role_of(@word.utf8_lossy().trim_prefix("/")) {
     :inline => {}
+    :spaced => @widen_gap(:space)
+    :svg_text => if @svg_depth > 0 { @widen_gap(:space) }
     :block => @widen_gap(:line)
     :tabular(part) => @read_table_tag(part, is_start, edit out)
     :line_break => if @region is :prose {
