@@ -85,6 +85,28 @@ test "a list's options and SVG's texts are kept apart by a space" {
   expect_text(source, text)
 }
 
+test "text that only looks like markup is kept" {
+  (source, text) = each(
+    (
+      "<p>a</p><textarea>use a <script> tag &amp; more</textarea><p>rest</p>",
+      "a\nuse a <script> tag & more\nrest",
+    ),
+    ("<p>a</p><textarea>use a <!-- tag</textarea><p>rest</p>", "a\nuse a <!-- tag\nrest"),
+    ("<table><tr><td><textarea>a <td> b</textarea><td>c</table>", "a <td> b\tc"),
+    ("<svg><text><![CDATA[5 > 3]]></text></svg>", "5 > 3"),
+  )
+  expect_text(source, text)
+}
+
+test "a slash only ends a textarea in SVG, and only SVG has CDATA sections" {
+  (source, text) = each(
+    ("<textarea/><b></textarea><svg><textarea/><b>", "<b>"),
+    ("<![CDATA[5 > 3]]><svg></svg><![CDATA[a]]>", "3]]>"),
+    ("<svg><![cdata[a]]>b<![CDATA>c<![>d", "bcd"),
+  )
+  expect_text(source, text)
+}
+
 test "an endless name or reference isn't kept in memory" {
   var extractor = TextExtractor.new()
   _ = extractor.add(each("<", "&") + "a".repeat(1000))
