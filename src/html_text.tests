@@ -115,6 +115,7 @@ test "an endless name or reference isn't kept in memory" {
 
 const fragments: List<Text> = [
   "<", ">", "/", "&", ";", "#", "=", "'", "!--", "-", " ", "é", "br", "pre", "title", "lt",
+  "<textarea>", "</text", "area", "<svg>", "<![CD", "ATA[", "]",
 ]
 
 test "where the pieces are cut never changes the text" (picks: List<u8>) {
@@ -181,6 +182,39 @@ fn Markup.source(self, is_in_svg: Bool = false) -> Text {
 test "all the text between markup is kept, and none of the markup" (parts: List<Markup>) {
   source = parts.map(part => "{part.source()}é").join("")
   expect text_of([source]) == "é".repeat(parts.size)
+}
+
+// No run of these ends a textarea or a CDATA section, though many come close.
+const lookalikes: List<Text> = [
+  "<script>", "<style>", "<title>", "<!--", "<td>", "</table>", "<pre>", "<textarea>", "</svg>",
+  "<![CDATA[", "<", "</", "</TextArea", "</textareas>", "]", "]]", "]>", "&lt;", "&", "&amp", " ",
+  "\n", "é",
+]
+
+type Verbatim = textarea | cdata
+
+test "what looks like markup in a textarea or in CDATA is pasted as if it had been escaped" (
+  kind: Verbatim,
+  picks: List<u8>,
+  is_closed: Bool,
+  surroundings: u8,
+) {
+  inside = picks
+    .map(pick => copy lookalikes[Int(pick) % lookalikes.size])
+    .join("")
+    .replace("</TextArea ", "</TextArea- ")
+    .replace("</TextArea\n", "</TextArea-\n")
+    .replace("]]>", "]] >")
+  (opening, closing, escaped) = match kind {
+    :textarea => ("<textarea a='>'>", "</TEXTAREA\n>", inside.replace("<", "&lt;"))
+    :cdata => ("<![CDATA[", "]]>", inside.replace("&", "&amp;").replace("<", "&lt;"))
+  }
+
+  before = filling([surroundings], ["<svg>a ", "<tr><td><svg>", "<pre><svg>"])
+  after = if is_closed { "<b>b</svg><td>c" } else { "" }
+  expect_text(before + opening + inside + (if is_closed { closing } else { "" }) + after, text_of([
+    before + escaped + after,
+  ]))
 }
 
 // ## Tables that are built from their cells, so that each value's place is known
