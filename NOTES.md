@@ -85,8 +85,11 @@ None.
 - A client that closes its sending side has disconnected, which ends its paste.
 - A client is disconnected if a message of its takes 30 seconds to arrive, or if it reads nothing
   for 60 seconds while the server writes to it.
-- Text from HTML leaves out scripts, styles and titles. It isn't a browser's parser: tags inside a
-  `<textarea>` are dropped, and a script ends at its first `</script>`.
+- Text from HTML leaves out scripts, styles and titles. It isn't a browser's parser, so a script
+  ends at its first `</script>`.
+- All that's in a `<textarea>` is text, up to its end tag or the end of the page. So is a CDATA
+  section inside SVG, where references aren't decoded. Both have their white space collapsed like
+  any other text.
 - Each element that the HTML standard shows as a block starts a line, even `<body>`. The tags of
   `select`, `option` and SVG's `text` count as a space, and all of a list's options are pasted.
 - In a table's cell, white space, the edges of blocks and `<br>` add nothing before the first word

@@ -5,6 +5,9 @@ import html
 // No tag that matters here has a longer name, and no named character reference is longer.
 const max_word_size = 40
 
+const textarea_end = "</textarea"
+const cdata_start = "<![CDATA["
+
 // What an element does to the text in and around it.
 type Role =
   | inline
@@ -14,6 +17,7 @@ type Role =
   | line_break
   | preformatted
   | hidden
+  | textarea
   | svg
   | svg_text
 
@@ -38,6 +42,7 @@ table role_of(name: Str) -> Role {
   "br"                                         => :line_break
   "pre"                                        => :preformatted
   "script" or "style" or "title"               => :hidden
+  "textarea"                                   => :textarea
   "svg"                                        => :svg
   "text"                                       => :svg_text
   else                                         => :inline
@@ -71,6 +76,9 @@ type Place =
   | comment(dashes: Int)
   | comment_bang           // after "--!" in a comment
   | hidden(matched: Size)  // in a script, say, with so much of its end tag seen
+  | textarea_end           // after "<" in a textarea, where it may yet turn out to be text
+  | cdata_start(matched: Size)
+  | cdata(brackets: Size)  // with so many "]" held back, since they may end it
 
 pub type TextExtractor {
   place: Place = :text,
@@ -78,6 +86,7 @@ pub type TextExtractor {
   gap: Gap = :nothing,
   cursor: Cursor = :line_start,
   is_preformatted: Bool = false,
+  is_in_textarea: Bool = false,
   svg_depth: Size = 0,
   region: Region = :prose,
   is_table_in_pre: Bool = false,
@@ -97,8 +106,14 @@ pub fn TextExtractor.add(edit self, source: Str) -> Text {
 // Returns the rest of the text. A tag that's left open is dropped.
 pub fn TextExtractor.finish(edit self) -> Text {
   var out = List<u8>()
-  if @place is :reference { @end_reference(edit out) }
-  if @place is :tag_name and @word.is_empty() { @write('<', edit out) }
+  match @place {
+    :reference => @end_reference(edit out)
+    :tag_name if @word.is_empty() => @write('<', edit out)
+    :textarea_end => @write_word(edit out)
+    :cdata(brackets) => for _ in 0..brackets { @write(']', edit out) }
+    else => {}
+  }
+
   out.into_text() else panic("a reference stands for whole characters")
 }
 
@@ -133,12 +148,25 @@ fn TextExtractor.read(edit self, byte: u8, edit out: List<u8>) {
       else => :comment(0)
     }
     :hidden(matched) => @read_hidden(matched, byte, edit out)
+    :textarea_end => @read_textarea_end(byte, edit out)
+    :cdata_start(matched) => @place = if byte != cdata_start[matched] {
+      if byte == '>' { :text } else { :declaration }
+    } else if matched + 1 < cdata_start.size {
+      :cdata_start(matched + 1)
+    } else {
+      :cdata(0)
+    }
+    :cdata(brackets) => @read_cdata(brackets, byte, edit out)
   }
 }
 
 fn TextExtractor.read_text(edit self, byte: u8, edit out: List<u8>) {
   @place = :text
   match byte {
+    '<' if @is_in_textarea => {
+      @place = :textarea_end
+      @word = ['<']
+    }
     '<' => {
       @place = :tag_name
       @word.clear()
@@ -174,6 +202,8 @@ fn TextExtractor.read_tag_name(edit self, byte: u8, edit out: List<u8>) {
   if @word.is_empty() and not (byte.is_letter() or byte is '/' | '!' | '?') {
     @write('<', edit out)  // It's no tag, as in "a < b".
     @read_text(byte, edit out)
+  } else if byte == '[' and @word == "!" and @svg_depth > 0 {
+    @place = :cdata_start("<![".size)
   } else if starts_declaration(@word, byte) {
     @place = if byte == '>' { :text } else { :declaration }
   } else if ends_name(byte) and not @word.is_empty() {
@@ -202,7 +232,8 @@ fn TextExtractor.read_tag(edit self, byte: u8, edit out: List<u8>) {
 
 fn TextExtractor.end_tag(edit self, edit out: List<u8>) {
   is_start = not @word.starts_with("/")
-  has_slash = @place is :slash  // as in <title/>, which closes an element only in SVG
+  has_slash = @place is :slash
+  has_contents = is_start and not (has_slash and @svg_depth > 0)  // <title/> is empty only in SVG.
   @place = :text
   match role_of(@word.utf8_lossy().trim_prefix("/")) {
     :inline => {}
@@ -220,7 +251,8 @@ fn TextExtractor.end_tag(edit self, edit out: List<u8>) {
       @widen_gap(:line)
       @is_preformatted = is_start
     }
-    :hidden => if is_start and not (has_slash and @svg_depth > 0) {
+    :textarea => @is_in_textarea = has_contents
+    :hidden => if has_contents {
       @word = concat(["</", @word])
       @place = :hidden(0)
     }
@@ -241,6 +273,37 @@ fn TextExtractor.read_hidden(edit self, matched: Size, byte: u8, edit out: List<
     @place = :hidden(matched + 1)
   } else {
     @place = :hidden(if byte == '<' { 1 } else { 0 })
+  }
+}
+
+// Holds the text back in `word` for as long as it could be the end tag.
+fn TextExtractor.read_textarea_end(edit self, byte: u8, edit out: List<u8>) {
+  if @word.size == textarea_end.size and ends_name(byte) {
+    @word = copy textarea_end.bytes[1..]
+    @read_tag(byte, edit out)
+  } else if textarea_end.get(@word.size) == byte.lower_ascii() {
+    @word.push(byte)
+  } else {
+    @write_word(edit out)
+    @read_text(byte, edit out)
+  }
+}
+
+fn TextExtractor.write_word(edit self, edit out: List<u8>) {
+  for byte in replace(edit @word, []) { @write(byte, edit out) }
+}
+
+fn TextExtractor.read_cdata(edit self, brackets: Size, byte: u8, edit out: List<u8>) {
+  match byte {
+    '>' if brackets == 2 => @place = :text
+    ']' if brackets == 2 => @write(']', edit out)
+    ']' => @place = :cdata(brackets + 1)
+    else => {
+      for _ in 0..brackets { @write(']', edit out) }
+
+      @write_collapsed(byte, edit out)
+      @place = :cdata(0)
+    }
   }
 }
 
