@@ -107,6 +107,40 @@ test "a slash only ends a textarea in SVG, and only SVG has CDATA sections" {
   expect_text(source, text)
 }
 
+test "a <pre> lasts until its own end tag, or the end of its own cell" {
+  (source, text) = each(
+    ("<pre><pre>a</pre>if x:\n    y = 1\nz = 2</pre>", "a\nif x:\n    y = 1\nz = 2"),
+    (
+      "<table><tr><td><table><tr><td><pre>a</td></tr></table>\n</td><td>b</td></tr></table>",
+      "a\tb",
+    ),
+    ("<pre><tr><td> a</td></tr></pre>b  c", " a\nb c"),
+    ("<pre><table><td>a</pre>  b</table>  c</pre>  d", "a\n  b\n  c\nd"),
+    ("</pre><pre> a</pre></pre> b", " a\nb"),
+  )
+  expect_text(source, text)
+}
+
+test "a style keeps white space, but not in a table" {
+  (source, text) = each(
+    (
+      `<div style="white-space: pre;"><div>def f():</div><div>    return 1</div></div>a   b`,
+      "def f():\n    return 1\na b",
+    ),
+    (`<p>a<span style="color:red;white-space:pre-wrap">  b</span>   c</p>`, "a  b c"),
+    (
+      "<table><tr><td style=\"white-space:pre-wrap\">\n a\tb\n"
+        + "<td><span style=\"white-space:pre\">c\td</span></table>",
+      "a b\tc d",
+    ),
+    ("<table><caption>a<span style=white-space:pre>  b</caption><td>c</table>d  e", "a b\nc\nd e"),
+    ("<div style=white-space:pre><tr>\n<td> a</tr>\n<tr><td>b</tr></div>c  d", "a\nb\nc d"),
+    ("<div style=white-space:pre><table><td><div>a</table> b</div> c", "a\n b\nc"),
+    ("<p style=white-space:pre>a  b</p><span style=white-space:pre></span>c  d", "a b\nc d"),
+  )
+  expect_text(source, text)
+}
+
 test "an endless name or reference isn't kept in memory" {
   var extractor = TextExtractor.new()
   _ = extractor.add(each("<", "&") + "a".repeat(1000))
