@@ -353,6 +353,96 @@ test "however tables are merged, nested or broken, they lose no word and join no
     == List.filled_by(gaps.size + 1, i => "{i}").join(" ")
 }
 
+// ## Nested elements, so that it's known where white space is kept
+
+// Each has whether it keeps white space.
+const attribute_lists: List<(Text, Bool)> = [
+  ("", false),
+  (" style='white-space:pre'", true),
+  (" hidden STYLE = \"color: red;\n White-Space\t:  PRE-WRAP ; top: 0\" id=a", true),
+  (" id=a/ style=white-space:pre", true),
+  (" a=''style='font-family: &quot;a;b&quot;, \"it&#39;s\"; white-space:&#32;pre' /", true),
+  (" style='white-space: normal; /* a; */ white-space: pre /**/'", true),
+  (" style='white-space: pre ! important; white-space: normal'", true),
+  (" style='white-space: pre-wrap; white-space: -moz-pre-wrap'", true),
+  (" style='background: url(a/*;{"b".repeat(100)}); white-space: pre' style=''", true),
+  (" style='white-space: normal'", false),
+  (" style='white-space: pre-line'", false),
+  (" style='white-space: pre; white-space: nowrap'", false),
+  (" style='mso-white-space: pre; white-space: p re; white-space: pres'", false),
+  (" style='content: \"\\\";white-space:pre;\"; a: url(;white-space:pre;)'", false),
+  (" style='content: &quot;;white-space:pre;&quot; /*;white-space:pre;*/'", false),
+  (" data-style='white-space:pre' styles='white-space:pre' style a='white-space:pre'", false),
+  (" style='' style='white-space:pre'", false),
+]
+
+type Wrapper = pre | div | span
+type Node = probe | element(Wrapper, attributes: u8, List<Node>) | grid(List<Compartment>)
+
+// A cell, which may end with a <pre> that's left open.
+data Compartment { nodes: List<Node>, in_open_pre: List<Node>?, ending: u8 }
+
+data Ancestry { has_pre: Bool = false, has_style: Bool = false, has_table: Bool = false }
+
+// Adds whether each of their probes keeps its white space. One follows every node.
+fn nested_source(nodes: [Node], ancestry: Ancestry, edit kept: List<Bool>) -> Text {
+  var source = ""
+  for node in nodes {
+    match node {
+      :probe => {}
+      :element(wrapper, pick, children) => {
+        (attributes, is_styled) = attribute_lists[Int(pick) % attribute_lists.size]
+        inner = Ancestry {
+          ..ancestry,
+          has_pre: ancestry.has_pre or wrapper is :pre,
+          has_style: ancestry.has_style or is_styled,
+        }
+
+        inside = nested_source([Node.probe] + children, inner, edit kept)
+        source.add("<{wrapper.name}{attributes}>{inside}</{wrapper.name}>")
+      }
+      :grid(cells) => {
+        source.add("<table>")
+        for cell in cells { source.add(cell.source(ancestry, edit kept)) }
+
+        source.add("</table>")
+      }
+    }
+
+    source.add("(a\t b)")
+    kept.push(ancestry.has_pre or (ancestry.has_style and not ancestry.has_table))
+  }
+
+  source
+}
+
+fn Compartment.source(self, ancestry: Ancestry, edit kept: List<Bool>) -> Text {
+  inner = Ancestry { ..ancestry, has_table: true }
+  var source = "<td>" + nested_source([Node.probe] + @nodes, inner, edit kept)
+  if @in_open_pre is some(nodes) {
+    source.add("<pre>" + nested_source(nodes, Ancestry { ..inner, has_pre: true }, edit kept))
+  }
+
+  source + filling([@ending], ["", "</td>", "</tr>", "<tr>", "</tbody>"])
+}
+
+fn check_nesting(nodes: [Node]) {
+  var kept = List<Bool>()
+  source = nested_source(nodes, Ancestry {}, edit kept)
+  text = text_of([source])
+  expect text.split('(').list()[1..].map(probe => probe.cut(')').0)
+    == kept.map(is_kept => if is_kept { "a\t b"[..] } else { "a b"[..] })
+  expect_text(source, text)
+}
+
+test "white space is kept just where an element around it says so" (nodes: List<Node>) {
+  check_nesting(nodes)
+}
+
+test "only an element's own white-space counts, however its style is written" {
+  check_nesting([:element(each(Wrapper.div, :span), u8(each(0..attribute_lists.size)), [])])
+}
+
 // ## Every element
 
 // These lists follow the style sheet in the HTML standard's section on rendering.
