@@ -85,12 +85,17 @@ pub type TextExtractor {
   word: List<u8> = [],  // the reference or tag name being read, such as "&amp" or "/p"
   gap: Gap = :nothing,
   cursor: Cursor = :line_start,
-  is_preformatted: Bool = false,
   is_in_textarea: Bool = false,
   svg_depth: Size = 0,
   region: Region = :prose,
-  is_table_in_pre: Bool = false,
   inner_tables: Size = 0,  // how many are open inside the cell
+  is_between_inner_cells: Bool = false,
+
+  // These are the outermost <pre>s, which began inside so many cells. Any in a deeper cell end
+  // before they do, so those needn't be remembered.
+  open_pres: Size = 0,
+  pre_depth: Size = 0,
+  is_pre_paused: Bool = false,  // One around a table doesn't cover the space between its cells.
 }
 
 pub fn TextExtractor.new() -> TextExtractor { TextExtractor {} }
@@ -247,10 +252,7 @@ fn TextExtractor.end_tag(edit self, edit out: List<u8>) {
     } else {
       @widen_gap(:line)
     }
-    :preformatted => {
-      @widen_gap(:line)
-      @is_preformatted = is_start
-    }
+    :preformatted => @read_pre_tag(is_start)
     :textarea => @is_in_textarea = has_contents
     :hidden => if has_contents {
       @word = concat(["</", @word])
@@ -312,11 +314,11 @@ fn TextExtractor.widen_gap(edit self, gap: Gap) {
 }
 
 fn TextExtractor.write_collapsed(edit self, byte: u8, edit out: List<u8>) {
-  if byte.is_space() and not @is_preformatted { @widen_gap(:space) } else { @write(byte, edit out) }
+  if byte.is_space() and not @keeps_spaces() { @widen_gap(:space) } else { @write(byte, edit out) }
 }
 
 fn TextExtractor.write(edit self, byte: u8, edit out: List<u8>) {
-  if @region is :between_rows { @resume_prose() }
+  if @region is :between_rows { @enter(:prose) }
   if @gap is not :nothing {
     out.extend(@gap.text)
     @gap = :nothing
@@ -326,16 +328,31 @@ fn TextExtractor.write(edit self, byte: u8, edit out: List<u8>) {
   @cursor = if byte == '\n' { :line_start } else { :mid_line }
 }
 
+// ## White space that's kept
+
+fn TextExtractor.keeps_spaces(self) -> Bool { @open_pres > 0 and not @is_pre_paused }
+
+fn TextExtractor.read_pre_tag(edit self, is_start: Bool) {
+  @widen_gap(:line)
+  if @open_pres == 0 { @pre_depth = @cell_depth() }
+  if @pre_depth == @cell_depth() {
+    @open_pres = if is_start { @open_pres + 1 } else { max(@open_pres - 1, 0) }
+  }
+
+  @is_pre_paused = not is_start and @region is :between_rows | :after_cell
+}
+
+// How many cells the text is inside.
+fn TextExtractor.cell_depth(self) -> Size {
+  if @region is not :cell { return 0 }
+  if @is_between_inner_cells { @inner_tables } else { @inner_tables + 1 }
+}
+
 // ## Tables
 
 fn TextExtractor.read_table_tag(edit self, part: TablePart, is_start: Bool, edit out: List<u8>) {
-  // A table inside a cell isn't laid out. Its tags only keep its words apart.
   if @inner_tables > 0 or (@region is :cell and part is :whole and is_start) {
-    if part is :whole {
-      @inner_tables += if is_start { 1 } else { -1 }
-    }
-
-    return @widen_gap(if part is :cell { :tab } else { :line })
+    return @read_inner_table_tag(part, is_start)
   }
 
   is_in_table = @region is not :prose
@@ -344,6 +361,19 @@ fn TextExtractor.read_table_tag(edit self, part: TablePart, is_start: Bool, edit
     :section => if is_in_table { @end_row(:between_rows) }
     :row => @end_row(if is_start or is_in_table { :between_rows } else { :prose })
     :cell => if is_start { @start_cell(edit out) } else { @end_cell() }
+  }
+}
+
+// A table inside a cell isn't laid out. Its tags only keep its words apart, and end its <pre>s.
+fn TextExtractor.read_inner_table_tag(edit self, part: TablePart, is_start: Bool) {
+  @widen_gap(if part is :cell { :tab } else { :line })
+  if part is :whole and is_start { @inner_tables += 1 }
+  if @pre_depth > @inner_tables { @open_pres = 0 }
+  if part is :whole and not is_start { @inner_tables -= 1 }
+  @is_between_inner_cells = match part {
+    :whole => is_start
+    :section | :row => true
+    :cell => not is_start
   }
 }
 
@@ -373,14 +403,9 @@ fn TextExtractor.end_row(edit self, next: Region) {
   @enter(next)
 }
 
-// A <pre> in a cell ends with it, and one around a table doesn't cover the space between its cells.
+// This ends any cell that's open, and so the <pre>s that began in it.
 fn TextExtractor.enter(edit self, region: Region) {
-  if @region is :prose { @is_table_in_pre = @is_preformatted }
-  @is_preformatted = @is_table_in_pre and region is :prose | :cell
+  if @pre_depth > 0 { @open_pres = 0 }
+  @is_pre_paused = region is :between_rows | :after_cell
   @region = region
-}
-
-fn TextExtractor.resume_prose(edit self) {
-  if @is_table_in_pre { @is_preformatted = true }
-  @region = :prose
 }
