@@ -98,6 +98,8 @@ None.
 - Text inside `<pre>` is kept as it is, even in a cell. If it ends with a line feed, the edge of a
   block or a row adds no other. A `<pre>` lasts until its own end tag, or the end of the cell that
   it began in. A `</pre>` inside a cell doesn't end one that began outside that cell.
+- Of several `white-space` declarations in a style, the last that a browser knows wins, unless only
+  an earlier one is `!important`. An inner element's style never turns kept white space off.
 - The end tags of cells and rows may be left out, and so may `<table>`. White space and `<br>` add
   nothing between cells or rows. A caption, or any other text that's in no row, is treated like text
   outside tables from its first word on. A stray word between two cells shares the first's column.

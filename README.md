@@ -150,6 +150,10 @@ cell and the next, empty or not. Merged cells, cells of several lines and a tabl
 aren't laid out. They may shift columns, as may a tab inside `<pre>`, but they lose no word and join
 no two.
 
+White space is kept inside `<pre>`. Outside tables, it's also kept inside a `<div>` or `<span>`
+whose own `style` attribute sets `white-space` to `pre` or `pre-wrap`. **Styles change nothing else,
+and nothing inside a table.** So text that's hidden by a style or an attribute is pasted.
+
 A format is *preserved* if it's still on offer after its owner quits, and hasn't become lossy. As
 the server saves a text, it tries that text's lossless conversions. If the text is malformed, or a
 result differs from the owner's own version of that format, then all that's derived from it counts

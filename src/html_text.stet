@@ -1,6 +1,7 @@
 // Extracts the text from HTML. The library's tokenizer needs the whole document, where this takes
 // it in pieces and remembers only a few bytes between them.
 import html
+import ./inline_style { StyleReader, continues_reference }
 
 // No tag that matters here has a longer name, and no named character reference is longer.
 const max_word_size = 40
@@ -16,6 +17,8 @@ type Role =
   | tabular(TablePart)
   | line_break
   | preformatted
+  | div
+  | span
   | hidden
   | textarea
   | svg
@@ -24,7 +27,7 @@ type Role =
 type TablePart = whole | section | row | cell
 
 table role_of(name: Str) -> Role {
-  "p" or "div" or "li" or "dt" or "dd" or "hr" => :block
+  "p" or "li" or "dt" or "dd" or "hr"          => :block
   "ul" or "ol" or "dl" or "blockquote"         => :block
   "h1" or "h2" or "h3" or "h4" or "h5" or "h6" => :block
   "article" or "section" or "header" or "footer" or "aside" => :block
@@ -41,6 +44,8 @@ table role_of(name: Str) -> Role {
   "td" or "th"                                 => :tabular(:cell)
   "br"                                         => :line_break
   "pre"                                        => :preformatted
+  "div"                                        => :div
+  "span"                                       => :span
   "script" or "style" or "title"               => :hidden
   "textarea"                                   => :textarea
   "svg"                                        => :svg
@@ -62,13 +67,17 @@ type Cursor = line_start | cell_start | mid_line
 // Rows may be copied without their <table>, so any text that's in no row is prose, even a caption.
 type Region = prose | between_rows | cell | after_cell
 
+// How much of a tag's first style attribute has been read.
+type Style = absent | partial(StyleReader) | whole(keeps_spaces: Bool)
+
 type Place =
   | text
-  | reference     // after "&"
-  | tag_name      // after "<"
-  | tag           // in a tag, where an attribute may begin
-  | slash         // the same, just after a "/"
-  | attribute     // in or after an attribute's name
+  | reference  // after "&"
+  | tag_name   // after "<"
+  | tag        // in a tag, where an attribute may begin
+  | slash      // the same, just after a "/"
+  | attribute  // in an attribute's name
+  | after_attribute
   | before_value  // after an attribute's "="
   | unquoted
   | quoted(u8)
@@ -82,13 +91,16 @@ type Place =
 
 pub type TextExtractor {
   place: Place = :text,
-  word: List<u8> = [],  // the reference or tag name being read, such as "&amp" or "/p"
+  word: List<u8> = [],       // the reference or tag name being read, such as "&amp" or "/p"
+  attribute: List<u8> = [],  // the start of the attribute's name
+  style: Style = :absent,
   gap: Gap = :nothing,
   cursor: Cursor = :line_start,
   is_in_textarea: Bool = false,
   svg_depth: Size = 0,
   region: Region = :prose,
-  inner_tables: Size = 0,  // how many are open inside the cell
+  is_in_table_element: Bool = false,  // This is true even in a caption.
+  inner_tables: Size = 0,             // how many are open inside the cell
   is_between_inner_cells: Bool = false,
 
   // These are the outermost <pre>s, which began inside so many cells. Any in a deeper cell end
@@ -96,6 +108,10 @@ pub type TextExtractor {
   open_pres: Size = 0,
   pre_depth: Size = 0,
   is_pre_paused: Bool = false,  // One around a table doesn't cover the space between its cells.
+
+  // How many are open, from the outermost whose style keeps white space.
+  styled_divs: Size = 0,
+  styled_spans: Size = 0,
 }
 
 pub fn TextExtractor.new() -> TextExtractor { TextExtractor {} }
@@ -128,18 +144,21 @@ fn TextExtractor.read(edit self, byte: u8, edit out: List<u8>) {
     :reference => @read_reference(byte, edit out)
     :tag_name => @read_tag_name(byte, edit out)
     :tag | :slash => @read_tag(byte, edit out)
-    :attribute => match byte {
-      '=' => @place = :before_value
-      '/' | '>' => @read_tag(byte, edit out)
-      else => {}
-    }
+    :attribute | :after_attribute => @read_attribute(byte, edit out)
     :before_value => match byte {
       '"' | '\'' => @place = :quoted(byte)
       '>' => @end_tag(edit out)
-      else => if not byte.is_space() { @place = :unquoted }
+      else => if not byte.is_space() {
+        @place = :unquoted
+        @read_value(byte)
+      }
     }
-    :unquoted => if byte.is_space() or byte == '>' { @read_tag(byte, edit out) }
-    :quoted(quote) => if byte == quote { @place = :tag }
+    :unquoted if byte.is_space() or byte == '>' => {
+      @end_value()
+      @read_tag(byte, edit out)
+    }
+    :quoted(quote) if byte == quote => @end_value()
+    :unquoted | :quoted(_) => @read_value(byte)
     :declaration => if byte == '>' { @place = :text }
     :comment(dashes) => @place = match byte {
       '>' if dashes == 2 => :text
@@ -185,7 +204,7 @@ fn TextExtractor.read_text(edit self, byte: u8, edit out: List<u8>) {
 }
 
 fn TextExtractor.read_reference(edit self, byte: u8, edit out: List<u8>) {
-  if @word.size == max_word_size or not (byte.is_letter() or byte.is_digit() or byte is '#' | ';') {
+  if @word.size == max_word_size or not continues_reference(byte) {
     @end_reference(edit out)
     return @read_text(byte, edit out)
   }
@@ -231,14 +250,46 @@ fn TextExtractor.read_tag(edit self, byte: u8, edit out: List<u8>) {
   match byte {
     '>' => @end_tag(edit out)
     '/' => @place = :slash
-    else => @place = if byte.is_space() { :tag } else { :attribute }
+    else => if byte.is_space() {
+      @place = :tag
+    } else {
+      @place = :attribute
+      @attribute.clear()
+      @attribute.push(byte.lower_ascii())
+    }
   }
+}
+
+fn TextExtractor.read_attribute(edit self, byte: u8, edit out: List<u8>) {
+  if byte == '=' {
+    @place = :before_value
+    if @attribute == "style" and @style is :absent and (@word == "div" or @word == "span") {
+      @style = :partial(StyleReader.new())
+    }
+  } else if byte.is_space() {
+    @place = :after_attribute
+  } else if ends_name(byte) or @place is :after_attribute {
+    @read_tag(byte, edit out)
+  } else if @attribute.size < max_word_size {
+    @attribute.push(byte.lower_ascii())
+  }
+}
+
+fn TextExtractor.read_value(edit self, byte: u8) {
+  if edit @style is :partial(reader) { reader.add(byte) }
+}
+
+fn TextExtractor.end_value(edit self) {
+  @place = :tag
+  :partial(reader) = edit @style else return
+  @style = :whole(reader.finish())
 }
 
 fn TextExtractor.end_tag(edit self, edit out: List<u8>) {
   is_start = not @word.starts_with("/")
   has_slash = @place is :slash
   has_contents = is_start and not (has_slash and @svg_depth > 0)  // <title/> is empty only in SVG.
+  is_styled = replace(edit @style, :absent) is :whole(true)
   @place = :text
   match role_of(@word.utf8_lossy().trim_prefix("/")) {
     :inline => {}
@@ -253,6 +304,11 @@ fn TextExtractor.end_tag(edit self, edit out: List<u8>) {
       @widen_gap(:line)
     }
     :preformatted => @read_pre_tag(is_start)
+    :div => {
+      @widen_gap(:line)
+      @styled_divs = @count_styled(@styled_divs, is_start, is_styled)
+    }
+    :span => @styled_spans = @count_styled(@styled_spans, is_start, is_styled)
     :textarea => @is_in_textarea = has_contents
     :hidden => if has_contents {
       @word = concat(["</", @word])
@@ -330,7 +386,18 @@ fn TextExtractor.write(edit self, byte: u8, edit out: List<u8>) {
 
 // ## White space that's kept
 
-fn TextExtractor.keeps_spaces(self) -> Bool { @open_pres > 0 and not @is_pre_paused }
+fn TextExtractor.keeps_spaces(self) -> Bool {
+  if @open_pres > 0 and not @is_pre_paused { return true }
+  (@styled_divs > 0 or @styled_spans > 0) and @region is :prose and not @is_in_table_element
+}
+
+// Returns the count of divs or spans after one of their tags. Those in a table don't count, so one
+// that's left open there can't take the end tag of one around it.
+fn TextExtractor.count_styled(self, open: Size, is_start: Bool, is_styled: Bool) -> Size {
+  if @is_in_table_element or @region is :cell | :after_cell { return open }
+  if not is_start { return max(open - 1, 0) }
+  if is_styled or open > 0 { open + 1 } else { 0 }
+}
 
 fn TextExtractor.read_pre_tag(edit self, is_start: Bool) {
   @widen_gap(:line)
@@ -357,7 +424,10 @@ fn TextExtractor.read_table_tag(edit self, part: TablePart, is_start: Bool, edit
 
   is_in_table = @region is not :prose
   match part {
-    :whole => @end_row(if is_start { :between_rows } else { :prose })
+    :whole => {
+      @is_in_table_element = is_start
+      @end_row(if is_start { :between_rows } else { :prose })
+    }
     :section => if is_in_table { @end_row(:between_rows) }
     :row => @end_row(if is_start or is_in_table { :between_rows } else { :prose })
     :cell => if is_start { @start_cell(edit out) } else { @end_cell() }

@@ -143,13 +143,13 @@ test "a style keeps white space, but not in a table" {
 
 test "an endless name or reference isn't kept in memory" {
   var extractor = TextExtractor.new()
-  _ = extractor.add(each("<", "&") + "a".repeat(1000))
-  expect extractor.word.size <= max_word_size
+  _ = extractor.add(each("<", "&", "<p ") + "a".repeat(1000))
+  expect extractor.word.size <= max_word_size and extractor.attribute.size <= max_word_size
 }
 
 const fragments: List<Text> = [
   "<", ">", "/", "&", ";", "#", "=", "'", "!--", "-", " ", "é", "br", "pre", "title", "lt",
-  "<textarea>", "</text", "area", "<svg>", "<![CD", "ATA[", "]",
+  "<textarea>", "</text", "area", "<svg>", "<![CD", "ATA[", "]", "<span style=", "white-space:",
 ]
 
 test "where the pieces are cut never changes the text" (picks: List<u8>) {
