@@ -1,5 +1,6 @@
 // These tests run the real main on a simulated network and clock.
 import crc
+import net
 import tasks
 import server/scenarios { checkpoint, close, send_sigterm, wait, write_bytes, write_bytes_until }
 
@@ -305,6 +306,64 @@ test "a shutdown tells a paste that it's over" with scenarios {
     paste_first_piece()
     send_sigterm()
     expect receive("viewer") == "ERROR stopping\n"
+  })
+}
+
+// ## A server that's late
+
+// The test's own connections carry on meanwhile.
+fn pause_server(time: Duration) { scenarios.main_host().pause(time) }
+
+// Unlike a named connection, this one can write without reading.
+type Socket { conn: net.Conn }
+
+fn Socket.new() -> Socket { Socket { conn: net.connect("127.0.0.1", scenarios.port) } }
+
+fn Socket.post(self, text: [u8]) { expect Net.write(@conn, text) is :sent }
+
+// Reads until the server has been quiet for 200 ms.
+fn Socket.receive(self) -> Text {
+  var heard = List<u8>()
+  while tasks.limit_waits(200ms, () => Net.read(@conn, edit heard, 1 << 16)) is :ok(_) {}
+
+  heard.utf8_lossy()
+}
+
+fn Socket.send(self, text: [u8]) -> Text {
+  @post(text)
+  @receive()
+}
+
+test "pieces that arrive while the server is paused still count" with scenarios {
+  with_server(piece_size: 100, () => {
+    expect send("app", "COPY a 5 3610a686\n") == "COPIED 1\n"
+    expect send("viewer", "PASTE a\n") == "BEGIN 1 a original\n"
+    expect send("app", "QUIT\n") == "FETCH 1 1 a 0 5\nFETCH 2 1 a 0 5\n"
+    pause_server(33s)
+    expect send("app", piece(1, "hello") + piece(2, "hello")) == ""
+    wait(33s)
+    expect receive("app") == "SAVED a\nBYE\n"
+    expect receive("viewer") == chunk("hello") + end("hello")
+    expect send("viewer", "FORMATS\n") == "FORMATS 1 a original\n"
+  })
+}
+
+test "a piece counts even if its owner is slow to read a paste of its own" with scenarios {
+  with_server(piece_size: 100_000, memory: 300_000, () => {
+    app = Socket.new()
+    expect app.send("COPY a 5 3610a686\n") == "COPIED 1\n"
+    expect send("viewer", "PASTE a\n") == "BEGIN 1 a original\n"
+    expect app.receive() == "FETCH 1 1 a 0 5\n"
+    big = "e".repeat(300_000)
+    announce("other", [("big", big)])
+    expect serve("other", "QUIT\n", [("big", big)]) == "SAVED big\nBYE\n"
+
+    app.post("PASTE big\n")
+    wait(1s)
+    app.post(piece(1, "hello"))
+    wait(35s)
+    expect app.receive().contains(end(big))
+    expect receive("viewer") == chunk("hello") + end("hello")
   })
 }
 
