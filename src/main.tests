@@ -319,7 +319,9 @@ type Socket { conn: net.Conn }
 
 fn Socket.new() -> Socket { Socket { conn: net.connect("127.0.0.1", scenarios.port) } }
 
-fn Socket.post(self, text: [u8]) { expect Net.write(@conn, text) is :sent }
+fn Socket.post(self, text: [u8]) {
+  expect tasks.idle_write_timeout(60s, () => Net.write(@conn, text)) is :sent
+}
 
 // Reads until the server has been quiet for 200 ms.
 fn Socket.receive(self) -> Text {
@@ -364,6 +366,111 @@ test "a piece counts even if its owner is slow to read a paste of its own" with 
     wait(35s)
     expect app.receive().contains(end(big))
     expect receive("viewer") == chunk("hello") + end("hello")
+  })
+}
+
+// These count from the FETCH.
+type EarlySecond = Int where 0 <= it <= 28
+type Second = Int where 0 <= it <= 50
+
+// What keeps the server from an owner's answer.
+data Obstacles {
+  pause: (EarlySecond, Second)?,
+  is_owner_unread: Bool,  // The owner asks for more than its connection holds, and doesn't read it.
+  chatter: [u8; 3],       // what the owner says first
+}
+
+const chatter: List<Text> = ["", "FORMATS\n", "CANCEL\n", "REFUSE 99\n", "PIECE 99 2 0\n\n\n"]
+
+// "app" has a format to be fetched, and so many others that FORMATS has a long reply.
+fn new_owner() -> Socket {
+  app = Socket.new()
+  too_big = List.filled_by(127, i => "{long_name(i)} 11 0").join(" ")
+  expect app.send("COPY {offer("a", "abc")} {too_big}\n") == "COPIED 1\n"
+  app
+}
+
+// Plays out the 30 seconds after a FETCH, and any pause, with 3 seconds to spare.
+fn Obstacles.play(self, app: Socket, answer_at: EarlySecond?) {
+  if @is_owner_unread { app.post("FORMATS\n".repeat(5)) }
+  (pause_start, pause_end) = @pause else (0, 0)
+  for second in 0..max(31, pause_end + 3) {
+    if second == pause_start and pause_end > second {
+      pause_server(Duration.from_seconds(pause_end - second))
+    }
+
+    if second == (answer_at else 0) {
+      app.post(@chatter.map(pick => copy chatter[Int(pick) % chatter.size]).join(""))
+    }
+
+    if second == answer_at { app.post(piece(1, "abc")) }
+    wait(1s)
+  }
+}
+
+test "whatever holds the server up, a paste times out exactly if its piece wasn't sent in time" (
+  obstacles: Obstacles,
+  answer_at: EarlySecond?,
+) with scenarios {
+  with_server(() => {
+    app = new_owner()
+    expect send("viewer", "PASTE a\n") == "BEGIN 1 a original\n"
+    expect app.receive() == "FETCH 1 1 a 0 3\n"
+    obstacles.play(app, answer_at)
+    expect receive("viewer")
+      == if answer_at is none { "FAILED timeout\n" } else { chunk("abc") + end("abc") }
+  })
+}
+
+test "whatever holds the server up, a rescue saves exactly what was sent in time" (
+  obstacles: Obstacles,
+  answer_at: EarlySecond?,
+) with scenarios {
+  with_server(() => {
+    app = new_owner()
+    expect app.send("QUIT\n") == "FETCH 1 1 a 0 3\n"
+    obstacles.play(app, answer_at)
+    heard = if answer_at is none and obstacles.is_owner_unread {
+      app.send(piece(1, "abc"))
+    } else {
+      app.receive()
+    }
+
+    expect heard.lines().filter(line => not line.starts_with("FORMATS"))
+      == [if answer_at is none { "SAVED" } else { "SAVED a" }, "BYE"]
+  })
+}
+
+test "a pause costs nothing to pieces that couldn't be sent until it was over" with scenarios {
+  // The connection holds less than one piece, and some of the pastes are waiting for a turn.
+  contents = "e".repeat(100_000)
+  with_server(piece_size: contents.size, () => {
+    app = Socket.new()
+    _ = app.send("COPY {offer("a", contents)}\n")
+    for i in 1..=10 { _ = send("viewer-{i}", "PASTE a\n") }
+
+    pause_server(33s)
+    for ticket in 1..=10 {
+      app.post(piece(ticket, contents))
+      wait(1s)
+    }
+
+    for i in 1..=10 { expect receive("viewer-{i}").ends_with(end(contents)) }
+  })
+}
+
+test "a piece that's still trickling in after 30 seconds is late" with scenarios {
+  with_server(() => {
+    app = new_owner()
+    _ = send("viewer", "PASTE a\n")
+    if each(false, true) { app.post("FORMATS\n".repeat(5)) }
+    wait(10s)
+    for byte in piece(1, "abc").bytes {
+      app.post([byte])
+      wait(1.1s)
+    }
+
+    expect receive("viewer") == "FAILED timeout\n"
   })
 }
 
