@@ -23,6 +23,9 @@ None.
 11. A paste that I resume sends me no byte twice, and skips none.
 12. Until I resume it, my stopped paste counts as ended. It keeps no owner waiting and no saved copy
     in memory, and slows nobody.
+13. If my application answers in time, its data isn't lost because the server was paused or busy
+    writing to it.
+14. Text from HTML is the same however it's cut into pieces.
 
 ## Other rules
 - A format is *preserved* if it was on offer, announced or derived, and is still on offer no more
@@ -63,7 +66,15 @@ None.
   it's answered or 30 seconds old, even if its paste has ended. A rescue's FETCH is sent at once, on
   top of those.
 - A paste's 30 seconds include its wait for a turn, so a crowd of pastes can fail though their owner
-  is answering.
+  is answering. They also include the time that its FETCH spends behind other messages that the
+  owner hasn't read. A rescue's start once the server has been able to write its FETCH.
+- An answer counts if it has wholly reached the server's side of the connection in those 30 seconds,
+  however late the server gets to it. While the server waits to write to an owner, it takes that
+  owner's answers ahead of its other commands.
+- If the server gets to a deadline late, it can't tell when the input arrived, so all of it counts.
+  It also waits as long again, up to 2 seconds, and afresh each time the oldest FETCH is answered.
+- While the server waits to write to a client, it reads up to 16 MiB of that client's other
+  commands. An answer may be behind any that it hasn't read, so nothing times out until it has.
 - A paste isn't cached, so each one fetches from the owner afresh until the format has been saved.
 - A paste never switches to another format or source, even if its own fails. A resumed one has the
   BEGIN that it first had, whatever FORMATS now lists.

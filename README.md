@@ -61,7 +61,7 @@ connection closes or you don't resume, discard it.
 | `corrupt` | A piece had the wrong size or crc |
 | `changed` | The pieces together don't have the crc that was announced |
 | `malformed` | The source of a `lossless` conversion isn't valid text |
-| `timeout` | A piece didn't arrive within 30 seconds |
+| `timeout` | A piece didn't arrive within 30 seconds. One that did counts, however late the server gets to it |
 | `canceled` | You sent CANCEL or QUIT |
 
 `ERROR busy` answers a PASTE or RESUME during a paste, or a COPY, PASTE, RESUME or QUIT after QUIT.

@@ -17,11 +17,12 @@ const news = tasks.Notify.new()
 
 pub shared port Shared = SharedState<Clipboard>
 
-// How far the piece at a reader's offset has got.
+// How far the piece at a reader's offset has got. A rescue's has no deadline until its fetch has
+// been written.
 type Stage =
   | not_asked
-  | queued(Ticket, deadline: MonotonicTime)
-  | sent(Ticket, deadline: MonotonicTime)
+  | queued(Ticket, deadline: MonotonicTime?)
+  | sent(Ticket, deadline: MonotonicTime?)
   | answered(Answer)
 
 type Purpose = paste | resumed_paste | rescue
@@ -37,8 +38,8 @@ data Reader {
 
 data Client { has_news: Bool = false, turns: Turns = Turns.new() }
 
-// A reader either gets its piece, or waits up to so long for news of it.
-pub type Progress = ready(Piece) | wait(Duration)
+// A reader either gets its piece, or waits for news of it.
+pub type Progress = ready(Piece) | wait
 
 pub type Clipboard {
   piece_size: PieceSize,
@@ -283,6 +284,11 @@ pub fn Clipboard.next_piece(
     }
   }
 
+  // It doesn't time out by its own clock, since its piece may be waiting to be read.
+  claim if fails :timeout {
+    (old @readers).get(client)?.stage == :answered(:failed(:timeout))
+  }
+
   // It moves on by just what it's given.
   claim if succeeds and (old @readers).get(client) is some(was) {
     @readers.get(client) is some(reader)
@@ -306,16 +312,13 @@ pub fn Clipboard.next_piece(
       :ready(piece)
     }
     :answered(:failed(failure)) => fail failure
-    :queued(_, deadline) | :sent(_, deadline) => {
-      if owner is none { fail Failure.gone }
-      if now >= deadline { fail Failure.timeout }
-      :wait(deadline - now)
-    }
+    :queued(_, _) | :sent(_, _) => if owner is none { fail Failure.gone } else { :wait }
     :not_asked => {
       @last_ticket += 1
-      reader.stage = :queued(@last_ticket, now + fetch_timeout)
+      reader.stage =
+        :queued(@last_ticket, if reader.purpose is :rescue { none } else { now + fetch_timeout })
       @wake(edit tx, owner else fail Failure.gone)
-      :wait(fetch_timeout)
+      :wait
     }
   }
 }
@@ -343,7 +346,7 @@ fn Clipboard.readers_of(self, owner: ClientId) -> List<ClientId> {
 // Returns the fetches to send now, oldest first. A rescue's never waits for a turn, since what it
 // doesn't get in time is lost for good.
 fn Clipboard.take_fetches(edit self, owner: ClientId, now: MonotonicTime) -> List<Fetch> {
-  var queue = List<(Ticket, ClientId, MonotonicTime)>()
+  var queue = List<(Ticket, ClientId, MonotonicTime?)>()
   for client in @readers_of(owner) {
     if @readers.at(client).stage is :queued(ticket, deadline) {
       queue.push((ticket, client, deadline))
@@ -395,6 +398,7 @@ pub fn Clipboard.deliver(edit self, edit tx: Tx, owner: ClientId, ticket: Ticket
   }
 
   @clients.at_to_edit(owner).turns.end_answered(ticket)
+  @wake(edit tx, owner)  // A turn may have come free.
   client = @readers_of(owner)
       .first_where(each => @readers.at(each).stage is :sent(sent, _) and sent == ticket)
     else return
@@ -402,4 +406,41 @@ pub fn Clipboard.deliver(edit self, edit tx: Tx, owner: ClientId, ticket: Ticket
   has_wrong_size = answer is :piece(piece) and piece.value.size != reader.next_size(@piece_size)
   reader.stage = :answered(if has_wrong_size { :failed(:corrupt) } else { answer })
   @wake(edit tx, client)
+}
+
+// ## Timeouts
+
+fn Reader.timed_fetch(self) -> (Ticket, MonotonicTime)? {
+  match @stage {
+    :queued(ticket, deadline) | :sent(ticket, deadline) => (ticket, try deadline)
+    :not_asked | :answered(_) => none
+  }
+}
+
+pub fn Clipboard.oldest_fetch(self, owner: ClientId) -> (Ticket, MonotonicTime)? {
+  fetches = @readers_of(owner).filter_map(client => @readers.at(client).timed_fetch())
+  copy try fetches.min_by(((ticket, deadline)) => (deadline, ticket))
+}
+
+// This is left to the owner's task, since no other knows how much of its input has been read.
+pub fn Clipboard.time_out_fetches(
+  edit self,
+  edit tx: Tx,
+  owner: ClientId,
+  heard_until: MonotonicTime,
+) {
+  // It only fails a reader that was still waiting at its deadline.
+  claim every client: ClientId {
+    if (old @readers).get(client) is some(was) and @readers.get(client) != was {
+      was.timed_fetch() is some((_, deadline)) and deadline <= heard_until
+    }
+  }
+
+  for client in @readers_of(owner) {
+    edit reader = @readers.at_to_edit(client)
+    if reader.timed_fetch() is some((_, deadline)) and deadline <= heard_until {
+      reader.stage = :answered(:failed(:timeout))
+      @wake(edit tx, client)
+    }
+  }
 }

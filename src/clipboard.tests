@@ -477,7 +477,7 @@ test "a paste from a replaced selection's copy fails only if a rescue needs that
 fn Clipboard.add_waiting_paste(edit self, edit tx: Tx, name: Str) -> ClientId {
   client = @join()
   _ = @start_paste(client, name)
-  expect @next_piece(edit tx, client, Clock.monotonic()) is :wait(_)
+  expect @next_piece(edit tx, client, Clock.monotonic()) is :wait
   client
 }
 
@@ -500,7 +500,7 @@ test "a waiting paste that switches to the saved copy holds its turn until that'
 
   // The owner answers only the rescue's fetch.
   expect state.continue_rescue(owner) is :save(_, _)
-  expect state.save_piece(edit tx, owner, now) is :wait(_)
+  expect state.save_piece(edit tx, owner, now) is :wait
   ticket = state.take_only_fetch(owner).ticket
   state.deliver(edit tx, owner, ticket, :piece(Frozen.of(copy "ab".bytes)))
   expect state.save_piece(edit tx, owner, now) is :ready(_)

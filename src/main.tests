@@ -459,6 +459,17 @@ test "a pause costs nothing to pieces that couldn't be sent until it was over" w
   })
 }
 
+test "a rescue's 30 seconds don't start until its FETCH could be written" with scenarios {
+  with_server(() => {
+    app = new_owner()
+    app.post("FORMATS\nQUIT\nFORMATS\n")
+    wait(45s)
+    expect app.receive().ends_with("FETCH 1 1 a 0 3\n")
+    wait(25s)
+    expect app.send(piece(1, "abc")) == "SAVED a\nBYE\n"
+  })
+}
+
 test "a piece that's still trickling in after 30 seconds is late" with scenarios {
   with_server(() => {
     app = new_owner()

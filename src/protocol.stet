@@ -57,6 +57,8 @@ fn parse_words(words: [Str]) -> Command? {
   }
 }
 
+pub fn Command.is_answer(self) -> Bool { self is :piece(_, _, _) | :refuse(_) }
+
 // How many bytes follow the command's line.
 pub fn Command.body_size(self) -> Size {
   if self is :piece(_, size, _) { size } else { 0 }

@@ -29,6 +29,11 @@ pub fn Session.id(self) -> ClientId { @member.id }
 
 pub fn Session.has_left(self) -> Bool { @activity is :left }
 
+pub fn Session.has_news(self) -> Bool {
+  client = @id()
+  not @has_left() and shared_state.read(Shared, clipboard => clipboard.has_news_for(client))
+}
+
 fn Session.is_quitting(self) -> Bool { @activity is :saving(_) | :lingering | :left }
 
 fn Session.is_busy(self) -> Bool { @activity is not :idle | :stopped(_) }
@@ -55,11 +60,19 @@ pub fn Session.run(edit self, command: Command, take body: List<u8>, edit out: L
       if @activity is :pasting(_) { @fail_paste(:canceled, edit out) }
       @continue_rescue(edit out)
     }
+    :piece(_, _, _) | :refuse(_) => @answer(command, body)
+  }
+}
+
+// An answer has no reply, so it can be given while the server is still writing to the client.
+pub fn Session.answer(self, command: Command, take body: List<u8>) {
+  match command {
     :piece(ticket, _, checksum) => {
       is_sound = crc.crc32(0, body) == checksum
       @deliver(ticket, if is_sound { :piece(Frozen.of(body)) } else { :failed(:corrupt) })
     }
     :refuse(ticket) => @deliver(ticket, :failed(:refused))
+    else => panic("it isn't an answer")
   }
 }
 
@@ -110,6 +123,31 @@ fn Session.advance_activity(edit self, edit out: List<Message>) -> Duration {
   }
 }
 
+// ## Timing the client's answers
+
+// Call this once all the messages so far have been written.
+pub fn Session.mark_sent(self) {
+  if @activity is not :saving(_) { return }
+  client = @id()
+  now = Clock.monotonic()
+  shared_state.change(Shared, (clipboard, _) => clipboard.start_rescue_clock(client, now))
+}
+
+// The fetch that the client has to answer soonest, and its deadline.
+pub fn Session.oldest_fetch(self) -> (Ticket, MonotonicTime)? {
+  client = @id()
+  shared_state.read(Shared, clipboard => clipboard.oldest_fetch(client))
+}
+
+// Every answer that had arrived by `heard_until` has to have been given to the session.
+pub fn Session.time_out_fetches(self, heard_until: MonotonicTime) {
+  client = @id()
+  shared_state.change(
+    Shared,
+    (clipboard, tx) => clipboard.time_out_fetches(edit tx, client, heard_until),
+  )
+}
+
 // ## Pasting
 
 fn Session.start_paste(edit self, name: Name) -> Message {
@@ -156,7 +194,7 @@ fn Session.advance_paste(edit self, edit out: List<Message>) -> Duration fails F
       paste.add(piece, edit out)
       0s
     }
-    :wait(patience) => patience
+    :wait => forever
   }
 }
 
@@ -198,7 +236,7 @@ fn Session.advance_rescue(edit self, edit out: List<Message>) -> Duration {
     progress = save_piece(client) catch _ { return @end_group([], edit out) }
     match progress {
       :ready(piece) => audit.add(piece.value)
-      :wait(patience) => return patience
+      :wait => return forever
     }
   }
 

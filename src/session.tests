@@ -81,14 +81,11 @@ fn Session.ask(edit self, command: Command, take body: List<u8> = []) -> List<Me
 
 fn Session.catch_up(edit self) -> List<Message> {
   var out = List<Message>()
+  @time_out_fetches(Clock.monotonic())
   while not @has_left() and (@advance(edit out) == 0s or @has_news()) {}
 
+  @mark_sent()
   out
-}
-
-fn Session.has_news(self) -> Bool {
-  id = @id()
-  not @has_left() and shared_state.read(Shared, state => state.has_news_for(id))
 }
 
 // What an owner has done in a rescue, and been told.
@@ -518,7 +515,10 @@ fn Pair.stop_and_resume(edit self, fetch: Fetch, stop: Stop) -> List<Message> {
     :refusal => _ = @owner.ask(:refuse(fetch.ticket))
     :wrong_checksum => _ = @owner.ask(:piece(fetch.ticket, 0, 1))
     :wrong_size => @supply(Fetch { ..fetch, size: fetch.size - 1 })
-    :silence => _ = tasks.sleep(fetch_timeout)
+    :silence => {
+      _ = tasks.sleep(fetch_timeout)
+      expect @owner.catch_up().is_empty()
+    }
     :cancel => {}
     :cancel_after_answer => @supply(fetch)
   }
