@@ -1,0 +1,67 @@
+// Takes the built server past a real 30-second deadline, with a pause and with a flood.
+import exec
+import net
+import settings
+import tasks
+import unix
+import ./harness { Client, Format, check, checksum_of, noise, start, stop }
+
+fn signal(server: exec.Child, kind: unix.SignalKind) {
+  if Exec.signal(server, kind, false) is not :done { panic("the server has gone") }
+}
+
+// The owner is asked for a piece for each paste and for its rescue, and answers in the pause.
+fn pause_a_rescue(program: Str, port: net.Port, blocks: [u8]) {
+  server = start(program, port)
+  format = Format { name: "a", size: 20 << 20 }
+  var owner = Client.new(port), viewers = List.filled_by(3, _ => Client.new(port))
+  owner.announce(blocks, [format])
+  for edit viewer in viewers { viewer.start_paste(blocks, format.name) }
+
+  owner.say("QUIT")
+  _ = tasks.sleep(1s)
+  signal(server, :stop)
+  _ = tasks.all(
+    () => {
+      check(owner.hear(blocks), "SAVED a")
+      check(owner.hear(blocks), "BYE")
+    },
+    () => {
+      _ = tasks.sleep(33s)
+      signal(server, :cont)
+    },
+  )
+
+  ending = "END {format.size} {checksum_of(blocks, format.size).hex(8)}"
+  for edit viewer in viewers { check(viewer.finish_paste(blocks), ending) }
+
+  stop(server)
+}
+
+// An owner whose socket is never empty can't put its timeout off for as long as it likes.
+fn flood_past_a_deadline(program: Str, port: net.Port, blocks: [u8]) {
+  server = start(program, port)
+  var owner = Client.new(port), viewer = Client.new(port)
+  owner.announce(blocks, [Format { name: "a", size: 1 }])
+  viewer.start_paste(blocks, "a")
+  _ = tasks.sleep(29s)
+  flood = "CANCEL\n".repeat(100_000)
+  tasks.cancel_when(
+    () => check(viewer.hear(blocks), "FAILED timeout"),
+    () => {
+      while Net.write(owner.socket, flood) is :sent {}
+    },
+  )
+  Net.close(owner.socket)
+  stop(server)
+}
+
+fn main() {
+  program = Env.get("PROGRAM") else panic("PROGRAM isn't set")
+  port = settings.port("PORT") else panic("PORT isn't set")
+  blocks = noise()
+  _ = tasks.all(
+    () => pause_a_rescue(program, port, blocks),
+    () => flood_past_a_deadline(program, port + 1, blocks),
+  )
+}
