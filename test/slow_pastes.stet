@@ -1,0 +1,65 @@
+// Crowds a built server that has little memory with pastes that aren't being read, as its owner
+// quits.
+import net
+import settings
+import tasks
+import ./harness { Client, Format, SmallServer, check, number, stop }
+
+const utf8 = "text/plain;charset=utf-8"
+const utf16 = "text/plain;charset=utf-16le"
+
+// The owner's text is one byte over and over, and each becomes `output`.
+data Conversion { from: Text, byte: u8, to: Text, output: Text }
+
+const widening = Conversion { from: utf8, byte: 'e', to: utf16, output: "e\0" }
+
+// Returns none if the server is full.
+fn start_viewer(port: net.Port, name: Str) -> Client? {
+  var viewer = Client.new(port)
+  viewer.say("PASTE {name}")
+  line = viewer.hear([])
+  if line == "ERROR full" { return none }
+  check(line.first_bytes(5), "BEGIN")
+  viewer
+}
+
+fn finish_paste(edit viewer: Client, conversion: Conversion, size: Size) {
+  var pasted = 0, line = viewer.hear([])
+  while line.words().list() is ["DATA", bytes, _] {
+    piece = viewer.connection.read_exact(number(bytes))
+    if piece != conversion.output.repeat(piece.size / conversion.output.size) {
+      panic("wrong bytes after {pasted}")
+    }
+
+    pasted += piece.size
+    line = viewer.hear([])
+  }
+
+  check(line.cut_last(' ').0, "END {pasted}")
+  check("{pasted}", "{size * conversion.output.size}")
+}
+
+// The text fills --memory. It has to be saved, and each paste that began has to finish. None is
+// read until the owner has left.
+fn crowd(small: SmallServer, memory: Size, conversion: Conversion, max_viewers: Size) {
+  server = small.start(memory) else panic("it refused {memory} bytes for {small}")
+  blocks = List.filled(3 << 20, conversion.byte)
+  var owner = Client.new(small.port), viewers = List<Client>()
+  owner.announce(blocks, [Format { name: conversion.from, size: memory }])
+  while viewers.size < max_viewers {
+    viewers.push(start_viewer(small.port, conversion.to) else break)
+  }
+
+  if viewers.is_empty() { panic("nobody can paste from {small}") }
+  _ = tasks.sleep(500ms)
+  owner.quit(blocks, conversion.from)
+  tasks.each(edit viewers, (_, viewer) => finish_paste(edit viewer, conversion, memory))
+  stop(server)
+}
+
+fn main() {
+  program = Env.get("PROGRAM") else panic("PROGRAM isn't set")
+  port = settings.port("PORT") else panic("PORT isn't set")
+  small = SmallServer { program: copy Str(program), port, limit: "64M", piece_size: 1 << 20 }
+  crowd(small, min(32 << 20, small.most_memory()), widening, 7)
+}
