@@ -13,6 +13,19 @@ data Conversion { from: Text, byte: u8, to: Text, output: Text }
 
 const widening = Conversion { from: utf8, byte: 'e', to: utf16, output: "e\0" }
 
+// No conversion makes more of a byte than this one.
+const replacing = Conversion { from: "text/html", byte: 0xff, to: utf8, output: "\u{fffd}" }
+
+// Each is a process's memory limit and a piece size.
+const servers: List<(Literal, Size)> = [
+  ("32M", 4096),
+  ("32M", 262_144),
+  ("32M", 1 << 20),
+  ("64M", 65_537),
+  ("64M", 524_289),
+  ("96M", 1 << 20),
+]
+
 // Returns none if the server is full.
 fn start_viewer(port: net.Port, name: Str) -> Client? {
   var viewer = Client.new(port)
@@ -62,4 +75,11 @@ fn main() {
   port = settings.port("PORT") else panic("PORT isn't set")
   small = SmallServer { program: copy Str(program), port, limit: "64M", piece_size: 1 << 20 }
   crowd(small, min(32 << 20, small.most_memory()), widening, 7)
+
+  // However the process is shared out, it holds all the clients that it lets in.
+  for (limit, piece_size) in servers {
+    each = SmallServer { ..small, limit, piece_size }
+    most = each.most_memory()
+    for memory in [most, most / 2] { crowd(each, memory, replacing, 1024) }
+  }
 }
