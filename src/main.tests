@@ -470,6 +470,16 @@ test "a rescue's 30 seconds don't start until its FETCH could be written" with s
   })
 }
 
+test "an answer that arrives while BYE is being written is dropped" with scenarios {
+  with_server(() => {
+    app = new_owner()
+    expect app.send("QUIT\n") == "FETCH 1 1 a 0 3\n"
+    app.post("FORMATS\n" + piece(1, "abc") + "FORMATS\nREFUSE 99\n")
+    wait(1s)
+    expect app.receive().ends_with("BYE\n")
+  })
+}
+
 test "a piece that's still trickling in after 30 seconds is late" with scenarios {
   with_server(() => {
     app = new_owner()

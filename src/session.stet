@@ -66,6 +66,7 @@ pub fn Session.run(edit self, command: Command, take body: List<u8>, edit out: L
 
 // An answer has no reply, so it can be given while the server is still writing to the client.
 pub fn Session.answer(self, command: Command, take body: List<u8>) {
+  if @has_left() { return }  // The server may be writing BYE.
   match command {
     :piece(ticket, _, checksum) => {
       is_sound = crc.crc32(0, body) == checksum
