@@ -23,8 +23,8 @@ None.
 11. A paste that I resume sends me no byte twice, and skips none.
 12. Until I resume it, my stopped paste counts as ended. It keeps no owner waiting and no saved copy
     in memory, and slows nobody.
-13. If my application answers in time, its data isn't lost because the server was paused or busy
-    writing to it.
+13. If my application answers in time, its data isn't lost because the server was paused, busy
+    writing to it, or filled by other people's pastes.
 14. Text from HTML is the same however it's cut into pieces.
 
 ## Other rules
@@ -74,7 +74,8 @@ None.
 - If the server gets to a deadline late, it can't tell when the input arrived, so all of it counts.
   It also waits as long again, up to 2 seconds, and afresh each time the oldest FETCH is answered.
 - While the server waits to write to a client, it reads up to 16 MiB of that client's other
-  commands. An answer may be behind any that it hasn't read, so nothing times out until it has.
+  commands, or as little as 16 KiB if memory is short. An answer may be behind any that it hasn't
+  read, so that client's FETCHes don't time out until it has.
 - A paste isn't cached, so each one fetches from the owner afresh until the format has been saved.
 - A paste never switches to another format or source, even if its own fails. A resumed one has the
   BEGIN that it first had, whatever FORMATS now lists.
@@ -86,13 +87,15 @@ None.
 - A resumed paste's FETCH has a new ticket, a new 30 seconds and the last place in line. An answer
   to the FETCH from before it stopped is dropped.
 - `--memory` counts the saved bytes alone, and not bookkeeping or the pieces on their way to
-  clients. The server won't start if the process can't hold that much with its bookkeeping. That
-  adds at least a third, unless `--piece-size` is a power of two from 64 KiB up.
+  clients. The server won't start unless 11/16 of the process's memory can hold that much with its
+  bookkeeping, two clients and about six more pieces. Bookkeeping adds at least a third, unless
+  `--piece-size` is a power of two from 64 KiB up.
 - The server listens only on the loopback address, with no sign-in, so any program on the same
   machine can read and replace the clipboard.
 - Nothing is written to disk, so the clipboard is empty after a restart.
 - There's room for fewer than 1,024 clients if the process has less than 8 GiB of memory or about
-  1,400 file descriptors. The server logs the number as it starts.
+  1,400 file descriptors, or if `--memory` leaves too little for them. Each is allowed 640 KiB and
+  just over five pieces, which is 2 MiB by default. The server logs the number as it starts.
 - A client that closes its sending side has disconnected, which ends its paste.
 - A client is disconnected if a message of its takes 30 seconds to arrive, or if it reads nothing
   for 60 seconds while the server writes to it.

@@ -8,7 +8,9 @@ saves the set of formats that preserves the most within its memory limit.
     tmp/main --port 7070
 
 It listens on 127.0.0.1. `--memory` is how many bytes it may save (256 MiB by default), and
-`--piece-size` how many it fetches at a time (256 KiB by default, and 1 MiB at most).
+`--piece-size` how many it fetches at a time (256 KiB by default, and 1 MiB at most). It sets
+memory aside for each client's pastes, so in a small process it admits fewer clients. If `--memory`
+wouldn't leave room for two, it exits with code 2.
 
 ## An example
 An editor copies some HTML and quits, and then a terminal pastes it as plain text. `>` marks what a

@@ -24,6 +24,9 @@ pub table fidelity_between(from: TextFormat, to: TextFormat) -> Fidelity? {
   _       | :utf8 or :utf16 => :lossless
 }
 
+// Converting takes many times the memory of its input, so a piece is converted in parts this large.
+const part_size = 16 << 10
+
 pub type Converter {
   from: TextFormat,
   to: TextFormat,
@@ -40,10 +43,16 @@ pub fn Converter.new(from: TextFormat, to: TextFormat) -> Converter {
 
 // Returns the output that the piece completes.
 pub fn Converter.add(edit self, piece: [u8]) -> List<u8> {
-  input = concat([@unfinished, piece])
-  whole = whole_characters(@from, input)
-  @unfinished = copy input[whole..]
-  encode(@to, @plain_text(input[..whole]))
+  var output = List<u8>()
+  output.reserve(piece.size)
+  for part in piece.chunks(part_size) {
+    input = concat([@unfinished, part])
+    whole = whole_characters(@from, input)
+    @unfinished = copy input[whole..]
+    output.extend(encode(@to, @plain_text(input[..whole])))
+  }
+
+  output
 }
 
 // Returns the rest of the output.

@@ -20,6 +20,11 @@ test "text is converted, wherever the pieces are cut" {
   expect convert(:html, :utf16, "<b>aé</b>&euro;&#x1f600", piece_size) == (utf16, false)
 }
 
+test "a character may lie across two parts of a large piece" {
+  text = "a".repeat(part_size - each(1..=3)) + "😀b"
+  expect convert(:utf8, :utf16, text, text.size) == (encode(:utf16, text), false)
+}
+
 test "a byte order mark is converted like any other character" {
   utf16: List<u8> = [0xff, 0xfe, 'a', 0]
   expect convert(:utf8, :utf16, "\u{feff}a", 1) == (utf16, false)

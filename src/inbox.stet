@@ -1,22 +1,28 @@
 // Cuts a client's input into requests. They're taken in order, except that an owner's answers can
 // be taken ahead of commands that the server isn't ready for.
+import ./fetching { PieceSize }
 import ./protocol { Command, max_line_size }
 
-// `body` is the bytes that followed the command's line.
+// `body` is the bytes that followed the command's line. It's left empty if they're more than a
+// piece, since they're then corrupt whatever they are.
 pub data Request { command: Command, body: List<u8> = [] }
 
 pub data BadLine {}
 
 pub type Inbox {
+  piece_size: PieceSize,
   max_postponed: Size,
   postponed: Deque<u8> = Deque(),  // the lines that answers were taken ahead of
   piece: Request? = none,          // one whose body is still arriving
+  missing: Size = 0,               // how much of that body is to come
   input: List<u8> = [],
   start: Size = 0,                  // where the unread part of `input` begins
   pub readonly received: Size = 0,  // how many bytes have ever been added
 }
 
-pub fn Inbox.new(max_postponed: Size) -> Inbox { Inbox { max_postponed } }
+pub fn Inbox.new(piece_size: PieceSize, max_postponed: Size) -> Inbox {
+  Inbox { piece_size, max_postponed }
+}
 
 pub fn Inbox.add(edit self, bytes: [u8]) {
   @input.remove_range(0, @start)
@@ -62,13 +68,21 @@ pub fn Inbox.next_answer(edit self) -> Request? {
 }
 
 fn Inbox.read_request(edit self) -> Request? fails BadLine {
-  var request = @piece.take() else Request { command: try @read_command() }
-  size = request.command.body_size()
-  request.body.reserve(size - request.body.size)
-  part = @unread().first_items(size - request.body.size)
-  request.body.extend(part)
-  @start += part.size
-  if request.body.size == size { return request }
+  var request = @piece.take() else {
+    command = try @read_command()
+    @missing = command.body_size()
+    Request { command }
+  }
+
+  size = min(@unread().size, @missing)
+  if request.command.body_size() <= @piece_size {
+    request.body.reserve(@missing)
+    request.body.extend(@unread()[..size])
+  }
+
+  @missing -= size
+  @start += size
+  if @missing == 0 { return request }
   @piece = request
   none
 }

@@ -4,6 +4,7 @@ const samples: List<(Text, Request)> = [
   ("REFUSE 1\n", Request { command: :refuse(1) }),
   ("PIECE 2 0 0\n", Request { command: :piece(2, 0, 0) }),
   ("PIECE 3 5 0\nQUIT\n", Request { command: :piece(3, 5, 0), body: copy "QUIT\n".bytes }),
+  ("PIECE 4 7 0\nCANCEL\n", Request { command: :piece(4, 7, 0) }),
 ]
 
 type ChunkSize = Int where 1 <= it <= 40
@@ -15,7 +16,7 @@ test "each request is taken once, and only answers jump the queue" (
 ) {
   sent = picks.map(pick => copy samples[Int(pick) % samples.size])
   input = sent.map(sample => copy sample.0).join("")
-  var inbox = Inbox.new(1000), waiting = sent.map(sample => copy sample.1)
+  var inbox = Inbox.new(5, 1000), waiting = sent.map(sample => copy sample.1)
   for step in steps {
     match step {
       :add(size) => inbox.add(input.bytes[inbox.received..].first_items(size))
@@ -36,7 +37,7 @@ test "each request is taken once, and only answers jump the queue" (
 }
 
 test "a bad line fails in its turn, and nothing after it is taken" {
-  var inbox = Inbox.new(1000)
+  var inbox = Inbox.new(5, 1000)
   inbox.add("CANCEL\n" + each("CUT\nREFUSE 1\n", "x".repeat(max_line_size + 1)))
   expect inbox.next_answer() is none and inbox.next() == Request { command: :cancel }
   expect inbox.next() fails BadLine {}
@@ -44,7 +45,7 @@ test "a bad line fails in its turn, and nothing after it is taken" {
 
 test "a line may be as long as the limit, without its ending" {
   line = "COPY a 1 0 b = a".pad_end(max_line_size)
-  var inbox = Inbox.new(1000)
+  var inbox = Inbox.new(5, 1000)
   inbox.add(line + "\r")
   expect inbox.next() is none
   inbox.add("\n{line} \n")
@@ -53,7 +54,7 @@ test "a line may be as long as the limit, without its ending" {
 }
 
 test "there's no room once too many commands are waiting" {
-  var inbox = Inbox.new(14)
+  var inbox = Inbox.new(5, 14)
   for has_room in [true, false] {
     inbox.add("CANCEL\nREFUSE 1\n")
     expect inbox.next_answer() is not none and inbox.has_room() == has_room

@@ -30,8 +30,8 @@ pub type Intake {
   next_check: MonotonicTime,  // No fetch is due before this.
 }
 
-pub fn Intake.new(socket: net.ConnId, max_postponed: Size) -> Intake {
-  Intake { socket, inbox: Inbox.new(max_postponed), next_check: Clock.monotonic() }
+pub fn Intake.new(socket: net.ConnId, take inbox: Inbox) -> Intake {
+  Intake { socket, inbox, next_check: Clock.monotonic() }
 }
 
 pub fn Intake.is_empty(self) -> Bool { @inbox.is_empty() }

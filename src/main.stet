@@ -1,13 +1,14 @@
 // A clipboard server. README.md describes its protocol.
 import cli
 import net
+import runtime
 import tasks
 import server/config
 import server/listener
+import ./budget
 import ./clipboard { Shared }
 import ./fetching { PieceSize }
 import ./talk
-import ./vault
 
 // Serves a clipboard to the programs on this machine.
 data Options is cli.Cli {
@@ -19,18 +20,22 @@ data Options is cli.Cli {
 // The exit code is 2 for a bad option, and 1 for any other failure.
 fn main() {
   options = cli.read<Options>("clipboard")
-  needed = vault.footprint(options.memory, options.piece_size)
-  if not (needed is some(bytes) and config.has_memory_for_growth(bytes)) {
-    fail config.exit_error(2, "--memory is more than this process can hold at this --piece-size")
-  }
+  limit = Size(runtime.read(:memory_limit) else Size.largest())
+  most_clients = Size(talk.options.effective_max_connections())
+  shares = budget.share_out(limit, options.memory, options.piece_size, most_clients)
+    else fail config.exit_error(
+      2,
+      "--memory is more than this process can hold at this --piece-size",
+    )
+  if shares.clients < talk.max_clients { Log.line("there's room for {shares.clients} clients") }
 
   with Shared = clipboard.new(options.piece_size, options.memory) {
     has_listened = listener.serve(
       "127.0.0.1",
       options.port,
-      talk.options,
+      listener.Options { ..talk.options, max_connections: shares.clients },
       port => Console.line("listening on 127.0.0.1:{port}"),
-      connection => talk.handle_connection(edit connection),
+      connection => talk.handle_connection(edit connection, shares),
       talk.send_goodbye,
     )
     if not has_listened { tasks.quit(1) }

@@ -2,26 +2,27 @@
 import net
 import tasks
 import server/listener
-import ./fetching { max_open_fetches, max_piece_size }
-import ./inbox { BadLine }
+import ./budget { Budget }
+import ./fetching { max_piece_size }
+import ./inbox { BadLine, Inbox }
 import ./intake { Intake }
 import ./protocol { Message }
 import ./session { Session }
 
-// An owner that also pastes may be writing pieces, and not reading, while the server writes to it.
-const max_unread_input = 2 * max_open_fetches * max_piece_size
+pub const max_clients = 1024
 
+// A Budget may admit fewer clients than these do.
 pub const options: listener.Options = listener.Options {
-  max_connections: 1024,
+  max_connections: max_clients,
   files_per_connection: 0,
   memory_per_connection: 4 * max_piece_size,
   idle_timeout: forever,  // An owner may be silent for as long as nobody pastes.
   shutdown_timeout: 4s,
 }
 
-pub fn handle_connection(edit connection: listener.Connection) {
+pub fn handle_connection(edit connection: listener.Connection, budget: Budget) {
   var session = Session.new(), out = List<Message>()
-  var intake = Intake.new(connection.socket, max_unread_input)
+  var intake = Intake.new(connection.socket, Inbox.new(budget.piece_size, budget.max_postponed))
   loop {
     patience = session.advance(edit out)
     send(edit connection, edit out, edit intake, session)

@@ -4,23 +4,25 @@ import settings
 import ./harness { Client, Format, SmallServer, noise, stop }
 
 // The server has to accept at least `least_mib`, so that refusing everything wouldn't pass.
-data Fill { piece_size: Size, formats: Size = 1, least_mib: Size = 16 }
+data Fill { limit: Literal = "32M", piece_size: Size, formats: Size = 1, least_mib: Size = 16 }
 
 const fills: List<Fill> = [
-  Fill { piece_size: 128, least_mib: 9 },
-  Fill { piece_size: 257, least_mib: 11 },
-  Fill { piece_size: 1025, least_mib: 15 },
-  Fill { piece_size: 8192, formats: 128 },
-  Fill { piece_size: 65_536, least_mib: 19 },
-  Fill { piece_size: 65_537 },
-  Fill { piece_size: 262_144 },
-  Fill { piece_size: 524_289 },
-  Fill { piece_size: 1 << 20, formats: 128 },
+  Fill { piece_size: 128, least_mib: 8 },
+  Fill { piece_size: 257, least_mib: 10 },
+  Fill { piece_size: 1025, least_mib: 13 },
+  Fill { piece_size: 8192, formats: 128, least_mib: 14 },
+  Fill { piece_size: 65_536 },
+  Fill { piece_size: 65_537, least_mib: 14 },
+  Fill { piece_size: 262_144, least_mib: 11 },
+  Fill { piece_size: 524_289, least_mib: 8 },
+  Fill { piece_size: 1 << 20, formats: 128, least_mib: 2 },
+  Fill { limit: "64M", piece_size: 524_289, least_mib: 25 },
+  Fill { limit: "64M", piece_size: 1 << 20, formats: 128, least_mib: 19 },
 ]
 
 // Whatever its piece size, a server that starts can save all of its --memory.
 fn fill_the_most_memory(program: Str, port: net.Port, blocks: [u8], fill: Fill) {
-  small = SmallServer { program, port, limit: "32M", piece_size: fill.piece_size }
+  small = SmallServer { program, port, limit: fill.limit, piece_size: fill.piece_size }
   size = small.most_memory()
   if size < fill.least_mib << 20 { panic("only {size} bytes are allowed for {fill}") }
   server = small.start(size) else panic("it started before")
