@@ -37,12 +37,11 @@ fn start_viewer(port: net.Port, name: Str) -> Client? {
 }
 
 fn finish_paste(edit viewer: Client, conversion: Conversion, size: Size) {
+  longest = conversion.output.repeat(1 << 20)
   var pasted = 0, line = viewer.hear([])
   while line.words().list() is ["DATA", bytes, _] {
     piece = viewer.connection.read_exact(number(bytes))
-    if piece != conversion.output.repeat(piece.size / conversion.output.size) {
-      panic("wrong bytes after {pasted}")
-    }
+    if not longest.bytes.starts_with(piece) { panic("wrong bytes after {pasted}") }
 
     pasted += piece.size
     line = viewer.hear([])
