@@ -119,6 +119,7 @@ pub fn TextExtractor.new() -> TextExtractor { TextExtractor {} }
 // Returns the text that this part of the document completes.
 pub fn TextExtractor.add(edit self, source: Str) -> Text {
   var out = List<u8>()
+  out.reserve(source.size)
   for byte in source.bytes { @read(byte, edit out) }
 
   out.into_text() else panic("text is only cut at ASCII characters")
@@ -184,7 +185,7 @@ fn TextExtractor.read(edit self, byte: u8, edit out: List<u8>) {
   }
 }
 
-fn TextExtractor.read_text(edit self, byte: u8, edit out: List<u8>) {
+inline fn TextExtractor.read_text(edit self, byte: u8, edit out: List<u8>) {
   @place = :text
   match byte {
     '<' if @is_in_textarea => {
@@ -291,7 +292,7 @@ fn TextExtractor.end_tag(edit self, edit out: List<u8>) {
   has_contents = is_start and not (has_slash and @svg_depth > 0)  // <title/> is empty only in SVG.
   is_styled = replace(edit @style, :absent) is :whole(true)
   @place = :text
-  match role_of(@word.utf8_lossy().trim_prefix("/")) {
+  match role_of((@word.utf8() else "").trim_prefix("/")) {
     :inline => {}
     :spaced => @widen_gap(:space)
     :svg_text => if @svg_depth > 0 { @widen_gap(:space) }
@@ -369,11 +370,11 @@ fn TextExtractor.widen_gap(edit self, gap: Gap) {
   if @cursor is :mid_line and Int(gap) > Int(@gap) { @gap = gap }
 }
 
-fn TextExtractor.write_collapsed(edit self, byte: u8, edit out: List<u8>) {
+inline fn TextExtractor.write_collapsed(edit self, byte: u8, edit out: List<u8>) {
   if byte.is_space() and not @keeps_spaces() { @widen_gap(:space) } else { @write(byte, edit out) }
 }
 
-fn TextExtractor.write(edit self, byte: u8, edit out: List<u8>) {
+inline fn TextExtractor.write(edit self, byte: u8, edit out: List<u8>) {
   if @region is :between_rows { @enter(:prose) }
   if @gap is not :nothing {
     out.extend(@gap.text)

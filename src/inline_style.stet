@@ -28,7 +28,11 @@ pub type StyleReader {
   is_important: Bool = false,
 }
 
-pub fn StyleReader.new() -> StyleReader { StyleReader {} }
+pub fn StyleReader.new() -> StyleReader {
+  var reader = StyleReader {}
+  reader.declaration.reserve(max_word_size)
+  reader
+}
 
 // Takes the next byte of the attribute's value, as the HTML has it.
 pub fn StyleReader.add(edit self, byte: u8) {
@@ -62,7 +66,7 @@ fn StyleReader.end_reference(edit self) {
   @reference.clear()
 }
 
-fn StyleReader.read(edit self, byte: u8) {
+inline fn StyleReader.read(edit self, byte: u8) {
   match @place {
     :plain => @read_plain(byte)
     :slash => if byte == '*' {
@@ -81,7 +85,7 @@ fn StyleReader.read(edit self, byte: u8) {
 }
 
 // A semicolon or a slash in parentheses may be part of a URL.
-fn StyleReader.read_plain(edit self, byte: u8) {
+inline fn StyleReader.read_plain(edit self, byte: u8) {
   match byte {
     ';' if @parentheses == 0 => return @end_declaration()
     '/' if @parentheses == 0 => {
@@ -97,7 +101,7 @@ fn StyleReader.read_plain(edit self, byte: u8) {
   @keep(if byte.is_space() { ' ' } else { byte.lower_ascii() })
 }
 
-fn StyleReader.keep(edit self, byte: u8) {
+inline fn StyleReader.keep(edit self, byte: u8) {
   if byte == ' ' and @declaration.last() is none | some(' ') { return }
   if @declaration.size < max_word_size { @declaration.push(byte) }
 }
