@@ -195,6 +195,9 @@ Proved, of a paste:
   a piece that has the right size and the ticket that it was waiting on. The rest of fetching is
   only tested: that the FETCH names the right bytes, that only the owner can answer, that each
   piece's crc is checked, and that no ticket or piece is used twice.
+- Looking for its next piece never times it out by the clock. The step that times fetches out only
+  fails those that are unanswered and due by the time that it's given. That the owner's input has
+  all been read up to that time, and that the step is taken at all, are only tested.
 - A paste of an original sends just the bytes that it's given, in order. The bytes that a conversion
   makes are only tested.
 - END has the size and crc of all the paste's DATA.
@@ -233,7 +236,12 @@ Tested on generated cases, with aliases and without, against a model that tries 
 Also tested on generated cases: an owner that answers each FETCH within 3 seconds has its best set
 saved, however many pastes others begin and abandon, and no text is lost between HTML's markup. A
 plain table's values keep their rows and columns, and merged or nested cells lose no word and join
-no two.
+no two. What looks like markup in a `<textarea>` or in SVG's CDATA is kept, and so is white space,
+just where a `<pre>` or a style says so. A fetch times out exactly if its answer wasn't sent in
+time, whether the server is paused or waiting to write to the owner.
+
+The memory that's set aside for each client comes from measurement. It's tested by filling small
+processes with slow pastes until they admit no more, while an owner quits.
 
 RESUME is tested in generated races, where a stopped paste has to hold on to nothing. Each
 conversion is also stopped in every way at every byte of a sample, and has to give the DATA and END

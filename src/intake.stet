@@ -106,6 +106,7 @@ pub fn Intake.listen(edit self, session: Session) {
 fn Intake.time_out_fetches(edit self, session: Session) -> Duration {
   now = Clock.monotonic()
   while @next_check <= now {
+    // If there's none, any that's asked for later has its 30 seconds still to come.
     (ticket, due) = session.oldest_fetch() else (0, now + fetch_timeout)
     if now < due {
       @next_check = due
@@ -144,6 +145,7 @@ fn Intake.judge(self, edit deadline: Deadline) -> Verdict {
   if @inbox.searched() >= arrived { :missed(overdue.noticed) } else { :wait(1ms) }
 }
 
+// If the system won't say, this is the most that Linux allows by default.
 fn Intake.socket_capacity(self) -> Size {
   :ok(:number(bytes)) = Sockets.get_option(@socket, :receive_buffer) else return 32 << 20
   Size(bytes)

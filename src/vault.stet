@@ -60,7 +60,7 @@ pub type Vault { pub readonly limit: Size, copies: List<SavedCopy> = [] }
 
 // The most of the process's memory that a full vault takes, or none if that's too large to count.
 // By measurement, a piece's bookkeeping is about 100 bytes, and the allocator adds up to a third to
-// its size unless that's a large power of two. test/run.stet checks that this is enough.
+// its size unless that's a large power of two. test/memory.stet checks that this is enough.
 pub fn footprint(limit: Size, piece_size: PieceSize) -> Size? {
   is_exact = piece_size >= 64 << 10 and (piece_size & (piece_size - 1)) == 0
 
