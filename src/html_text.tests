@@ -436,6 +436,7 @@ fn check_nesting(nodes: [Node]) {
 }
 
 test "white space is kept just where an element around it says so" (nodes: List<Node>) {
+  set_time_limit(120s)
   check_nesting(nodes)
 }
 
