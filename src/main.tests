@@ -1,47 +1,10 @@
 // These tests run the real main on a simulated network and clock.
-import crc
 import net
 import tasks
-import server/scenarios { checkpoint, close, send_sigterm, wait, write_bytes, write_bytes_until }
-
-const utf8 = "text/plain;charset=utf-8"
-const utf16 = "text/plain;charset=utf-16le"
-const latin1 = "text/plain;charset=iso-8859-1"
-
-fn with_server(piece_size: Size = 4, memory: Size = 10, scenario: fn()) {
-  scenarios.run(
-    main,
-    settings: ["--port", "8090", "--piece-size", "{piece_size}", "--memory", "{memory}"],
-    scenario,
-  )
-}
-
-// Sends text on the named connection, which stays open, and returns what arrives within a second.
-fn send(connection: Str, text: [u8]) -> Text {
-  write_bytes(connection, text, 1s).bytes().utf8_lossy()
-}
-
-fn receive(connection: Str) -> Text { send(connection, "") }
-
-fn size_and_checksum(contents: [u8]) -> Text { "{contents.size} {crc.crc32(0, contents).hex(8)}" }
-
-fn offer(name: Str, contents: Str) -> Text { "{name} {size_and_checksum(contents)}" }
-
-fn piece(ticket: Int, contents: Str) -> Text {
-  "PIECE {ticket} {size_and_checksum(contents)}\n{contents}"
-}
-
-fn chunk(contents: Str) -> Text { "DATA {size_and_checksum(contents)}\n{contents}" }
-
-fn end(contents: Str) -> Text { "END {size_and_checksum(contents)}\n" }
-
-// "app" copies "abcdef", and "viewer" pastes the first of its two pieces.
-fn paste_first_piece() {
-  expect send("app", "COPY {offer("a", "abcdef")}\n") == "COPIED 1\n"
-  expect send("viewer", "PASTE a\n") == "BEGIN 1 a original\n"
-  expect receive("app") == "FETCH 1 1 a 0 4\n"
-  expect send("app", piece(1, "abcd")) == "FETCH 2 1 a 4 2\n"
-  expect receive("viewer") == chunk("abcd")
+import server/scenarios { checkpoint, close, send_sigterm, wait, write_bytes }
+import ./scenes/helpers {
+  announce, chunk, crowded_copy, end, latin1, long_name, offer, paste_first_piece, paste_saved,
+  paste_whole, piece, receive, send, serve, size_and_checksum, utf16, utf8, with_server,
 }
 
 // ## Connections and copying
@@ -95,7 +58,7 @@ test "a client has 30 seconds to finish a message, however it trickles in" with 
 
 test "a client that reads nothing for 60 seconds is disconnected" with scenarios {
   with_server(() => {
-    offers = List.filled_by(128, i => "{i.zero_pad(255)} 1 0").join(" ")
+    offers = List.filled_by(128, i => "{long_name(i)} 1 0").join(" ")
     _ = send("app", "COPY {offers}\n")
     _ = write_bytes("app", "FORMATS\n".repeat(10), 0s)
     wait(55s)
@@ -174,8 +137,8 @@ test "a paste fails plainly if its owner's answer is no good" with scenarios {
   with_server(() => {
     paste_first_piece()
     (answer, outcome) = each(
-      ("REFUSE 2\n", "FAILED refused\n"),
-      ("PIECE 2 2 0\nef", "FAILED corrupt\n"),
+      (copy "REFUSE 2\n".bytes, "FAILED refused\n"),
+      (copy "PIECE 2 2 0\nef".bytes, "FAILED corrupt\n"),
       (piece(2, "e"), "FAILED corrupt\n"),
       (piece(2, "efg"), "FAILED corrupt\n"),
       (piece(2, "yz"), chunk("yz") + "FAILED changed\n"),
@@ -357,7 +320,7 @@ test "a piece counts even if its owner is slow to read a paste of its own" with 
     expect send("viewer", "PASTE a\n") == "BEGIN 1 a original\n"
     expect app.receive() == "FETCH 1 1 a 0 5\n"
     big = "e".repeat(300_000)
-    announce("other", [("big", big)])
+    announce("other", [("big", big)], selection: 2)
     expect serve("other", "QUIT\n", [("big", big)]) == "SAVED big\nBYE\n"
 
     app.post("PASTE big\n")
@@ -382,11 +345,9 @@ data Obstacles {
 
 const chatter: List<Text> = ["", "FORMATS\n", "CANCEL\n", "REFUSE 99\n", "PIECE 99 2 0\n\n\n"]
 
-// "app" has a format to be fetched, and so many others that FORMATS has a long reply.
 fn new_owner() -> Socket {
   app = Socket.new()
-  too_big = List.filled_by(127, i => "{long_name(i)} 11 0").join(" ")
-  expect app.send("COPY {offer("a", "abc")} {too_big}\n") == "COPIED 1\n"
+  expect app.send(crowded_copy()) == "COPIED 1\n"
   app
 }
 
@@ -474,7 +435,7 @@ test "an answer that arrives while BYE is being written is dropped" with scenari
   with_server(() => {
     app = new_owner()
     expect app.send("QUIT\n") == "FETCH 1 1 a 0 3\n"
-    app.post("FORMATS\n" + piece(1, "abc") + "FORMATS\nREFUSE 99\n")
+    app.post(concat(["FORMATS\n", piece(1, "abc"), "FORMATS\nREFUSE 99\n"]))
     wait(1s)
     expect app.receive().ends_with("BYE\n")
   })
@@ -486,7 +447,7 @@ test "a piece that's still trickling in after 30 seconds is late" with scenarios
     _ = send("viewer", "PASTE a\n")
     if each(false, true) { app.post("FORMATS\n".repeat(5)) }
     wait(10s)
-    for byte in piece(1, "abc").bytes {
+    for byte in piece(1, "abc") {
       app.post([byte])
       wait(1.1s)
     }
@@ -530,36 +491,6 @@ test "a lossless paste fails rather than lose anything" with scenarios {
 }
 
 // ## Quitting
-
-// Sends a line as an owner of these formats, and answers fetches until they stop. It refuses any
-// other format. Returns the other lines that arrive.
-fn serve(connection: Str, line: Str, formats: [(Str, Str)]) -> Text {
-  var heard = "", next = copy line.bytes
-  while not next.is_empty() {
-    for reply in send(connection, replace(edit next, [])).lines() {
-      ["FETCH", ticket, _, name, offset, size] = reply.words().list() else {
-        heard.add("{reply}\n")
-        continue
-      }
-
-      if formats.first_where(format => format.0 == name) is some((_, contents)) {
-        part = contents.bytes[number(offset)..][..number(size)]
-        next.extend(concat(["PIECE {ticket} {size_and_checksum(part)}\n", part]))
-      } else {
-        next.extend("REFUSE {ticket}\n")
-      }
-    }
-  }
-
-  heard
-}
-
-fn number(word: Str) -> Int { word.to_int() else panic("not a number") }
-
-fn announce(connection: Str, formats: [(Str, Str)]) {
-  offers = formats.map(((name, contents)) => offer(name, contents)).join(" ")
-  expect send(connection, "COPY {offers}\n").starts_with("COPIED")
-}
 
 test "the most formats that fit outlive their owner, and no others are offered" with scenarios {
   with_server(() => {
@@ -642,7 +573,7 @@ const marked_utf16: [u8] = [0xff, 0xfe, 'a', 0, 'b', 0, 'c', 0, 'd', 0]
 
 test "a whole copy gives way to a better set, and not to one that's only as good" with scenarios {
   with_server(() => {
-    _ = send("app", "COPY {offer(utf8, "abcd")} {utf16} {size_and_checksum(marked_utf16)}\n")
+    _ = send("app", "COPY {offer(utf8, "abcd")} {offer(utf16, marked_utf16)}\n")
     expect send("app", "QUIT\n") == "FETCH 1 1 {utf8} 0 4\n"
     expect send("app", piece(1, "abcd")) == "FETCH 2 1 {utf16} 0 4\n"
     if each(true, false) {
@@ -653,9 +584,7 @@ test "a whole copy gives way to a better set, and not to one that's only as good
     }
 
     var heard = ""
-    for i, part in marked_utf16.chunks(4) {
-      heard = send("app", concat(["PIECE {i + 2} {size_and_checksum(part)}\n", part]))
-    }
+    for i, part in marked_utf16.chunks(4) { heard = send("app", piece(i + 2, part)) }
 
     expect heard == "SAVED {utf16}\nBYE\n"
   })
@@ -685,7 +614,7 @@ test "a new copy ends the rescue of the old one" with scenarios {
   with_server(() => {
     announce("app", [("a", "abcdef")])
     _ = send("app", "QUIT\n")
-    announce("other", [("b", "0123456789")])
+    announce("other", [("b", "0123456789")], selection: 2)
     expect receive("app") == "SAVED\nRELEASE 1\nBYE\n"
     expect serve("other", "QUIT\n", [("b", "0123456789")]) == "SAVED b\nBYE\n"
   })
@@ -700,26 +629,6 @@ test "a client that owns nothing quits at once, which cancels its paste" with sc
 }
 
 // ## The exact text
-
-// Pastes a format that needs no owner, which has to succeed. Returns its label and its text.
-fn paste_saved(name: Str) -> (Text, Text) {
-  heard = write_bytes("viewer", "PASTE {name}\n", 1s).bytes()
-  var rest = heard[..], label = "", contents = List<u8>()
-  while rest != "END {size_and_checksum(contents)}\n" {
-    (line, some(after)) = rest.cut('\n') else panic("the paste didn't end")
-    rest = after
-    match line.utf8_lossy().words().list() {
-      ["BEGIN", _, _, fidelity] => label = fidelity
-      ["DATA", size, _] => {
-        contents.extend(rest[..number(size)])
-        rest = rest[number(size)..]
-      }
-      else => panic("the paste didn't succeed")
-    }
-  }
-
-  (label, contents.utf8_lossy())
-}
 
 test "the owner's UTF-8 is saved in place of more originals that preserve no more" with scenarios {
   with_server(memory: 5, () => {
@@ -763,12 +672,6 @@ test "copies that gave way to the exact text are saved after all if it's refused
 
 // ## Aliases
 
-// "app" copies the formats, and then these aliases.
-fn announce_with(formats: [(Str, Str)], aliases: Str) {
-  offers = formats.map(((name, contents)) => offer(name, contents)).join(" ")
-  expect send("app", "COPY {offers} {aliases}\n") == "COPIED 1\n"
-}
-
 test "an alias is an original like any other, and its group is fetched once" with scenarios {
   with_server(piece_size: 100, memory: 5, () => {
     expect send("app", "COPY {utf8} 5 3610a686 text/plain = {utf8} UTF8_STRING = TEXT/PLAIN\n")
@@ -795,7 +698,7 @@ test "a group's names are saved or fail together, and each counts" with scenario
   (memory, supplied, saved) = each((6, 3, pictures), (7, 3, "a/x " + pictures), (7, 2, "a/x a/y"))
   with_server(memory: memory, () => {
     formats = [("a/x", "x"), ("a/y", "yy"), ("image/bmp", "pixels")]
-    announce_with(formats, "image/x-bmp = image/bmp image/x-ms-bmp = image/bmp")
+    announce("app", formats, "image/x-bmp = image/bmp image/x-ms-bmp = image/bmp")
     expect serve("app", "QUIT\n", formats[..supplied]) == "SAVED {saved}\nBYE\n"
     for name in pictures.words() {
       if supplied == 3 {
@@ -810,7 +713,7 @@ test "a group's names are saved or fail together, and each counts" with scenario
 test "two groups beat the one with the most names for its size" with scenarios {
   with_server(piece_size: 100, memory: 10, () => {
     formats = [("a", "aaaaaa"), ("b", "bbbbb"), ("c", "ccccc")]
-    announce_with(formats, "a1 = a a2 = a a3 = a c1 = c b1 = b c2 = c b2 = b")
+    announce("app", formats, "a1 = a a2 = a a3 = a c1 = c b1 = b c2 = c b2 = b")
     expect send("app", "QUIT\n") == "FETCH 1 1 b 0 5\n"
     expect send("app", piece(1, "bbbbb")) == "FETCH 2 1 c 0 5\n"
     expect send("app", piece(2, "ccccc")) == "SAVED b c c1 b1 c2 b2\nBYE\n"
@@ -823,7 +726,7 @@ const kanji_utf16 = "\"oW["
 test "an alias that's named as a text format is converted" with scenarios {
   with_server(piece_size: 100, memory: 6, () => {
     formats = [("utf8_string", "漢字")]
-    announce_with(formats, "{utf8} = utf8_string")
+    announce("app", formats, "{utf8} = utf8_string")
     expect send("viewer", "PASTE {utf16}\n") == "BEGIN 1 {utf16} lossless\n"
     expect receive("app") == "FETCH 1 1 utf8_string 0 6\n"
     expect send("app", piece(1, "漢字")) == ""
@@ -848,7 +751,7 @@ test "a conversion supplies the other names of a text that wasn't saved" with sc
 test "the exact text wins a tie with Latin-1 and its alias, which is then lossy" with scenarios {
   with_server(piece_size: 100, memory: 5, () => {
     formats = [(utf8, "5 €"), (latin1, "5 ?")]
-    announce_with(formats, "STRING = {latin1}")
+    announce("app", formats, "STRING = {latin1}")
     expect serve("app", "QUIT\n", formats) == "SAVED {utf8}\nBYE\n"
     expect send("viewer", "PASTE STRING\n") == "BEGIN 1 string lossy\n" + chunk("5 ?") + end("5 ?")
   })
@@ -870,8 +773,6 @@ test "formats that only share a size and a crc stay separate" with scenarios {
     expect send("viewer", "PASTE b\n") == "FAILED unavailable\n"
   })
 }
-
-fn long_name(number: Int) -> Text { number.zero_pad(255) }
 
 // Each is an alias of the one before.
 fn long_aliases(count: Size) -> Text {
@@ -896,7 +797,7 @@ test "a COPY with a bad alias leaves the clipboard as it was" with scenarios {
 test "a format may have 127 aliases with the longest names" with scenarios {
   with_server(() => {
     first = long_name(0)
-    announce_with([(first, "hello")], long_aliases(127))
+    announce("app", [(first, "hello")], long_aliases(127))
     names = List.filled_by(128, i => long_name(i)).join(" ")
     expect serve("app", "QUIT\n", [(first, "hello")]) == "SAVED {names}\nBYE\n"
   })
@@ -905,7 +806,7 @@ test "a format may have 127 aliases with the longest names" with scenarios {
 test "a paste of an alias keeps a quitting owner, unless its group is saved" with scenarios {
   is_saved = each(false, true)
   with_server(piece_size: 100, memory: if is_saved { 3 } else { 2 }, () => {
-    announce_with([("a", "abc")], "b = a")
+    announce("app", [("a", "abc")], "b = a")
     expect send("viewer", "PASTE b\n") == "BEGIN 1 b original\n"
     expect receive("app") == "FETCH 1 1 a 0 3\n"
     if is_saved {
@@ -957,15 +858,6 @@ const digits = "0123456789"
 const begin_digits = "BEGIN 1 a original\n"
 const end_digits = "END 10 a684c7c6\n"
 
-// "app" copies the digits, and "viewer" pastes the first of their three pieces.
-fn paste_first_digits() {
-  expect send("app", "COPY a 10 a684c7c6\n") == "COPIED 1\n"
-  expect send("viewer", "PASTE a\n") == begin_digits
-  expect receive("app") == "FETCH 1 1 a 0 4\n"
-  expect send("app", piece(1, "0123")) == "FETCH 2 1 a 4 4\n"
-  expect receive("viewer") == chunk("0123")
-}
-
 fn refuse(ticket: Int) {
   expect send("app", "REFUSE {ticket}\n") == ""
   expect receive("viewer") == "FAILED refused\n"
@@ -973,7 +865,7 @@ fn refuse(ticket: Int) {
 
 test "a stopped paste carries on from its next byte, however much later" with scenarios {
   with_server(memory: 100, () => {
-    paste_first_digits()
+    paste_first_piece(digits)
     (connection, line, reason) = each(
       ("app", "REFUSE 2\n", "refused"),
       ("app", "PIECE 2 4 0\n4567", "corrupt"),
@@ -995,7 +887,7 @@ test "a stopped paste carries on from its next byte, however much later" with sc
 
 test "a resumed paste ignores its old fetch, and can be resumed again" with scenarios {
   with_server(memory: 100, () => {
-    paste_first_digits()
+    paste_first_piece(digits)
     expect send("viewer", "CANCEL\n") == "FAILED canceled\n"
     expect send("viewer", "RESUME\n") == begin_digits
     expect receive("app") == "FETCH 3 1 a 4 4\n"
@@ -1017,7 +909,7 @@ test "a stopped paste keeps no owner waiting, and carries on if it was saved" wi
     (9, "SAVED", "FAILED gone\n"),
   )
   with_server(memory: memory, () => {
-    paste_first_digits()
+    paste_first_piece(digits)
     refuse(2)
     expect serve("app", "QUIT\n", [("a", digits)]) == "{saved}\nBYE\n"
     expect send("viewer", "RESUME\n") == reply
@@ -1027,7 +919,7 @@ test "a stopped paste keeps no owner waiting, and carries on if it was saved" wi
 
 test "RESUME only carries on the last PASTE of its own connection" with scenarios {
   with_server(memory: 100, () => {
-    paste_first_digits()
+    paste_first_piece(digits)
     expect send("viewer", "RESUME\n") == "ERROR busy\n"
     refuse(2)
     expect send("other", "RESUME\n") == "FAILED unavailable\n"
@@ -1041,14 +933,13 @@ test "a conversion is resumed in the middle of a character" with scenarios {
     text = "ab€cd"
     announce("app", [(utf8, text)])
     expect send("viewer", "PASTE {utf16}\n") == "BEGIN 1 {utf16} lossless\n"
-    _ = send("app", concat(["PIECE 1 {size_and_checksum(text.bytes[..4])}\n", text.bytes[..4]]))
+    _ = send("app", piece(1, text.bytes[..4]))
     expect receive("viewer") == chunk("a\0b\0")
     refuse(2)
 
     expect send("viewer", "RESUME\n") == "BEGIN 1 {utf16} lossless\n"
     expect receive("app") == "FETCH 3 1 {utf8} 4 3\n"
-    answer = concat(["PIECE 3 {size_and_checksum(text.bytes[4..])}\n", text.bytes[4..]])
-    expect send("app", answer) == ""
+    expect send("app", piece(3, text.bytes[4..])) == ""
     rest: List<u8> = [0xac, 0x20, 0x63, 0, 0x64, 0]
     expect write_bytes("viewer", "", 1s).bytes()
       == concat(["DATA {size_and_checksum(rest)}\n", rest, "END 10 c87ca821\n"])
@@ -1098,7 +989,7 @@ test "an original that wasn't saved isn't resumed from its stand-in" with scenar
 
 test "a stopped paste doesn't put off the release of its selection" with scenarios {
   with_server(() => {
-    paste_first_digits()
+    paste_first_piece(digits)
     refuse(2)
     expect send("viewer", "COPY a 10 a684c7c6\nRESUME\n") == "COPIED 2\nFAILED gone\n"
     expect receive("app") == "RELEASE 1\n"
@@ -1107,7 +998,7 @@ test "a stopped paste doesn't put off the release of its selection" with scenari
 
 test "a replaced selection can be resumed while another paste holds it" with scenarios {
   with_server(() => {
-    paste_first_digits()
+    paste_first_piece(digits)
     refuse(2)
     expect send("other", "PASTE a\nCOPY a 1 0\n") == begin_digits + "COPIED 2\n"
     expect send("viewer", "RESUME\n") == begin_digits
@@ -1120,7 +1011,7 @@ test "a replaced selection can be resumed while another paste holds it" with sce
 
 test "a client that has sent QUIT can't resume" with scenarios {
   with_server(memory: each(0, 100), () => {
-    paste_first_digits()
+    paste_first_piece(digits)
     expect send("app", "PASTE a\nQUIT\n").contains("FAILED canceled\n")
     expect send("app", "RESUME\n") == "ERROR busy\n"
   })
@@ -1128,8 +1019,7 @@ test "a client that has sent QUIT can't resume" with scenarios {
 
 test "a resumed paste that's waiting its turn fetches nothing once it's saved" with scenarios {
   with_server(() => {
-    too_big = List.filled_by(127, i => "{i.zero_pad(255)} 11 0").join(" ")
-    _ = send("app", "COPY {offer("a", "abc")} {too_big}\n")
+    _ = send("app", crowded_copy())
     for _ in 0..8 { _ = send("viewer", "PASTE a\n") + send("viewer", "CANCEL\n") }
 
     expect send("viewer", "RESUME\n") == "BEGIN 1 a original\n"
@@ -1145,13 +1035,6 @@ test "a resumed paste that's waiting its turn fetches nothing once it's saved" w
 }
 
 // ## Races
-
-// Returns all that the paste is sent, however long its owner takes.
-fn paste_whole(connection: Str, line: Str = "PASTE a\n") -> Text {
-  write_bytes_until(connection, line, 10s, reply => reply.bytes().contains("END"))
-    .bytes()
-    .utf8_lossy()
-}
 
 test "pastes that race a quit and a new copy each get one selection whole" with scenarios {
   with_server(() => {
@@ -1175,7 +1058,7 @@ test "pastes that race a quit and a new copy each get one selection whole" with 
 
 test "resumes that race their owner's quit each get just the rest" with scenarios {
   with_server(() => {
-    paste_first_digits()
+    paste_first_piece(digits)
     refuse(2)
     expect send("other", "PASTE a\nCANCEL\n") == begin_digits + "FAILED canceled\n"
     (farewell, pastes) = simulate(
