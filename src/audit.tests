@@ -1,7 +1,8 @@
-import crc
+import ./samples { offer_of }
 
 fn is_faithful(format: TextFormat, contents: [u8], others: [(TextFormat, Str)] = []) -> Bool {
-  announced = [offer(format, contents)] + others.map(((other, text)) => offer(other, text))
+  announced =
+    [text_offer(format, contents)] + others.map(((other, text)) => text_offer(other, text))
   unfaithful(contents, announced.map(each => Source.new(each))).is_empty()
 }
 
@@ -14,9 +15,7 @@ fn unfaithful(contents: [u8], announced: [Source]) -> List<Name> {
   audit.finish()
 }
 
-fn offer(format: TextFormat, contents: [u8]) -> Offer {
-  Offer { name: name_of(format), size: contents.size, checksum: crc.crc32(0, contents) }
-}
+fn text_offer(format: TextFormat, contents: [u8]) -> Offer { offer_of(name_of(format), contents) }
 
 test "a source has to reproduce the originals that could be derived from it" {
   expect is_faithful(:latin1, ['5', 0xa3], [(:utf8, "5£")])
@@ -36,15 +35,15 @@ test "a malformed source is unfaithful" {
 test "each text in a group is checked as the format that it's named as" {
   text = each("e", "é")
   expected: List<Name> = if text == "e" { [] } else { [name_of(:latin1)] }
-  group = Offer { ..offer(:utf8, text), name: "string" }
+  group = offer_of("string", text)
   aliases = [TextFormat.latin1, :utf8].map(format => Source { name: name_of(format), offer: group })
   expect unfaithful(text, [Source.new(group)] + aliases) == expected
 }
 
 test "a source has to reproduce an alias's bytes" {
-  other = Offer { ..offer(:utf8, "5€"), name: "utf8_string" }
+  other = offer_of("utf8_string", "5€")
   announced = [
-    Source.new(offer(:latin1, "5?")),
+    Source.new(text_offer(:latin1, "5?")),
     Source.new(other),
     Source { name: name_of(:utf8), offer: other },
   ]

@@ -4,6 +4,7 @@ import crc
 import ./fetching { max_open_fetches }
 import ./model { latin1, utf8 }
 import ./protocol { Command, Message }
+import ./samples { offer_of }
 import ./session { Session }
 
 const memory = 12
@@ -87,10 +88,6 @@ fn contents_of(name: Str, id: SelectionId, has_euro: Bool) -> List<u8> {
   }
 
   text.into_bytes()
-}
-
-fn offer_of(name: Str, contents: [u8]) -> Offer {
-  Offer { name, size: contents.size, checksum: crc.crc32(0, contents) }
 }
 
 fn World.take_step(edit self, step: Step) {

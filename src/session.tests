@@ -5,6 +5,7 @@ import ./fetching { Fetch, fetch_timeout }
 import ./model { html, latin1, utf16, utf8 }
 import ./offers { Name, Offer }
 import ./routes { Route, Source }
+import ./samples { offer_of }
 
 // ## An owner's formats
 
@@ -47,9 +48,7 @@ fn text_named(formats: [Format], name: Str) -> Text? {
   (try formats.first_where(format => format.has(name))).text_as(name)
 }
 
-fn Format.offer(self) -> Offer {
-  Offer { name: @name, size: @contents.size, checksum: crc.crc32(0, @contents) }
-}
+fn Format.offer(self) -> Offer { offer_of(@name, @contents) }
 
 // The aliases come last, and in the opposite order to their groups.
 fn announced_as(formats: [Format]) -> List<Source> {

@@ -1,22 +1,20 @@
-fn offer(name: Str, contents: Str) -> Offer {
-  Offer { name, size: contents.size, checksum: crc.crc32(0, contents) }
-}
+import ./samples { offer_of }
 
 fn piece(contents: Str) -> Piece { Frozen.of(copy contents.bytes) }
 
 fn Vault.save(edit self, selection: SelectionId, contents: Str) {
-  @start(selection, offer(contents, contents))
-  @append(selection, offer(contents, contents), piece(contents))
-  expect @seal(selection, offer(contents, contents))
+  @start(selection, offer_of(contents, contents))
+  @append(selection, offer_of(contents, contents), piece(contents))
+  expect @seal(selection, offer_of(contents, contents))
 }
 
 fn Vault.has(self, selection: SelectionId, contents: Str) -> Bool {
-  @has_whole(selection, offer(contents, contents))
+  @has_whole(selection, offer_of(contents, contents))
 }
 
 test "a copy can't be read until it's been sealed as whole and as announced" {
   var vault = Vault.new(6)
-  format = offer("a", "abcdef")
+  format = offer_of("a", "abcdef")
   vault.start(1, format)
   vault.append(1, format, piece("abcd"))
   expect not vault.seal(1, format)
@@ -55,7 +53,7 @@ test "spare copies go before an older selection's, and only while room is needed
   vault.save(1, "aa")
   vault.save(2, "bb")
   vault.save(2, "c")
-  vault.start(2, offer("d", "ddd"), [offer("bb", "bb"), offer("c", "c")])
+  vault.start(2, offer_of("d", "ddd"), [offer_of("bb", "bb"), offer_of("c", "c")])
   expect vault.has(1, "aa") and not vault.has(2, "bb") and vault.has(2, "c")
 }
 
@@ -64,14 +62,14 @@ test "dropping one selection's copies leaves the others" {
   vault.save(1, "aa")
   vault.save(2, "aa")
   vault.save(2, "bb")
-  vault.keep_only(2, [offer("bb", "bb")])
+  vault.keep_only(2, [offer_of("bb", "bb")])
   expect vault.has(1, "aa") and not vault.has(2, "aa") and vault.has(2, "bb")
 }
 
 test "an unfinished copy's room is given back, and a sealed one is kept" {
   var vault = Vault.new(6)
   vault.save(1, "aa")
-  vault.start(1, offer("b", "bbbb"))
+  vault.start(1, offer_of("b", "bbbb"))
   expect vault.room() == 0
   vault.drop_unfinished(1)
   expect vault.room() == 4 and vault.has(1, "aa")
