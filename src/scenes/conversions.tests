@@ -1,8 +1,8 @@
 // Pasting a format that's derived from another.
 import server/scenarios
 import ./helpers {
-  announce, chunk, end, latin1, offer, paste_saved, piece, receive, send, serve, utf16, utf8,
-  with_server,
+  announce, chunk, end, latin1, offer, paste_saved, paste_saved_bytes, piece, receive, send, serve,
+  utf16, utf8, with_server,
 }
 
 test "a derived format is converted as its source arrives" with scenarios {
@@ -64,5 +64,33 @@ test "a table that's pasted as text keeps its rows and columns" with scenarios {
     announce("app", formats)
     expect serve("app", "QUIT\n", formats) == "SAVED text/html\nBYE\n"
     expect paste_saved(utf8) == ("lossy", text)
+  })
+}
+
+test "kept white space outlasts scripts, comments and textareas, and reaches Latin-1"
+    with scenarios {
+  (source, name, text) = each(
+    (
+      `<div style="white-space:pre">a<script>"</div>"</script><!-- </div> -->`
+        + "<textarea></div></textarea>  b</div>  c",
+      utf8,
+      copy "a</div>  b\nc".bytes,
+    ),
+    (
+      `<span style="white-space:pre"><textarea>a  <b></textarea>  c</span>  d`,
+      utf8,
+      copy "a  <b>  c d".bytes,
+    ),
+    (
+      `<div style="white-space:pre"><div>5 &euro;</div><br><div>  caf&eacute;</div></div>`,
+      latin1,
+      concat(["5 ?\n\n  caf", [0xe9]]),
+    ),
+  )
+  with_server(piece_size: each(1, 4096), memory: 1000, () => {
+    formats = [("text/html", source[..])]
+    announce("app", formats)
+    expect serve("app", "QUIT\n", formats) == "SAVED text/html\nBYE\n"
+    expect paste_saved_bytes(name) == ("lossy", text)
   })
 }

@@ -82,6 +82,13 @@ pub fn serve(connection: Str, message: [u8], formats: [(Str, Str)]) -> Text {
 
 // ## Playing a viewer
 
+// "app" copies "abcd", "viewer" begins to paste it, and "app" reads the FETCH.
+pub fn start_short_paste() {
+  expect send("app", "COPY a 4 ed82cd11\n") == "COPIED 1\n"
+  expect send("viewer", "PASTE a\n") == "BEGIN 1 a original\n"
+  expect receive("app") == "FETCH 1 1 a 0 4\n"
+}
+
 // "app" copies the contents as `a`, and "viewer" pastes their first four bytes. "app" has then read
 // the FETCH for the next piece, whose ticket is 2.
 pub fn paste_first_piece(contents: Str = "abcdef") {
@@ -94,6 +101,11 @@ pub fn paste_first_piece(contents: Str = "abcdef") {
 
 // Pastes a format that needs no owner, which has to succeed. Returns its label and its text.
 pub fn paste_saved(name: Str) -> (Text, Text) {
+  (label, contents) = paste_saved_bytes(name)
+  (label, contents.utf8_lossy())
+}
+
+pub fn paste_saved_bytes(name: Str) -> (Text, List<u8>) {
   heard = write_bytes("viewer", "PASTE {name}\n", 1s).bytes()
   var rest = heard[..], label = "", contents = List<u8>()
   while rest != end(contents) {
@@ -109,7 +121,7 @@ pub fn paste_saved(name: Str) -> (Text, Text) {
     }
   }
 
-  (label, contents.utf8_lossy())
+  (label, contents)
 }
 
 // Returns all that the paste is sent, however long its owner takes.

@@ -1,9 +1,9 @@
 // Pasting from an owner, and when its selection is released.
 import tasks
-import server/scenarios { close }
+import server/scenarios { close, write_bytes }
 import ./helpers {
   announce, chunk, end, offer, paste_first_piece, paste_whole, piece, receive, send, serve,
-  with_server,
+  start_short_paste, with_server,
 }
 
 // ## Pasting
@@ -62,6 +62,29 @@ test "a paste fails plainly if its owner's answer is no good" with scenarios {
     )
     _ = send("app", answer)
     expect receive("viewer") == outcome
+  })
+}
+
+test "a piece that's too long is corrupt, and none of it is read as a command" with scenarios {
+  with_server(() => {
+    start_short_paste()
+    expect send("app", "PIECE 1 9 00000000\nQUIT\nabcd") == ""
+    expect receive("viewer") == "FAILED corrupt\n"
+    expect send("viewer", "RESUME\n") == "BEGIN 1 a original\n"
+    expect receive("app") == "FETCH 2 1 a 0 4\n"
+    expect send("app", piece(2, "abcd")) == ""
+    expect receive("viewer") == chunk("abcd") + "END 4 ed82cd11\n"
+  })
+}
+
+test "a piece of more than a mebibyte closes its owner's connection" with scenarios {
+  with_server(() => {
+    start_short_paste()
+    reply = write_bytes("app", "PIECE 1 1048577 0\n", 1s)
+    expect reply.bytes() == "ERROR bad-request\n" and reply.is_closed()
+    expect receive("viewer") == "FAILED gone\n"
+    expect send("viewer", "RESUME\n") == "FAILED unavailable\n"
+    expect send("viewer", "FORMATS\n") == "FORMATS 1\n"
   })
 }
 

@@ -2,7 +2,7 @@
 import server/scenarios { close, wait, write_bytes }
 import ./helpers {
   announce, chunk, end, latin1, offer, paste_first_piece, paste_saved, piece, receive, send, serve,
-  utf16, utf8, with_server,
+  start_short_paste, utf16, utf8, with_server,
 }
 
 // Each of these preserves three formats until it's found to differ from the other, and then two.
@@ -27,6 +27,15 @@ test "a format that isn't handed over gives its room to another" with scenarios 
     announce("app", [("a", "abcdef"), ("b", "0123456")])
     supplied = [(each("a", "not a"), "ABCDEF"), ("b", "0123456")]
     expect serve("app", "QUIT\n", supplied) == "SAVED b\nBYE\n"
+  })
+}
+
+test "an empty format with the wrong crc is neither pasted nor saved" with scenarios {
+  with_server(() => {
+    expect send("app", "COPY a 0 1 b 0 0\n") == "COPIED 1\n"
+    expect send("viewer", "PASTE a\n") == "BEGIN 1 a original\nFAILED changed\n"
+    expect send("app", "QUIT\n") == "SAVED b\nBYE\n"
+    expect send("viewer", "FORMATS\n") == "FORMATS 1 b original\n"
   })
 }
 
@@ -122,6 +131,32 @@ test "an owner is kept until a paste that's too big to save has finished" with s
     expect serve("app", piece(1, "0123"), formats) == "BYE\n"
     expect receive("viewer").ends_with(end("0123456789a"))
     expect send("viewer", "FORMATS\n") == "FORMATS 1\n"
+  })
+}
+
+test "an owner is kept until a paste of its replaced selection has finished" with scenarios {
+  with_server(() => {
+    start_short_paste()
+    expect send("other", "COPY\n") == "COPIED 2\n"
+    expect send("app", "QUIT\n") == "SAVED\n"
+    expect send("app", piece(1, "abcd")) == "RELEASE 1\nBYE\n"
+    expect receive("viewer") == chunk("abcd") + "END 4 ed82cd11\n"
+  })
+}
+
+test "an owner that never answers is let go when the paste that kept it times out" with scenarios {
+  with_server(() => {
+    expect send("app", "COPY a 11 fe7df5c1\n") == "COPIED 1\n"
+    start = Clock.monotonic()
+    expect send("viewer", "PASTE a\n") == "BEGIN 1 a original\n"
+    expect receive("app") == "FETCH 1 1 a 0 4\n"
+    expect send("app", "QUIT\n") == "SAVED\n"
+    wait(start + 27.5s - Clock.monotonic())
+    expect receive("app") == "" and receive("viewer") == ""
+    expect receive("viewer") == "FAILED timeout\n"
+    expect 30s <= Clock.monotonic() - start < 30.5s
+    expect receive("app") == "BYE\n"
+    expect send("viewer", "RESUME\n") == "FAILED gone\n"
   })
 }
 
