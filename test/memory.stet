@@ -1,7 +1,6 @@
 // Runs the built server in a process with little memory.
-import net
-import settings
-import ./harness { Client, Format, SmallServer, noise, stop }
+import ./client { Client, Format, noise }
+import ./launching { Setup, stop }
 
 // The server has to accept at least `least_mib`, so that refusing everything wouldn't pass.
 data Fill { limit: Literal = "32M", piece_size: Size, formats: Size = 1, least_mib: Size = 16 }
@@ -21,21 +20,20 @@ const fills: List<Fill> = [
 ]
 
 // Whatever its piece size, a server that starts can save all of its --memory.
-fn fill_the_most_memory(program: Str, port: net.Port, blocks: [u8], fill: Fill) {
-  small = SmallServer { program, port, limit: fill.limit, piece_size: fill.piece_size }
+fn fill_the_most_memory(setup: Setup, blocks: [u8], fill: Fill) {
+  small = Setup { ..setup, limit: fill.limit, piece_size: fill.piece_size }
   size = small.most_memory()
   if size < fill.least_mib << 20 { panic("only {size} bytes are allowed for {fill}") }
-  server = small.start(size) else panic("it started before")
+  server = Setup { ..small, memory: size }.start()
   formats = List.filled_by(fill.formats, i => Format { name: "{i}", size: size / fill.formats })
-  var owner = Client.new(port)
+  var owner = Client.new(setup.port)
   owner.announce(blocks, formats)
   owner.quit(blocks, formats.map(format => format.name).join(" "))
   stop(server)
 }
 
 fn main() {
-  program = Env.get("PROGRAM") else panic("PROGRAM isn't set")
-  port = settings.port("PORT") else panic("PORT isn't set")
+  setup = Setup.from_env()
   blocks = noise()
-  for fill in fills { fill_the_most_memory(program, port, blocks, fill) }
+  for fill in fills { fill_the_most_memory(setup, blocks, fill) }
 }

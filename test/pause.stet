@@ -1,20 +1,19 @@
 // Takes the built server past a real 30-second deadline, with a pause and with a flood.
 import exec
-import net
-import settings
 import tasks
 import unix
-import ./harness { Client, Format, check, checksum_of, noise, start, stop }
+import ./client { Client, Format, check, checksum_of, noise }
+import ./launching { Setup, stop }
 
 fn signal(server: exec.Child, kind: unix.SignalKind) {
   if Exec.signal(server, kind, false) is not :done { panic("the server has gone") }
 }
 
 // The owner is asked for a piece for each paste and for its rescue, and answers in the pause.
-fn pause_a_rescue(program: Str, port: net.Port, blocks: [u8]) {
-  server = start(program, port)
+fn pause_a_rescue(setup: Setup, blocks: [u8]) {
+  server = setup.start()
   format = Format { name: "a", size: 20 << 20 }
-  var owner = Client.new(port), viewers = List.filled_by(3, _ => Client.new(port))
+  var owner = Client.new(setup.port), viewers = List.filled_by(3, _ => Client.new(setup.port))
   owner.announce(blocks, [format])
   for edit viewer in viewers { viewer.start_paste(blocks, format.name) }
 
@@ -39,9 +38,9 @@ fn pause_a_rescue(program: Str, port: net.Port, blocks: [u8]) {
 }
 
 // An owner whose socket is never empty can't put its timeout off for as long as it likes.
-fn flood_past_a_deadline(program: Str, port: net.Port, blocks: [u8]) {
-  server = start(program, port)
-  var owner = Client.new(port), viewer = Client.new(port)
+fn flood_past_a_deadline(setup: Setup, blocks: [u8]) {
+  server = setup.start()
+  var owner = Client.new(setup.port), viewer = Client.new(setup.port)
   owner.announce(blocks, [Format { name: "a", size: 1 }])
   viewer.start_paste(blocks, "a")
   _ = tasks.sleep(29s)
@@ -57,11 +56,10 @@ fn flood_past_a_deadline(program: Str, port: net.Port, blocks: [u8]) {
 }
 
 fn main() {
-  program = Env.get("PROGRAM") else panic("PROGRAM isn't set")
-  port = settings.port("PORT") else panic("PORT isn't set")
+  setup = Setup.from_env()
   blocks = noise()
   _ = tasks.all(
-    () => pause_a_rescue(program, port, blocks),
-    () => flood_past_a_deadline(program, port + 1, blocks),
+    () => pause_a_rescue(setup, blocks),
+    () => flood_past_a_deadline(Setup { ..setup, port: setup.port + 1 }, blocks),
   )
 }

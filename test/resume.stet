@@ -1,6 +1,6 @@
 // Resumes a huge paste on the built server, after waiting out a real 30-second timeout.
-import settings
-import ./harness { Client, Format, check, checksum_of, noise, start, stop }
+import ./client { Client, Format, check, checksum_of, noise }
+import ./launching { Setup, stop }
 
 // Passes on a piece at a time, until the viewer has so many bytes.
 fn relay(edit owner: Client, edit viewer: Client, blocks: [u8], size: Size) {
@@ -12,13 +12,12 @@ fn relay(edit owner: Client, edit viewer: Client, blocks: [u8], size: Size) {
 }
 
 fn main() {
-  program = Env.get("PROGRAM") else panic("PROGRAM isn't set")
-  port = settings.port("PORT") else panic("PORT isn't set")
-  server = start(program, port)
+  setup = Setup.from_env()
+  server = setup.start()
   blocks = noise()
 
   format = Format { name: "huge", size: 200 << 20 }
-  var owner = Client.new(port), viewer = Client.new(port)
+  var owner = Client.new(setup.port), viewer = Client.new(setup.port)
   owner.announce(blocks, [format])
   viewer.start_paste(blocks, format.name)
   relay(edit owner, edit viewer, blocks, 150 << 20)

@@ -1,10 +1,8 @@
-// Runs the built server over real sockets, at its default sizes. Its path is in PROGRAM, and a free
-// port in PORT.
-import exec
+// Runs the built server over real sockets, at its default sizes.
 import net
-import settings
 import tasks
-import ./harness { Client, Format, check, checksum_of, noise, start, stop }
+import ./client { Client, Format, check, checksum_of, noise }
+import ./launching { Setup, stop }
 
 const memory = 256 << 20
 
@@ -104,26 +102,24 @@ fn close_the_sending_side(port: net.Port, blocks: [u8]) {
   check(viewer.hear(blocks), "FAILED unavailable")
 }
 
-fn ask_for_too_much_memory(program: Str, port: net.Port) {
-  command = exec.any_program(program, ["--port", "{port}", "--memory", "{1 << 56}"])
-  :started(server) = exec.start(command, exec.Start {}) else panic("the server didn't start")
-  ending = tasks.limit_waits(10s, () => Exec.wait(server))
-  if ending is not :exited(2) { panic("the server took more memory than it can hold") }
+fn ask_for_too_much_memory(setup: Setup) {
+  if (Setup { ..setup, memory: 1 << 56 }).launch() is not :exited(2) {
+    panic("the server took more memory than it can hold")
+  }
 }
 
 fn main() {
-  program = Env.get("PROGRAM") else panic("PROGRAM isn't set")
-  port = settings.port("PORT") else panic("PORT isn't set")
-  ask_for_too_much_memory(program, port)
+  setup = Setup.from_env()
+  ask_for_too_much_memory(setup)
 
-  server = start(program, port)
+  server = setup.start()
   blocks = noise()
-  hand_over_a_full_memory(port, blocks)
-  hand_over_the_most_formats(port, blocks)
-  hand_over_an_alias(port, blocks)
-  hand_over_the_most_aliases(port, blocks)
-  choose_among_the_most_groups(port, blocks)
-  paste_in_a_crowd(port, blocks)
-  close_the_sending_side(port, blocks)
+  hand_over_a_full_memory(setup.port, blocks)
+  hand_over_the_most_formats(setup.port, blocks)
+  hand_over_an_alias(setup.port, blocks)
+  hand_over_the_most_aliases(setup.port, blocks)
+  choose_among_the_most_groups(setup.port, blocks)
+  paste_in_a_crowd(setup.port, blocks)
+  close_the_sending_side(setup.port, blocks)
   stop(server)
 }

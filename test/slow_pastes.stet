@@ -1,9 +1,9 @@
 // Crowds a built server that has little memory with pastes that aren't being read, as its owner
 // quits.
 import net
-import settings
 import tasks
-import ./harness { Client, Format, SmallServer, check, number, stop }
+import ./client { Client, Format, check, number }
+import ./launching { Setup, stop }
 
 const utf8 = "text/plain;charset=utf-8"
 const utf16 = "text/plain;charset=utf-16le"
@@ -53,8 +53,8 @@ fn finish_paste(edit viewer: Client, conversion: Conversion, size: Size) {
 
 // The text fills --memory. It has to be saved, and each paste that began has to finish. None is
 // read until the owner has left.
-fn crowd(small: SmallServer, memory: Size, conversion: Conversion, max_viewers: Size) {
-  server = small.start(memory) else panic("it refused {memory} bytes for {small}")
+fn crowd(small: Setup, memory: Size, conversion: Conversion, max_viewers: Size) {
+  server = Setup { ..small, memory }.start()
   blocks = List.filled(3 << 20, conversion.byte)
   var owner = Client.new(small.port), viewers = List<Client>()
   owner.announce(blocks, [Format { name: conversion.from, size: memory }])
@@ -70,14 +70,12 @@ fn crowd(small: SmallServer, memory: Size, conversion: Conversion, max_viewers: 
 }
 
 fn main() {
-  program = Env.get("PROGRAM") else panic("PROGRAM isn't set")
-  port = settings.port("PORT") else panic("PORT isn't set")
-  small = SmallServer { program: copy Str(program), port, limit: "64M", piece_size: 1 << 20 }
+  small = Setup { ..Setup.from_env(), limit: "64M", piece_size: 1 << 20 }
   crowd(small, min(32 << 20, small.most_memory()), widening, 7)
 
   // However the process is shared out, it holds all the clients that it lets in.
   for (limit, piece_size) in servers {
-    each = SmallServer { ..small, limit, piece_size }
+    each = Setup { ..small, limit, piece_size }
     most = each.most_memory()
     for memory in [most, most / 2] { crowd(each, memory, replacing, 1024) }
   }

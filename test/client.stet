@@ -1,9 +1,7 @@
-// What the scripts share: starting the built server, and talking to it over real sockets.
+// Talks to the built server over real sockets, for the scripts in this folder.
 import crc
-import exec
 import net
 import random
-import tasks
 import server/listener
 
 // A format's contents are the same block of noise over and over. Its size is odd, so that pieces
@@ -118,56 +116,4 @@ pub fn Client.take_data(edit self, blocks: [u8], line: Str) -> Bool {
 pub fn Client.paste(edit self, blocks: [u8], format: Format) {
   @start_paste(blocks, format.name)
   check(@finish_paste(blocks), "END {format.size} {checksum_of(blocks, format.size).hex(8)}")
-}
-
-pub fn start(program: Str, port: net.Port) -> exec.Child {
-  command = exec.any_program(program, ["--port", "{port}"])
-  :started(server) = exec.start(command, exec.Start { output: :pipe, error: :inherit })
-    else panic("the server didn't start")
-  if Exec.stream(server, :output)?.next() is none { panic("the server didn't start") }
-  server
-}
-
-pub fn stop(take server: exec.Child) {
-  if exec.stop(server, :term, 10s) is not :exited(0) { panic("the server didn't stop cleanly") }
-}
-
-// A server whose process has little memory. Its limit is written like "32M".
-pub data SmallServer { program: Text, port: net.Port, limit: Literal, piece_size: Size }
-
-// Returns none if the server refuses these settings.
-pub fn SmallServer.start(self, memory: Size) -> exec.Child? {
-  command = exec.any_program(@program, [
-    "--port",
-    "{@port}",
-    "--piece-size",
-    "{@piece_size}",
-    "--memory",
-    "{memory}",
-  ])
-  limit = exec.EnvVar { name: "STET_MEMORY", value: "{@limit}" }
-  :started(server) = exec.start(command, exec.Start { output: :pipe, settings: [limit] })
-    else panic("the server didn't start")
-  if Exec.stream(server, :output)?.next() is not none { return server }
-  if tasks.limit_waits(10s, () => Exec.wait(server)) is not :exited(2) {
-    panic("it didn't exit with 2")
-  }
-
-  none
-}
-
-// The largest --memory that the server starts with, to within 64 KiB.
-pub fn SmallServer.most_memory(self) -> Size {
-  var accepted = 0, refused = number(@limit.trim_suffix("M")) << 20
-  while refused - accepted > 64 << 10 {
-    size = (accepted + refused) / 2
-    if @start(size) is some(server) {
-      stop(server)
-      accepted = size
-    } else {
-      refused = size
-    }
-  }
-
-  accepted
 }
