@@ -1,5 +1,5 @@
 // Runs the built server in a process with little memory.
-import ./client { Client, Format, noise }
+import ./client { Client, Format }
 import ./launching { Setup, stop }
 
 // The server has to accept at least `least_mib`, so that refusing everything wouldn't pass.
@@ -20,20 +20,19 @@ const fills: List<Fill> = [
 ]
 
 // Whatever its piece size, a server that starts can save all of its --memory.
-fn fill_the_most_memory(setup: Setup, blocks: [u8], fill: Fill) {
+fn fill_the_most_memory(setup: Setup, fill: Fill) {
   small = Setup { ..setup, limit: fill.limit, piece_size: fill.piece_size }
   size = small.most_memory()
   if size < fill.least_mib << 20 { panic("only {size} bytes are allowed for {fill}") }
   server = Setup { ..small, memory: size }.start()
   formats = List.filled_by(fill.formats, i => Format { name: "{i}", size: size / fill.formats })
   var owner = Client.new(setup.port)
-  owner.announce(blocks, formats)
-  owner.quit(blocks, formats.map(format => format.name).join(" "))
+  owner.announce(formats)
+  owner.quit(formats.map(format => format.name).join(" "))
   stop(server)
 }
 
 fn main() {
   setup = Setup.from_env()
-  blocks = noise()
-  for fill in fills { fill_the_most_memory(setup, blocks, fill) }
+  for fill in fills { fill_the_most_memory(setup, fill) }
 }

@@ -2,7 +2,7 @@
 import exec
 import tasks
 import unix
-import ./client { Client, Format, check, checksum_of, noise }
+import ./client { Client, Format, check }
 import ./launching { Setup, stop }
 
 fn signal(server: exec.Child, kind: unix.SignalKind) {
@@ -10,20 +10,20 @@ fn signal(server: exec.Child, kind: unix.SignalKind) {
 }
 
 // The owner is asked for a piece for each paste and for its rescue, and answers in the pause.
-fn pause_a_rescue(setup: Setup, blocks: [u8]) {
+fn pause_a_rescue(setup: Setup) {
   server = setup.start()
   format = Format { name: "a", size: 20 << 20 }
   var owner = Client.new(setup.port), viewers = List.filled_by(3, _ => Client.new(setup.port))
-  owner.announce(blocks, [format])
-  for edit viewer in viewers { viewer.start_paste(blocks, format.name) }
+  owner.announce([format])
+  for edit viewer in viewers { viewer.start_paste(format.name) }
 
   owner.say("QUIT")
   _ = tasks.sleep(1s)
   signal(server, :stop)
   _ = tasks.all(
     () => {
-      check(owner.hear(blocks), "SAVED a")
-      check(owner.hear(blocks), "BYE")
+      check(owner.hear(), "SAVED a")
+      check(owner.hear(), "BYE")
     },
     () => {
       _ = tasks.sleep(33s)
@@ -31,22 +31,21 @@ fn pause_a_rescue(setup: Setup, blocks: [u8]) {
     },
   )
 
-  ending = "END {format.size} {checksum_of(blocks, format.size).hex(8)}"
-  for edit viewer in viewers { check(viewer.finish_paste(blocks), ending) }
+  for edit viewer in viewers { viewer.finish_paste(format) }
 
   stop(server)
 }
 
 // An owner whose socket is never empty can't put its timeout off for as long as it likes.
-fn flood_past_a_deadline(setup: Setup, blocks: [u8]) {
+fn flood_past_a_deadline(setup: Setup) {
   server = setup.start()
   var owner = Client.new(setup.port), viewer = Client.new(setup.port)
-  owner.announce(blocks, [Format { name: "a", size: 1 }])
-  viewer.start_paste(blocks, "a")
+  owner.announce([Format { name: "a", size: 1 }])
+  viewer.start_paste("a")
   _ = tasks.sleep(29s)
   flood = "CANCEL\n".repeat(100_000)
   tasks.cancel_when(
-    () => check(viewer.hear(blocks), "FAILED timeout"),
+    () => check(viewer.hear(), "FAILED timeout"),
     () => {
       while Net.write(owner.socket, flood) is :sent {}
     },
@@ -57,9 +56,8 @@ fn flood_past_a_deadline(setup: Setup, blocks: [u8]) {
 
 fn main() {
   setup = Setup.from_env()
-  blocks = noise()
   _ = tasks.all(
-    () => pause_a_rescue(setup, blocks),
-    () => flood_past_a_deadline(Setup { ..setup, port: setup.port + 1 }, blocks),
+    () => pause_a_rescue(setup),
+    () => flood_past_a_deadline(Setup { ..setup, port: setup.port + 1 }),
   )
 }

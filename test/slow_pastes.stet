@@ -30,7 +30,7 @@ const servers: List<(Literal, Size)> = [
 fn start_viewer(port: net.Port, name: Str) -> Client? {
   var viewer = Client.new(port)
   viewer.say("PASTE {name}")
-  line = viewer.hear([])
+  line = viewer.hear()
   if line == "ERROR full" { return none }
   check(line.first_bytes(5), "BEGIN")
   viewer
@@ -38,13 +38,13 @@ fn start_viewer(port: net.Port, name: Str) -> Client? {
 
 fn finish_paste(edit viewer: Client, conversion: Conversion, size: Size) {
   longest = conversion.output.repeat(1 << 20)
-  var pasted = 0, line = viewer.hear([])
+  var pasted = 0, line = viewer.hear()
   while line.words().list() is ["DATA", bytes, _] {
     piece = viewer.connection.read_exact(number(bytes))
     if not longest.bytes.starts_with(piece) { panic("wrong bytes after {pasted}") }
 
     pasted += piece.size
-    line = viewer.hear([])
+    line = viewer.hear()
   }
 
   check(line.cut_last(' ').0, "END {pasted}")
@@ -56,15 +56,15 @@ fn finish_paste(edit viewer: Client, conversion: Conversion, size: Size) {
 fn crowd(small: Setup, memory: Size, conversion: Conversion, max_viewers: Size) {
   server = Setup { ..small, memory }.start()
   blocks = List.filled(3 << 20, conversion.byte)
-  var owner = Client.new(small.port), viewers = List<Client>()
-  owner.announce(blocks, [Format { name: conversion.from, size: memory }])
+  var owner = Client.new(small.port, blocks), viewers = List<Client>()
+  owner.announce([Format { name: conversion.from, size: memory }])
   while viewers.size < max_viewers {
     viewers.push(start_viewer(small.port, conversion.to) else break)
   }
 
   if viewers.is_empty() { panic("nobody can paste from {small}") }
   _ = tasks.sleep(500ms)
-  owner.quit(blocks, conversion.from)
+  owner.quit(conversion.from)
   tasks.each(edit viewers, (_, viewer) => finish_paste(edit viewer, conversion, memory))
   stop(server)
 }
