@@ -1,4 +1,5 @@
-// Runs the built server over real sockets, at its default sizes.
+// Gives the built server the most that its default options allow: a full memory, the most formats
+// and names, and a crowd of pastes.
 import net
 import tasks
 import ./client { Client, Format, check }
