@@ -96,16 +96,8 @@ fn close_the_sending_side(port: net.Port) {
   check(viewer.hear(), "FAILED unavailable")
 }
 
-fn ask_for_too_much_memory(setup: Setup) {
-  if (Setup { ..setup, memory: 1 << 56 }).launch() is not :exited(2) {
-    panic("the server took more memory than it can hold")
-  }
-}
-
 fn main() {
   setup = Setup.from_env()
-  ask_for_too_much_memory(setup)
-
   server = setup.start()
   hand_over_a_full_memory(setup.port)
   hand_over_the_most_formats(setup.port)

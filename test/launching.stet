@@ -11,6 +11,7 @@ pub data Setup {
   memory: Size? = none,
   piece_size: Size? = none,
   limit: Literal? = none,  // on all of the process's memory, written like "32M"
+  is_log_piped: Bool = false,
 }
 
 // A server that exits has printed nothing, so it hasn't said that it's listening.
@@ -30,13 +31,15 @@ fn Setup.arguments(self) -> List<Text> {
   arguments
 }
 
-pub fn Setup.launch(self) -> Launch {
-  var start = exec.Start { output: :pipe, error: :inherit }
+pub fn Setup.launch(self) -> Launch { @launch_with(@arguments()) }
+
+pub fn Setup.launch_with(self, arguments: [Text]) -> Launch {
+  var start = exec.Start { output: :pipe, error: if @is_log_piped { :pipe } else { :inherit } }
   if @limit is some(limit) {
     start.settings.push(exec.EnvVar { name: "STET_MEMORY", value: "{limit}" })
   }
 
-  :started(server) = exec.start(exec.any_program(@program, @arguments()), start)
+  :started(server) = exec.start(exec.any_program(@program, arguments), start)
     else panic("the server couldn't be run")
   if Exec.stream(server, :output)?.next() is not none { return :listening(server) }
   :exited(code) = tasks.limit_waits(10s, () => Exec.wait(server))
