@@ -4,8 +4,7 @@
 // in the Latin-1 version of "5 €". So each conversion is tried, and if its owner announced the
 // result too, it has to come out the same.
 import ./conversion { Converter, TextFormat, fidelity_between }
-import ./offers { Name, Offer }
-import ./routes { Source, name_of, text_format }
+import ./offers { Name, Offer, Source, name_of, text_format }
 import ./tally { Tally }
 
 data Trial { from: Name, converter: Converter, original: Offer?, output: Tally = Tally.new() }

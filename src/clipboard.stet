@@ -5,10 +5,10 @@ part rescuing
 import shared_state { SharedState, Table, Tx, Visitor }
 import tasks
 import ./fetching { Answer, Failure, Fetch, Notice, Piece, PieceSize, Ticket, fetch_timeout }
-import ./offers { ClientId, Name, Offer, SelectionId }
+import ./offers { ClientId, Name, Offer, SelectionId, Source }
 import ./paste { Paste }
 import ./plan
-import ./routes { Route, Source }
+import ./routes { Route }
 import ./selection { Selection }
 import ./turns { Turns }
 import ./vault { Vault }
@@ -27,7 +27,7 @@ type Stage =
 
 type Purpose = paste | resumed_paste | rescue
 
-// A client's place in the format that it's reading. It stays with one selection to the end.
+// A client's place in the group that it's reading. It stays with one selection to the end.
 data Reader {
   selection: SelectionId,
   offer: Offer,
@@ -62,7 +62,7 @@ pub type Clipboard {
       if (old @vault).has_whole(@current, offer) { @vault.has_whole(@current, offer) }
     }
   }
-  // Whatever anyone does, a reader stays with its selection and its source until it stops.
+  // Whatever anyone does, a reader stays with its selection and its group until it stops.
   claim every method except [start_paste, resume_paste, continue_rescue] {
     every client: ClientId {
       if @readers.get(client) is some(reader) {
@@ -205,18 +205,18 @@ pub fn Clipboard.start_paste(edit self, client: ClientId, name: Name) -> Route f
     result.name == name and every route in listed { route.name != name or route == result }
   }
 
-  // It reads that route's source in the current selection, from its start, and disturbs nobody.
+  // It reads that route's group in the current selection, from its start, and disturbs nobody.
   claim every other: ClientId {
     other == client or @readers.get(other) == (old @readers).get(other)
   }
 
   claim if succeeds {
-    @readers.get(client) == Reader { selection: old @current, offer: result.source }
+    @readers.get(client) == Reader { selection: old @current, offer: result.offer }
   }
 
   selection = @selections.get(@current) else fail Failure.unavailable
   route = selection.route_for(@vault, name) else fail Failure.unavailable
-  @readers.put(client, Reader { selection: @current, offer: route.source })
+  @readers.put(client, Reader { selection: @current, offer: route.offer })
   route
 }
 
@@ -224,17 +224,17 @@ pub fn Clipboard.start_paste(edit self, client: ClientId, name: Name) -> Route f
 pub fn Clipboard.resume_paste(edit self, client: ClientId, paste: Paste) fails Failure {
   // It carries on exactly if it lacks nothing, or if the rest can be had from a selection that's
   // still in use.
-  spec lacks_nothing = paste.read.bytes.size == paste.route.source.size
+  spec lacks_nothing = paste.read.bytes.size == paste.route.offer.size
   spec can_be_had = (old @selections).get(paste.selection) is some(selection)
     and (old self).is_in_use(paste.selection)
-    and (selection.owner is not none or (old @vault).has_whole(paste.selection, paste.route.source))
+    and (selection.owner is not none or (old @vault).has_whole(paste.selection, paste.route.offer))
   claim if lacks_nothing or can_be_had { succeeds } else { fails :gone }
 
-  // It reads the same source in the same selection, from the first byte that it lacks.
+  // It reads the same group in the same selection, from the first byte that it lacks.
   claim if succeeds and not lacks_nothing {
     @readers.get(client) == Reader {
       selection: paste.selection,
-      offer: paste.route.source,
+      offer: paste.route.offer,
       purpose: :resumed_paste,
       offset: paste.read.size,
     }
@@ -252,7 +252,7 @@ pub fn Clipboard.resume_paste(edit self, client: ClientId, paste: Paste) fails F
 
   if paste.has_read_all() { return }
   id = paste.selection
-  offer = paste.route.source
+  offer = paste.route.offer
   if not @is_in_use(id) { fail Failure.gone }
   if @selections.at(id).owner is none and not @vault.has_whole(id, offer) { fail Failure.gone }
   @readers.put(client, Reader {
@@ -271,7 +271,7 @@ pub fn Clipboard.next_piece(
   client: ClientId,
   now: MonotonicTime,
 ) -> Progress fails Failure {
-  // A reader whose format has been saved is given the copy's next bytes, at once. Any other is only
+  // A reader whose group has been saved is given the copy's next bytes, at once. Any other is only
   // given the piece that was delivered to it.
   claim if (old @readers).get(client) is some(was) {
     if (old @vault).has_whole(was.selection, was.offer) {
@@ -360,7 +360,7 @@ fn Clipboard.take_fetches(edit self, owner: ClientId, now: MonotonicTime) -> Lis
   for (ticket, client, deadline) in queue {
     edit reader = @readers.at_to_edit(client)
 
-    // Its source was saved while it waited. It has been woken, and asks again if the copy has gone.
+    // Its group was saved while it waited. It has been woken, and asks again if the copy has gone.
     if reader.purpose is :resumed_paste and @vault.has_whole(reader.selection, reader.offer) {
       reader.stage = :not_asked
       continue

@@ -124,7 +124,7 @@ fn World.check_formats(self) {
   originals = shared_state
     .read(Shared, state => state.formats())
     .filter(route => route.fidelity is :original)
-    .map(route => (route.name, route.source))
+    .map(route => (route.name, route.offer))
   if @has_owner(copied.id) {
     expect originals == copied.sources().map(source => (source.name, source.offer))
   } else if copied.saved is some(saved) {
@@ -168,7 +168,7 @@ fn World.resume(edit self, who: Who) {
     is_replaced = id != @copies.size
     if out == [:failed(:gone)] {
       expect not @has_owner(id) or (is_replaced and not @is_being_pasted(id))
-      expect not shared_state.read(Shared, state => state.vault.has_whole(id, stopped.route.source))
+      expect not shared_state.read(Shared, state => state.vault.has_whole(id, stopped.route.offer))
     } else {
       expect out == [:begin(id, stopped.route)]
 
@@ -273,7 +273,7 @@ fn World.hear(edit self, who: Who, message: Message) {
       expect @apps[who].owned.has(fetch.selection) and not @copies[fetch.selection - 1].is_released
       is_wanted = @apps.any(
         app => app.pasting is some(pasting)
-          and (pasting.selection, pasting.route.source.name) == (fetch.selection, fetch.name)
+          and (pasting.selection, pasting.route.offer.name) == (fetch.selection, fetch.name)
       )
       expect is_wanted or @apps[who].is_quitting
       @apps[who].fetches.push_back(fetch)

@@ -1,7 +1,6 @@
 // A slow model of which formats are worth saving, written from README.md and NOTES.md. It tries
 // every set, and calls none of the server's code.
-import ./offers { Offer }
-import ./routes { Source }
+import ./offers { Offer, Source }
 
 pub const utf8 = "text/plain;charset=utf-8"
 pub const utf16 = "text/plain;charset=utf-16le"

@@ -5,19 +5,23 @@ part proofs/packing
 
 import ./offers { Offer }
 
-// A bundle whose worth has been judged as a whole. It has `count` originals, and `held` copies that
-// are in hand.
-pub data Bundle { size: i128, count: Size, worth: Size, wins_ties: Bool = false, held: Size = 0 }
-  where size >= 0
+// Some groups whose worth has been judged as a whole.
+pub data Bundle {
+  size: i128,
+  originals: Size,  // how many names the groups have
+  worth: Size,
+  wins_ties: Bool = false,
+  held_groups: Size = 0,  // how many of the groups are in hand
+} where size >= 0
 
-// An item has as many originals as it's worth.
+// An item is one group, and has as many originals as it's worth.
 pub data Item { offer: Offer, worth: Size, is_held: Bool = false }
 
 // The bundle at this index, and the items that have these offers.
 pub data Packing { bundle: Size, picks: List<Offer> }
 
 // What some items come to.
-data Load { size: Int = 0, worth: Int = 0, held: Int = 0 } where size >= 0
+data Load { size: Int = 0, worth: Int = 0, held_groups: Int = 0 } where size >= 0
 
 pub spec fn Bundle.merit_with(self, worth: Int) -> (Int, Bool) { (@worth + worth, @wins_ties) }
 
@@ -92,10 +96,10 @@ fn best_pair(bundles: [Bundle], loads: [Load], room: Size) -> (Size, Load) {
 }
 
 fn Bundle.score_with(self, load: Load) -> (Int, Bool, Int, Int) {
-  (@worth + load.worth, @wins_ties, @count + load.worth, @held + load.held)
+  (@worth + load.worth, @wins_ties, @originals + load.worth, @held_groups + load.held_groups)
 }
 
-fn Load.score(self) -> (Int, Int) { (@worth, @held) }
+fn Load.score(self) -> (Int, Int) { (@worth, @held_groups) }
 
 fn Load.is_as_good_as(self, other: Load) -> Bool {
   @size <= other.size and @score() >= other.score()
@@ -105,7 +109,7 @@ fn Load.plus(self, item: Item) -> Load {
   Load {
     size: @size + item.offer.size,
     worth: @worth + item.worth,
-    held: @held + Int(item.is_held),
+    held_groups: @held_groups + Int(item.is_held),
   }
 }
 

@@ -1,4 +1,4 @@
-const nothing: Bundle = Bundle { size: 0, count: 0, worth: 0 }
+const nothing: Bundle = Bundle { size: 0, originals: 0, worth: 0 }
 
 fn item(index: Size, size: Size, worth: Size, is_held: Bool = false) -> Item {
   Item { offer: Offer { name: "{index}", size, checksum: 0 }, worth, is_held }
@@ -16,7 +16,7 @@ fn singles(sizes: [Size], held: Size = 0) -> List<Item> {
 }
 
 test "a bundle is taken only if it's worth more than the singles that it displaces" {
-  bundles = [nothing, Bundle { size: 10, count: 1, worth: 3 }]
+  bundles = [nothing, Bundle { size: 10, originals: 1, worth: 3 }]
   expect packed(bundles, singles([4, 5, 6]), 9) == (0, "0 1")
   expect packed(bundles, singles([4, 5, 6]), 10) == (1, "")
   expect packed(bundles, singles([4, 5, 6]), 14) == (1, "0")
@@ -24,21 +24,25 @@ test "a bundle is taken only if it's worth more than the singles that it displac
 }
 
 test "a tie in worth goes to the packing with more items" {
-  bundles = [nothing, Bundle { size: 10, count: 1, worth: 3 }]
+  bundles = [nothing, Bundle { size: 10, originals: 1, worth: 3 }]
   expect packed(bundles, singles([3, 3, 3]), 10) == (0, "0 1 2")
 }
 
 test "a bundle that wins ties beats more items and more in hand, but not more worth" {
-  bundles = [nothing, Bundle { size: 10, count: 1, worth: 3, wins_ties: true }]
+  bundles = [nothing, Bundle { size: 10, originals: 1, worth: 3, wins_ties: true }]
   expect packed(bundles, singles([3, 3, 3], held: 3), 10) == (1, "")
   expect packed(bundles, singles([1, 3, 3, 3]), 10) == (0, "0 1 2 3")
 }
 
 test "a tie in worth and in items goes to the packing with more in hand" {
-  bundles = [nothing, Bundle { size: 5, count: 1, worth: 1, held: 1 }]
+  bundles = [nothing, Bundle { size: 5, originals: 1, worth: 1, held_groups: 1 }]
   expect packed(bundles, singles([5]), 5) == (1, "")
 
-  texts = [nothing, Bundle { size: 5, count: 2, worth: 3 }, Bundle { size: 1, count: 1, worth: 2 }]
+  texts = [
+    nothing,
+    Bundle { size: 5, originals: 2, worth: 3 },
+    Bundle { size: 1, originals: 1, worth: 2 },
+  ]
   expect packed(texts, singles([4]), 5) == (1, "")
   expect packed(texts, singles([4], held: 1), 5) == (2, "0")
 }

@@ -1,4 +1,4 @@
-// Turns the pieces of a format into the messages of a paste.
+// Turns the pieces of a group into the messages of a paste.
 import crc
 import ./conversion { Converter }
 import ./fetching { Failure, Piece }
@@ -36,7 +36,7 @@ pub fn Paste.new(selection: SelectionId, route: Route) -> Paste {
   Paste { selection, route, converter: Converter.new(from, to) }
 }
 
-pub fn Paste.has_read_all(self) -> Bool { @read.size == @route.source.size }
+pub fn Paste.has_read_all(self) -> Bool { @read.size == @route.offer.size }
 
 pub fn Paste.add(edit self, piece: Piece, edit out: List<Message>) fails Failure {
   claim @route == old @route and @read.bytes == old @read.bytes + piece.value
@@ -56,8 +56,8 @@ pub fn Paste.finish(edit self, edit out: List<Message>) fails Failure {
 
   // A paste only succeeds if what it read has the size and checksum that were announced. That's all
   // that an original needs.
-  spec is_whole = (old @read.bytes).size == old @route.source.size
-    and crc.crc32_of(0, old @read.bytes) == old @route.source.checksum
+  spec is_whole = (old @read.bytes).size == old @route.offer.size
+    and crc.crc32_of(0, old @read.bytes) == old @route.offer.checksum
   claim if succeeds { is_whole }
   claim if @route.fidelity is :original { succeeds == is_whole }
 
@@ -75,7 +75,7 @@ pub fn Paste.finish(edit self, edit out: List<Message>) fails Failure {
   claim if succeeds and @route.fidelity is :lossless { @converter?.is_malformed == false }
 
   // Each piece was sound, but the owner may have taken them from different contents.
-  if not @read.matches(@route.source) { fail Failure.changed }
+  if not @read.matches(@route.offer) { fail Failure.changed }
   if edit @converter is some(converter) { @send_converted(converter.finish(), edit out) }
   out.push(:end(@sent.size, @sent.checksum))
 }

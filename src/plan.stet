@@ -5,9 +5,9 @@
 part proofs/plan
 
 import ./conversion { TextFormat }
-import ./offers { Offer }
+import ./offers { Offer, Source, name_of, text_format }
 import ./packing { Bundle, Item, picked_size, picked_worth }
-import ./routes { Source, best_route, has_group, name_of, text_format }
+import ./routes { best_route, has_group }
 
 // 2 if the source gives the format without loss, 1 if it gives it lossily, and otherwise 0.
 spec fn quality(source: Source, name: Str) -> Int {
@@ -52,7 +52,7 @@ spec fn preserved_count(sources: [Source], kept: [Offer]) -> Int {
 
 // The owner's own UTF-8 or UTF-16 is in these groups.
 spec fn has_exact_text(sources: [Source], groups: [Offer]) -> Bool {
-  sources.any(source => groups.has(source.offer) and routes.is_unicode(source.name))
+  sources.any(source => groups.has(source.offer) and offers.is_unicode(source.name))
 }
 
 spec fn is_possible(groups: [Offer], given_up: [Offer], room: Int) -> Bool {
@@ -172,11 +172,11 @@ fn bundle_of(set: [Item], texts: [Source], followers: [Source]) -> Bundle {
 
   Bundle {
     size: groups.sum(offer => i128(offer.size)),
-    count: set.sum(item => item.worth),
+    originals: set.sum(item => item.worth),
     worth: TextFormat.all.count(format => is_preserved(format, before, after))
       + followers.count(follower => has_group(lossless, follower.offer)),
     wins_ties: after.any(text => text_format(text.name) is some(:utf8 | :utf16)),
-    held: set.count(item => item.is_held),
+    held_groups: set.count(item => item.is_held),
   }
 }
 

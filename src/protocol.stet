@@ -1,8 +1,8 @@
 // What clients and the server say to each other, and how it's written.
 import crc
 import ./fetching { Failure, Fetch, Notice, Piece, Ticket, max_piece_size }
-import ./offers { Name, Offer, SelectionId, max_formats, max_name_size }
-import ./routes { Route, Source }
+import ./offers { Name, Offer, SelectionId, Source, max_formats, max_name_size }
+import ./routes { Route }
 
 // This has room for a COPY with the most formats, each with the longest name and size.
 const max_plain_line_size = max_formats * (max_name_size + 32)

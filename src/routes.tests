@@ -7,7 +7,7 @@ fn short(name: Name) -> Text { text_format(name)?.name else name }
 
 fn describe(sources: [Source], unsaved: [Source] = []) -> Text {
   all_routes(sources, unsaved + sources)
-    .map(route => "{short(route.name)} {route.fidelity.name} {short(route.source.name)}")
+    .map(route => "{short(route.name)} {route.fidelity.name} {short(route.offer.name)}")
     .join(", ")
 }
 

@@ -1,6 +1,6 @@
 // What was copied, and in which formats it can be pasted.
-import ./offers { ClientId, Name, Offer, SelectionId }
-import ./routes { Route, Source }
+import ./offers { ClientId, Name, Offer, SelectionId, Source }
+import ./routes { Route }
 import ./vault { Vault }
 
 pub data Selection {
@@ -23,10 +23,10 @@ fn Selection.available(self, vault: Vault) -> List<Source> {
 pub fn Selection.formats(self, vault: Vault) -> List<Route> {
   // Once the owner has left, every format on offer comes from a whole copy.
   claim if @owner is none {
-    every route in result { vault.has_whole(@id, route.source) }
+    every route in result { vault.has_whole(@id, route.offer) }
   }
 
-  // It lists just what can be pasted, with the label and the source that its paste would have.
+  // It lists just what can be pasted, with the label and the group that its paste would have.
   claim every route in result { @route_for(vault, route.name) == route }
   claim every name: Name {
     if @route_for(vault, name) is some(route) { result.has(route) }
@@ -46,7 +46,7 @@ pub fn Selection.formats(self, vault: Vault) -> List<Route> {
 }
 
 pub fn Selection.route_for(self, vault: Vault, name: Name) -> Route? {
-  claim if @owner is none and result is some(route) { vault.has_whole(@id, route.source) }
+  claim if @owner is none and result is some(route) { vault.has_whole(@id, route.offer) }
 
   // An original is used whenever its owner is there or it has been saved.
   claim every source in @sources {
@@ -57,14 +57,14 @@ pub fn Selection.route_for(self, vault: Vault, name: Name) -> Route? {
 
   // An original is read from the bytes that were announced for its name.
   claim if result is some(route) and route.fidelity is :original {
-    @sources.any(source => source.name == name and source.offer == route.source)
+    @sources.any(source => source.name == name and source.offer == route.offer)
   }
 
   // The label is the one that its source gives it, or gives the text format that it follows. It's
   // only lossy if no available source is lossless.
   claim if result is some(route) {
     @sources.any(
-      source => source.offer == route.source
+      source => source.offer == route.offer
         and (source.label_for(name) == route.fidelity
           or @sources.any(
             leader => leader.leads(name, @sources)
@@ -83,7 +83,7 @@ pub fn Selection.route_for(self, vault: Vault, name: Name) -> Route? {
   // Any other name is only converted by following a text format, and it follows the best there is.
   claim if result is some(route)
       and route.fidelity is not :original
-      and routes.text_format(name) is none {
+      and offers.text_format(name) is none {
     @sources.any(
       leader => leader.leads(name, @sources)
         and routes.best_route(@available(vault), leader.name) is some(led)

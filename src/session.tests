@@ -3,8 +3,8 @@
 import tasks
 import ./fetching { Fetch, fetch_timeout }
 import ./model { html, latin1, utf16, utf8 }
-import ./offers { Name, Offer }
-import ./routes { Route, Source }
+import ./offers { Name, Offer, Source }
+import ./routes { Route }
 import ./samples { offer_of }
 
 // ## An owner's formats
@@ -275,7 +275,7 @@ fn cut_after(formats: [Format], memory: Size, answers: Size) -> Cut {
   with Shared = clipboard.new(4, memory) {
     handover = hand_over(formats, answers)
     originals = routes_on_offer().filter(route => route.fidelity is :original)
-    kept = sources_of(formats).filter(each => originals.any(route => route.source == each.offer))
+    kept = sources_of(formats).filter(each => originals.any(route => route.offer == each.offer))
     check_offers(formats, kept)
     Cut { handover, kept }
   }

@@ -1,4 +1,4 @@
-// Checks that the pieces of a format add up to what its owner announced.
+// Checks that the pieces of a group add up to what its owner announced.
 import crc
 import ./offers { Offer }
 

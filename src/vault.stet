@@ -1,11 +1,11 @@
-// Holds the formats that have been saved, or are being saved, within a limit on their size.
+// Holds the groups that have been saved, or are being saved, within a limit on their size.
 import crc
 import shared_state { Table, Visitor }
 import ./fetching { Piece, PieceSize }
 import ./offers { Offer, SelectionId, max_formats }
 import ./tally { Tally }
 
-// One format of one selection. All of its size is set aside before its first piece arrives.
+// One group of one selection. All of its size is set aside before its first piece arrives.
 pub type SavedCopy {
   pub readonly selection: SelectionId,
   pub readonly offer: Offer,
@@ -64,7 +64,7 @@ pub type Vault { pub readonly limit: Size, copies: List<SavedCopy> = [] }
 pub fn footprint(limit: Size, piece_size: PieceSize) -> Size? {
   is_exact = piece_size >= 64 << 10 and (piece_size & (piece_size - 1)) == 0
 
-  // Each format's last piece may be of any size.
+  // Each group's last piece may be of any size.
   inexact = if is_exact { min(limit, max_formats * piece_size) } else { limit }
   bookkeeping = try Size.of(i128(limit.ceil_div(piece_size)) * 128)
   Size.of(limit + inexact / 3 + bookkeeping)
@@ -193,16 +193,16 @@ pub fn Vault.piece(self, selection: SelectionId, offer: Offer, offset: Size) -> 
   found.pieces.get(offset) else panic("a reader moves by whole pieces, and stops at the end")
 }
 
-// Drops the selection's copies, apart from those of these formats.
-pub fn Vault.keep_only(edit self, selection: SelectionId, formats: [Offer]) {
+// Drops the selection's copies, apart from those of these groups.
+pub fn Vault.keep_only(edit self, selection: SelectionId, groups: [Offer]) {
   claim every id: SelectionId {
     every offer: Offer {
       @has_whole(id, offer)
-        == ((old self).has_whole(id, offer) and (id != selection or formats.has(offer)))
+        == ((old self).has_whole(id, offer) and (id != selection or groups.has(offer)))
     }
   }
 
-  @copies.retain(each => each.selection != selection or formats.has(each.offer))
+  @copies.retain(each => each.selection != selection or groups.has(each.offer))
 }
 
 pub fn Vault.drop_unfinished(edit self, selection: SelectionId) {

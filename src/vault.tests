@@ -14,19 +14,19 @@ fn Vault.has(self, selection: SelectionId, contents: Str) -> Bool {
 
 test "a copy can't be read until it's been sealed as whole and as announced" {
   var vault = Vault.new(6)
-  format = offer_of("a", "abcdef")
-  vault.start(1, format)
-  vault.append(1, format, piece("abcd"))
-  expect not vault.seal(1, format)
-  expect not vault.has_whole(1, format) and vault.piece(1, format, 0) is none
+  offer = offer_of("a", "abcdef")
+  vault.start(1, offer)
+  vault.append(1, offer, piece("abcd"))
+  expect not vault.seal(1, offer)
+  expect not vault.has_whole(1, offer) and vault.piece(1, offer, 0) is none
 
   rest = each("ef", "yz")
-  vault.append(1, format, piece(rest))
-  expect not vault.has_whole(1, format)
-  expect vault.seal(1, format) == (rest == "ef")
-  expect vault.has_whole(1, format) == (rest == "ef")
-  expect vault.piece(1, format, 4) == if rest == "ef" { some(piece("ef")) } else { none }
-  expect not vault.has_whole(2, format)
+  vault.append(1, offer, piece(rest))
+  expect not vault.has_whole(1, offer)
+  expect vault.seal(1, offer) == (rest == "ef")
+  expect vault.has_whole(1, offer) == (rest == "ef")
+  expect vault.piece(1, offer, 4) == if rest == "ef" { some(piece("ef")) } else { none }
+  expect not vault.has_whole(2, offer)
 }
 
 test "older selections give up only as much room as is needed" {

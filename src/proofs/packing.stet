@@ -13,7 +13,7 @@ spec fn is_prefix(load: Load, singles: [Item]) -> Bool {
 spec fn is_sum(sum: Load, load: Load, item: Item) -> Bool {
   sum.size == load.size + item.offer.size
     and sum.worth == load.worth + item.worth
-    and sum.held == load.held + Int(item.is_held)
+    and sum.held_groups == load.held_groups + Int(item.is_held)
 }
 
 spec fn come_from(stage: [Load], before: [Load], item: Item) -> Bool {

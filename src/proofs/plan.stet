@@ -25,7 +25,7 @@ spec fn offers_of(items: [Item]) -> [Offer] { items.map(item => item.offer) }
 spec fn has_item(items: [Item], group: Offer) -> Bool { items.any(item => item.offer == group) }
 
 spec fn has_unicode(sources: [Source]) -> Bool {
-  sources.any(source => routes.is_unicode(source.name))
+  sources.any(source => offers.is_unicode(source.name))
 }
 
 spec fn is_led(texts: [Source], group: Offer, after: [Source]) -> Bool {
