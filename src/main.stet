@@ -5,7 +5,7 @@ import runtime
 import tasks
 import server/config
 import server/listener
-import ./budget
+import ./budget { max_clients, share_out }
 import ./clipboard { Shared }
 import ./fetching { PieceSize }
 import ./talk
@@ -20,22 +20,21 @@ data Options is cli.Cli {
 // The exit code is 2 for a bad option, and 1 for any other failure.
 fn main() {
   options = cli.read<Options>("clipboard")
-  limit = Size(runtime.read(:memory_limit) else Size.largest())
-  most_clients = Size(talk.options.effective_max_connections())
-  shares = budget.share_out(limit, options.memory, options.piece_size, most_clients)
+  process_memory = Size(runtime.read(:memory_limit) else Size.largest())
+  budget = share_out(process_memory, options.memory, options.piece_size, talk.listener_slots())
     else fail config.exit_error(
       2,
       "--memory is more than this process can hold at this --piece-size",
     )
-  if shares.clients < talk.max_clients { Log.line("there's room for {shares.clients} clients") }
+  if budget.clients < max_clients { Log.line("there's room for {budget.clients} clients") }
 
   with Shared = clipboard.new(options.piece_size, options.memory) {
     has_listened = listener.serve(
       "127.0.0.1",
       options.port,
-      listener.Options { ..talk.options, max_connections: shares.clients },
+      talk.listener_options(budget.clients),
       port => Console.line("listening on 127.0.0.1:{port}"),
-      connection => talk.handle_connection(edit connection, shares),
+      connection => talk.handle_connection(edit connection, budget),
       talk.send_goodbye,
     )
     if not has_listened { tasks.quit(1) }

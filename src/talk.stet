@@ -2,22 +2,25 @@
 import net
 import tasks
 import server/listener
-import ./budget { Budget }
-import ./fetching { max_piece_size }
+import ./budget { Budget, max_clients, memory_per_slot }
 import ./inbox { BadLine, Inbox }
 import ./intake { Intake }
 import ./protocol { Message }
 import ./session { Session }
 
-pub const max_clients = 1024
+pub fn listener_options(clients: Size) -> listener.Options {
+  listener.Options {
+    max_connections: clients,
+    files_per_connection: 0,
+    memory_per_connection: memory_per_slot,
+    idle_timeout: forever,  // An owner may be silent for as long as nobody pastes.
+    shutdown_timeout: 4s,
+  }
+}
 
-// A Budget may admit fewer clients than these do.
-pub const options: listener.Options = listener.Options {
-  max_connections: max_clients,
-  files_per_connection: 0,
-  memory_per_connection: 4 * max_piece_size,
-  idle_timeout: forever,  // An owner may be silent for as long as nobody pastes.
-  shutdown_timeout: 4s,
+// How many clients the listener could take, going by this process's memory and file descriptors.
+pub fn listener_slots() -> Size {
+  Size(listener_options(max_clients).effective_max_connections())
 }
 
 pub fn handle_connection(edit connection: listener.Connection, budget: Budget) {

@@ -1,8 +1,8 @@
 // Holds the groups that have been saved, or are being saved, within a limit on their size.
 import crc
 import shared_state { Table, Visitor }
-import ./fetching { Piece, PieceSize }
-import ./offers { Offer, SelectionId, max_formats }
+import ./fetching { Piece }
+import ./offers { Offer, SelectionId }
 import ./tally { Tally }
 
 // One group of one selection. All of its size is set aside before its first piece arrives.
@@ -57,18 +57,6 @@ pub type Vault { pub readonly limit: Size, copies: List<SavedCopy> = [] }
   // Neither what's set aside nor what's held is ever over the limit.
   claim @copies.sum(each => each.offer.size) <= @limit
   claim @copies.sum(each => each.tally.size) <= @limit
-
-// The most of the process's memory that a full vault takes, or none if that's too large to count.
-// By measurement, a piece's bookkeeping is about 100 bytes, and the allocator adds up to a third to
-// its size unless that's a large power of two. test/memory.stet checks that this is enough.
-pub fn footprint(limit: Size, piece_size: PieceSize) -> Size? {
-  is_exact = piece_size >= 64 << 10 and (piece_size & (piece_size - 1)) == 0
-
-  // Each group's last piece may be of any size.
-  inexact = if is_exact { min(limit, max_formats * piece_size) } else { limit }
-  bookkeeping = try Size.of(i128(limit.ceil_div(piece_size)) * 128)
-  Size.of(limit + inexact / 3 + bookkeeping)
-}
 
 pub fn Vault.new(limit: Size) -> Vault { Vault { limit } }
 

@@ -74,11 +74,3 @@ test "an unfinished copy's room is given back, and a sealed one is kept" {
   vault.drop_unfinished(1)
   expect vault.room() == 4 and vault.has(1, "aa")
 }
-
-test "the largest limit's footprint doesn't overflow" {
-  expect footprint(1 << 56, each(1, 3, 1 << 20)) is none
-}
-
-test "the default settings need little more than their limit" {
-  expect footprint(256 << 20, 256 << 10) is some(bytes) and bytes < 268 << 20
-}
