@@ -1,6 +1,6 @@
 // The state that all connections share. A change runs on a draft, so if it fails or panics, the
 // state stays as it was and the other connections carry on.
-part rescuing
+part rescuing, timing
 
 import shared_state { SharedState, Table, Tx, Visitor }
 import tasks
@@ -17,15 +17,8 @@ const news = tasks.Notify.new()
 
 pub shared port Shared = SharedState<Clipboard>
 
-// How far the piece at a reader's offset has got. A rescue's has no deadline until its fetch has
-// been written.
-type Stage =
-  | not_asked
-  | queued(Ticket, deadline: MonotonicTime?)
-  | sent(Ticket, deadline: MonotonicTime?)
-  | answered(Answer)
-
-type Purpose = paste | resumed_paste | rescue
+// How far the piece at a reader's offset has got. src/timing.stet says when it moves on.
+type Stage = not_asked | queued(Ticket, Countdown) | sent(Ticket, Countdown) | answered(Answer)
 
 // A client's place in the group that it's reading. It stays with one selection to the end.
 data Reader {
@@ -124,11 +117,6 @@ pub fn Clipboard.take_notices(edit self, client: ClientId, now: MonotonicTime) -
   @clients.at_to_edit(client).has_news = false
   @take_fetches(client, now).map(fetch => Notice.fetch(fetch))
     + @take_released(client).map(id => Notice.release(id))
-}
-
-// How soon the client has to take its notices again, even if there's no news.
-pub fn Clipboard.notice_patience(self, client: ClientId, now: MonotonicTime) -> Duration {
-  @clients.at(client).turns.patience(now)
 }
 
 fn Clipboard.wake(edit self, edit tx: Tx, client: ClientId) {
@@ -315,8 +303,7 @@ pub fn Clipboard.next_piece(
     :queued(_, _) | :sent(_, _) => if owner is none { fail Failure.gone } else { :wait }
     :not_asked => {
       @last_ticket += 1
-      reader.stage =
-        :queued(@last_ticket, if reader.purpose is :rescue { none } else { now + fetch_timeout })
+      reader.stage = :queued(@last_ticket, reader.purpose.countdown(now))
       @wake(edit tx, owner else fail Failure.gone)
       :wait
     }
@@ -341,43 +328,6 @@ fn Reader.next_size(self, piece_size: PieceSize) -> Size { min(piece_size, @offe
 // The clients that are reading any of the owner's selections.
 fn Clipboard.readers_of(self, owner: ClientId) -> List<ClientId> {
   @readers.keys_where((_, reader) => @selections.at(reader.selection).owner == owner)
-}
-
-// Returns the fetches to send now, oldest first. A rescue's never waits for a turn, since what it
-// doesn't get in time is lost for good.
-fn Clipboard.take_fetches(edit self, owner: ClientId, now: MonotonicTime) -> List<Fetch> {
-  var queue = List<(Ticket, ClientId, MonotonicTime?)>()
-  for client in @readers_of(owner) {
-    if @readers.at(client).stage is :queued(ticket, deadline) {
-      queue.push((ticket, client, deadline))
-    }
-  }
-
-  queue.sort_by(((ticket, _, _)) => ticket)
-  edit turns = @clients.at_to_edit(owner).turns
-  turns.end_overdue(now)
-  var fetches = List<Fetch>()
-  for (ticket, client, deadline) in queue {
-    edit reader = @readers.at_to_edit(client)
-
-    // Its group was saved while it waited. It has been woken, and asks again if the copy has gone.
-    if reader.purpose is :resumed_paste and @vault.has_whole(reader.selection, reader.offer) {
-      reader.stage = :not_asked
-      continue
-    }
-
-    if reader.purpose is not :rescue and not turns.start(ticket, now) { continue }
-    reader.stage = :sent(ticket, deadline)
-    fetches.push(Fetch {
-      ticket,
-      selection: reader.selection,
-      name: reader.offer.name,
-      offset: reader.offset,
-      size: reader.next_size(@piece_size),
-    })
-  }
-
-  fetches
 }
 
 // Passes an owner's answer to its reader. It's dropped if the reader has stopped waiting, or if the
@@ -406,41 +356,4 @@ pub fn Clipboard.deliver(edit self, edit tx: Tx, owner: ClientId, ticket: Ticket
   has_wrong_size = answer is :piece(piece) and piece.value.size != reader.next_size(@piece_size)
   reader.stage = :answered(if has_wrong_size { :failed(:corrupt) } else { answer })
   @wake(edit tx, client)
-}
-
-// ## Timeouts
-
-fn Reader.timed_fetch(self) -> (Ticket, MonotonicTime)? {
-  match @stage {
-    :queued(ticket, deadline) | :sent(ticket, deadline) => (ticket, try deadline)
-    :not_asked | :answered(_) => none
-  }
-}
-
-pub fn Clipboard.oldest_fetch(self, owner: ClientId) -> (Ticket, MonotonicTime)? {
-  fetches = @readers_of(owner).filter_map(client => @readers.at(client).timed_fetch())
-  copy try fetches.min_by(((ticket, deadline)) => (deadline, ticket))
-}
-
-// This is left to the owner's task, since no other knows how much of its input has been read.
-pub fn Clipboard.time_out_fetches(
-  edit self,
-  edit tx: Tx,
-  owner: ClientId,
-  heard_until: MonotonicTime,
-) {
-  // It only fails a reader that was still waiting at its deadline.
-  claim every client: ClientId {
-    if (old @readers).get(client) is some(was) and @readers.get(client) != was {
-      was.timed_fetch() is some((_, deadline)) and deadline <= heard_until
-    }
-  }
-
-  for client in @readers_of(owner) {
-    edit reader = @readers.at_to_edit(client)
-    if reader.timed_fetch() is some((_, deadline)) and deadline <= heard_until {
-      reader.stage = :answered(:failed(:timeout))
-      @wake(edit tx, client)
-    }
-  }
 }

@@ -478,6 +478,14 @@ fn Clipboard.add_waiting_paste(edit self, edit tx: Tx, name: Str) -> ClientId {
   client
 }
 
+// A new client copies one format and quits, and the server starts on it.
+fn Clipboard.add_quitting_owner(edit self, edit tx: Tx, contents: Str) -> ClientId {
+  owner = @join()
+  _ = @announce(edit tx, owner, [Source.new(offer_of("a", contents))])
+  expect @continue_rescue(owner) is :save(_, _)
+  owner
+}
+
 fn Clipboard.take_only_fetch(edit self, owner: ClientId) -> Fetch {
   notices = @take_notices(owner, Clock.monotonic())
   [:fetch(fetch)] = notices else panic("expected one fetch")
@@ -514,15 +522,23 @@ test "a waiting paste that switches to the saved copy holds its turn until that'
   expect state.take_only_fetch(owner).name == "large"
 }
 
-// ## Room for a rescue
+test "a queued fetch whose group has been saved is only dropped if its paste was resumed" {
+  var state = Clipboard { piece_size: 2, vault: Vault.new(2) }, tx = Tx.for_test()
+  now = Clock.monotonic()
+  owner = state.add_quitting_owner(edit tx, "ab")
+  viewer = state.join()
+  route = state.start_paste(viewer, "a")
+  is_resumed = each(false, true)
+  if is_resumed { state.resume_paste(viewer, Paste.new(1, route)) }
+  expect state.next_piece(edit tx, viewer, now) is :wait
 
-// A new client copies one format and quits, and the server starts on it.
-fn Clipboard.add_quitting_owner(edit self, edit tx: Tx, contents: Str) -> ClientId {
-  owner = @join()
-  _ = @announce(edit tx, owner, [Source.new(offer_of("a", contents))])
-  expect @continue_rescue(owner) is :save(_, _)
-  owner
+  state.vault.append(1, route.offer, Frozen.of(copy "ab".bytes))
+  state.stop_saving(edit tx, owner, [])
+  expect state.take_notices(owner, now).size == if is_resumed { 0 } else { 1 }
+  expect state.next_piece(edit tx, viewer, now) is :ready(piece) and piece.value == "ab"
 }
+
+// ## Room for a rescue
 
 test "a rescue that was cut short holds no room that would cost an older paste its copy" {
   var state = Clipboard { piece_size: 2, vault: Vault.new(4) }, tx = Tx.for_test()

@@ -61,13 +61,6 @@ pub fn Clipboard.save_piece(edit self, edit tx: Tx, owner: ClientId, now: Monoto
   progress
 }
 
-// Call this once the fetches that were taken have been written. An owner that was slow to read
-// hadn't been asked until then.
-pub fn Clipboard.start_rescue_clock(edit self, owner: ClientId, now: MonotonicTime) {
-  edit reader = @readers.at_to_edit(owner)
-  if reader.stage is :sent(ticket, none) { reader.stage = :sent(ticket, now + fetch_timeout) }
-}
-
 // Ends the saving of a group, whether or not it all arrived.
 pub fn Clipboard.stop_saving(edit self, edit tx: Tx, owner: ClientId, unfaithful: [Name]) {
   Reader { selection: id, offer, .. } = copy @readers.at(owner)

@@ -125,22 +125,20 @@ fn Session.advance_activity(edit self, edit out: List<Message>) -> Duration {
 }
 
 // ## Timing the client's answers
+// Each of these calls its namesake in src/timing.stet, with this client as the owner.
 
-// Call this once all the messages so far have been written.
-pub fn Session.mark_sent(self) {
+pub fn Session.start_rescue_clock(self) {
   if @activity is not :saving(_) { return }
   client = @id()
   now = Clock.monotonic()
   shared_state.change(Shared, (clipboard, _) => clipboard.start_rescue_clock(client, now))
 }
 
-// The fetch that the client has to answer soonest, and its deadline.
 pub fn Session.oldest_fetch(self) -> (Ticket, MonotonicTime)? {
   client = @id()
   shared_state.read(Shared, clipboard => clipboard.oldest_fetch(client))
 }
 
-// Every answer that had arrived by `heard_until` has to have been given to the session.
 pub fn Session.time_out_fetches(self, heard_until: MonotonicTime) {
   client = @id()
   shared_state.change(

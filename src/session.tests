@@ -83,7 +83,7 @@ fn Session.catch_up(edit self) -> List<Message> {
   @time_out_fetches(Clock.monotonic())
   while not @has_left() and (@advance(edit out) == 0s or @has_news()) {}
 
-  @mark_sent()
+  @start_rescue_clock()
   out
 }
 

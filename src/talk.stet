@@ -60,7 +60,7 @@ fn send(
     },
     listening => listening.listen(session),
   )
-  session.mark_sent()
+  session.start_rescue_clock()  // Any FETCH among the messages has now been written.
 }
 
 // The listener calls this whenever a connection ends, unless handle_connection returned normally.
