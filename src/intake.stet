@@ -16,18 +16,24 @@ const read_size = 64 << 10
 // to late is put off by as long again, up to this.
 const max_grace: Duration = 2s
 
-data Deadline { due: MonotonicTime, overdue: Overdue? = none }
+// How soon a deadline is judged again if only unread input stands in the way. The caller reads that
+// input in this wait, which ends as soon as there's some. It isn't 0, so that a caller that can't
+// read doesn't spin.
+const recheck_interval: Duration = 1ms
+
+// The grace starts when the server first notices that the deadline is past.
+data Deadline { due: MonotonicTime, grace: Grace? = none }
 
 // All that had arrived when the server noticed is in the first `arrived` bytes of the input.
-data Overdue { noticed: MonotonicTime, arrived: Size }
+data Grace { noticed: MonotonicTime, end: MonotonicTime, arrived: Size }
 
 type Verdict = wait(Duration) | missed(noticed: MonotonicTime)
 
 pub type Intake {
   socket: net.ConnId,
   inbox: Inbox,
-  oldest_fetch: (Ticket, Deadline)? = none,
-  next_check: MonotonicTime,  // No fetch is due before this.
+  watched: (Ticket, Deadline)? = none,  // the last fetch that was found to be due
+  next_check: MonotonicTime,            // No fetch is due before this.
 }
 
 pub fn Intake.new(socket: net.ConnId, take inbox: Inbox) -> Intake {
@@ -44,7 +50,7 @@ pub fn Intake.wait_for_request(
   session: Session,
   patience: Duration,
 ) -> Bool {
-  timeout = min(patience, @time_out_fetches(session))
+  timeout = min(patience, @watch_fetches(session))
   if @inbox.is_empty() {
     connection.mark_idle()
     @receive(edit connection, session, timeout, () => session.has_news())
@@ -64,7 +70,7 @@ pub fn Intake.read_request(
   loop {
     if @inbox.next() is some(request) { return request }
     :wait(patience) = @judge(edit deadline) else fail listener.EndReason.idle
-    @receive(edit connection, session, min(patience, @time_out_fetches(session)), () => false)
+    @receive(edit connection, session, min(patience, @watch_fetches(session)), () => false)
   }
 }
 
@@ -90,7 +96,7 @@ pub fn Intake.listen(edit self, session: Session) {
   while not tasks.is_canceled() {
     while @inbox.next_answer() is some(answer) { session.answer(answer.command, answer.body) }
 
-    patience = @time_out_fetches(session)
+    patience = @watch_fetches(session)
     if not @inbox.has_room() { break }
     event = tasks.limit_waits(patience, () => Net.read(@socket, edit bytes, read_size))
     @inbox.add(bytes)
@@ -101,48 +107,56 @@ pub fn Intake.listen(edit self, session: Session) {
   _ = tasks.sleep(forever)
 }
 
-// Fails the fetches that the client hasn't answered in time, and returns how soon to call it again.
-// Only the oldest is watched, so an owner that's catching up has a new grace with each answer.
-fn Intake.time_out_fetches(edit self, session: Session) -> Duration {
+// ## Deadlines
+
+// Has the session time out the fetches that the client has missed, and returns how soon to call
+// this again. Only the oldest is watched, so an owner that's catching up has a new grace with each
+// answer.
+fn Intake.watch_fetches(edit self, session: Session) -> Duration {
   now = Clock.monotonic()
   while @next_check <= now {
-    // If there's none, any that's asked for later has its 30 seconds still to come.
-    (ticket, due) = session.oldest_fetch() else (0, now + fetch_timeout)
-    if now < due {
-      @next_check = due
-      break
-    }
-
-    var deadline = if @oldest_fetch is some((watched, kept)) and watched == ticket {
-      kept
-    } else {
-      Deadline { due }
-    }
-
-    verdict = @judge(edit deadline)
-    @oldest_fetch = (ticket, deadline)
-    match verdict {
-      :wait(patience) => return patience
-      :missed(noticed) => session.time_out_fetches(noticed)
+    match session.oldest_fetch() {
+      // Any that's asked for later has its 30 seconds still to come.
+      none => @next_check = now + fetch_timeout
+      some((_, due)) if now < due => @next_check = due
+      some((ticket, due)) => match @judge_fetch(ticket, due) {
+        :wait(patience) => return patience
+        :missed(noticed) => session.time_out_fetches(noticed)
+      }
     }
   }
 
   @next_check - now
 }
 
-// A deadline is only missed once all that had arrived has been searched. The socket of a client
-// that floods the server is never empty, but it only held so much.
+// A fetch keeps its grace from one call to the next.
+fn Intake.judge_fetch(edit self, ticket: Ticket, due: MonotonicTime) -> Verdict {
+  var deadline = Deadline { due }
+  if @watched is some((watched, kept)) and watched == ticket { deadline = kept }
+  verdict = @judge(edit deadline)
+  @watched = (ticket, deadline)
+  verdict
+}
+
+// A deadline is only missed once its grace is over, and all that had arrived has been searched. The
+// socket of a client that floods the server is never empty, but it only held so much.
 fn Intake.judge(self, edit deadline: Deadline) -> Verdict {
   now = Clock.monotonic()
-  if now >= deadline.due and deadline.overdue is none {
-    deadline.overdue = Overdue { noticed: now, arrived: @inbox.received + @socket_capacity() }
-    deadline.due = now + min(now - deadline.due, max_grace)
-  }
-
   if now < deadline.due { return :wait(deadline.due - now) }
-  overdue = deadline.overdue else panic("it has been noticed")
-  arrived = if Net.peek(@socket) is :quiet { @inbox.received } else { overdue.arrived }
-  if @inbox.searched() >= arrived { :missed(overdue.noticed) } else { :wait(1ms) }
+  grace = deadline.grace else @new_grace(deadline.due, now)
+  deadline.grace = grace
+  if now < grace.end { return :wait(grace.end - now) }
+
+  arrived = if Net.peek(@socket) is :quiet { @inbox.received } else { grace.arrived }
+  if @inbox.searched() >= arrived { :missed(grace.noticed) } else { :wait(recheck_interval) }
+}
+
+fn Intake.new_grace(self, due: MonotonicTime, now: MonotonicTime) -> Grace {
+  Grace {
+    noticed: now,
+    end: now + min(now - due, max_grace),
+    arrived: @inbox.received + @socket_capacity(),
+  }
 }
 
 // If the system won't say, this is the most that Linux allows by default.
