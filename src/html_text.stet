@@ -1,10 +1,10 @@
 // Extracts the text from HTML. The library's tokenizer needs the whole document, where this takes
 // it in pieces and remembers only a few bytes between them.
-import html
-import ./inline_style { StyleReader, continues_reference }
+import ./html_reference { Reference }
+import ./inline_style { StyleReader }
 
-// No tag that matters here has a longer name, and no named character reference is longer.
-const max_word_size = 40
+// No tag or attribute that matters here has a longer name.
+const max_name_size = 40
 
 const textarea_end = "</textarea"
 const cdata_start = "<![CDATA["
@@ -91,7 +91,8 @@ type Place =
 
 pub type TextExtractor {
   place: Place = :text,
-  word: List<u8> = [],       // the reference or tag name being read, such as "&amp" or "/p"
+  reference: Reference = Reference.new(:text),
+  word: List<u8> = [],       // the tag name being read, such as "/p"
   attribute: List<u8> = [],  // the start of the attribute's name
   style: Style = :absent,
   gap: Gap = :nothing,
@@ -198,24 +199,20 @@ inline fn TextExtractor.read_text(edit self, byte: u8, edit out: List<u8>) {
     }
     '&' => {
       @place = :reference
-      @word = ['&']
+      @reference.open()
     }
     else => @write_collapsed(byte, edit out)
   }
 }
 
 fn TextExtractor.read_reference(edit self, byte: u8, edit out: List<u8>) {
-  if @word.size == max_word_size or not continues_reference(byte) {
-    @end_reference(edit out)
-    return @read_text(byte, edit out)
-  }
-
-  @word.push(byte)
-  if byte == ';' { @end_reference(edit out) }
+  ending = @reference.add(byte)
+  if ending is not :not_yet { @end_reference(edit out) }
+  if ending is :before_byte { @read_text(byte, edit out) }
 }
 
 fn TextExtractor.end_reference(edit self, edit out: List<u8>) {
-  for byte in html.unescape(@word.utf8_lossy()).bytes {
+  for byte in @reference.close().bytes {
     // In a table, a tab that's written as "&#9;" would shift the columns.
     if @region is :prose { @write(byte, edit out) } else { @write_collapsed(byte, edit out) }
   }
@@ -233,7 +230,7 @@ fn TextExtractor.read_tag_name(edit self, byte: u8, edit out: List<u8>) {
     @place = if byte == '>' { :text } else { :declaration }
   } else if ends_name(byte) and not @word.is_empty() {
     @read_tag(byte, edit out)
-  } else if @word.size < max_word_size {
+  } else if @word.size < max_name_size {
     @word.push(byte.lower_ascii())
     if @word == "!--" { @place = :comment(2) }
   }
@@ -271,7 +268,7 @@ fn TextExtractor.read_attribute(edit self, byte: u8, edit out: List<u8>) {
     @place = :after_attribute
   } else if ends_name(byte) or @place is :after_attribute {
     @read_tag(byte, edit out)
-  } else if @attribute.size < max_word_size {
+  } else if @attribute.size < max_name_size {
     @attribute.push(byte.lower_ascii())
   }
 }

@@ -144,7 +144,18 @@ test "a style keeps white space, but not in a table" {
 test "an endless name or reference isn't kept in memory" {
   var extractor = TextExtractor.new()
   _ = extractor.add(each("<", "&", "<p ") + "a".repeat(1000))
-  expect extractor.word.size <= max_word_size and extractor.attribute.size <= max_word_size
+  expect extractor.word.size <= max_name_size and extractor.attribute.size <= max_name_size
+  expect extractor.reference.bytes.size <= 40
+}
+
+// A reference to a space, with so many bytes.
+fn padded_space(size: Size) -> Text { "&#{32.zero_pad(size - 3)};" }
+
+test "a reference is cut off after 40 bytes in text, and after 48 in a style" {
+  expect_text("a{padded_space(40)}b", "a b")
+  expect_text("a{padded_space(41)}b", "a ;b")
+  expect_text("<div style='white-space:{padded_space(48)}pre'>a  b", "a  b")
+  expect_text("<div style='white-space:{padded_space(49)}pre'>a  b", "a b")
 }
 
 const fragments: List<Text> = [

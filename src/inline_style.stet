@@ -1,9 +1,9 @@
 // Finds out whether a style attribute keeps white space. A style may be of any length, so this
 // takes it a byte at a time, and remembers only the start of one declaration.
-import html
+import ./html_reference { Reference }
 
-// Any declaration or character reference that matters here is shorter than this.
-const max_word_size = 48
+// Any declaration that matters here is shorter than this.
+const max_declaration_size = 48
 
 // What a value of `white-space` does. It's none if a browser would ignore the declaration.
 table value_keeps_spaces(value: Str) -> Bool? {
@@ -20,7 +20,7 @@ type Place =
   | quoted(u8, is_escaped: Bool)
 
 pub type StyleReader {
-  reference: List<u8> = [],    // the one being read, such as "&quot"
+  reference: Reference = Reference.new(:attribute),
   declaration: List<u8> = [],  // in lower case, with each run of white space as one space
   place: Place = :plain,
   parentheses: Size = 0,
@@ -30,40 +30,30 @@ pub type StyleReader {
 
 pub fn StyleReader.new() -> StyleReader {
   var reader = StyleReader {}
-  reader.declaration.reserve(max_word_size)
+  reader.declaration.reserve(max_declaration_size)
   reader
 }
 
 // Takes the next byte of the attribute's value, as the HTML has it.
 pub fn StyleReader.add(edit self, byte: u8) {
-  if not @reference.is_empty() {
-    if @reference.size < max_word_size and continues_reference(byte) {
-      @reference.push(byte)
-      if byte == ';' { @end_reference() }
-      return
-    }
-
-    @end_reference()
+  if @reference.is_open() {
+    ending = @reference.add(byte)
+    if ending is not :not_yet { @end_reference() }
+    if ending is not :before_byte { return }
   }
 
-  if byte == '&' { @reference.push(byte) } else { @read(byte) }
-}
-
-pub fn continues_reference(byte: u8) -> Bool {
-  byte.is_letter() or byte.is_digit() or byte is '#' | ';'
+  if byte == '&' { @reference.open() } else { @read(byte) }
 }
 
 // Returns whether the style sets `white-space` to `pre` or `pre-wrap`.
 pub fn StyleReader.finish(edit self) -> Bool {
-  if not @reference.is_empty() { @end_reference() }
+  if @reference.is_open() { @end_reference() }
   @end_declaration()
   @keeps_spaces
 }
 
 fn StyleReader.end_reference(edit self) {
-  for byte in html.unescape_attribute(@reference.utf8_lossy()).bytes { @read(byte) }
-
-  @reference.clear()
+  for byte in @reference.close().bytes { @read(byte) }
 }
 
 inline fn StyleReader.read(edit self, byte: u8) {
@@ -103,7 +93,7 @@ inline fn StyleReader.read_plain(edit self, byte: u8) {
 
 inline fn StyleReader.keep(edit self, byte: u8) {
   if byte == ' ' and @declaration.last() is none | some(' ') { return }
-  if @declaration.size < max_word_size { @declaration.push(byte) }
+  if @declaration.size < max_declaration_size { @declaration.push(byte) }
 }
 
 // The last declaration wins, unless only an earlier one is important.
@@ -130,5 +120,5 @@ test "an endless style isn't kept in memory" {
   var reader = StyleReader.new()
   for byte in (each("", "&", "'", "/*", "(") + "a".repeat(1000)).bytes { reader.add(byte) }
 
-  expect reader.reference.size <= max_word_size and reader.declaration.size <= max_word_size
+  expect reader.reference.bytes.size <= 48 and reader.declaration.size <= max_declaration_size
 }
