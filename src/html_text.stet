@@ -1,6 +1,9 @@
 // Extracts the text from HTML. The library's tokenizer needs the whole document, where this takes
 // it in pieces and remembers only a few bytes between them.
+import ./html_layout { Layout }
 import ./html_reference { Reference }
+import ./html_spaces { Container }
+import ./html_tables { TablePart }
 import ./inline_style { StyleReader }
 
 // No tag or attribute that matters here has a longer name.
@@ -17,14 +20,11 @@ type Role =
   | tabular(TablePart)
   | line_break
   | preformatted
-  | div
-  | span
+  | container(Container)
   | hidden
   | textarea
   | svg
   | svg_text
-
-type TablePart = whole | section | row | cell
 
 table role_of(name: Str) -> Role {
   "p" or "li" or "dt" or "dd" or "hr"          => :block
@@ -44,28 +44,14 @@ table role_of(name: Str) -> Role {
   "td" or "th"                                 => :tabular(:cell)
   "br"                                         => :line_break
   "pre"                                        => :preformatted
-  "div"                                        => :div
-  "span"                                       => :span
+  "div"                                        => :container(:div)
+  "span"                                       => :container(:span)
   "script" or "style" or "title"               => :hidden
   "textarea"                                   => :textarea
   "svg"                                        => :svg
   "text"                                       => :svg_text
   else                                         => :inline
 }
-
-// What separates the next word from the last. Where several meet, the one listed last wins.
-table Gap | text: Str {
-  nothing | ""
-  space   | " "
-  tab     | "\t"
-  line    | "\n"
-}
-
-// Where the text has got to. A gap is only left in the middle of a line.
-type Cursor = line_start | cell_start | mid_line
-
-// Rows may be copied without their <table>, so any text that's in no row is prose, even a caption.
-type Region = prose | between_rows | cell | after_cell
 
 // How much of a tag's first style attribute has been read.
 type Style = absent | partial(StyleReader) | whole(keeps_spaces: Bool)
@@ -95,24 +81,9 @@ pub type TextExtractor {
   word: List<u8> = [],       // the tag name being read, such as "/p"
   attribute: List<u8> = [],  // the start of the attribute's name
   style: Style = :absent,
-  gap: Gap = :nothing,
-  cursor: Cursor = :line_start,
   is_in_textarea: Bool = false,
   svg_depth: Size = 0,
-  region: Region = :prose,
-  is_in_table_element: Bool = false,  // This is true even in a caption.
-  inner_tables: Size = 0,             // how many are open inside the cell
-  is_between_inner_cells: Bool = false,
-
-  // These are the outermost <pre>s, which began inside so many cells. Any in a deeper cell end
-  // before they do, so those needn't be remembered.
-  open_pres: Size = 0,
-  pre_depth: Size = 0,
-  is_pre_paused: Bool = false,  // One around a table doesn't cover the space between its cells.
-
-  // How many are open, from the outermost whose style keeps white space.
-  styled_divs: Size = 0,
-  styled_spans: Size = 0,
+  layout: Layout = Layout.new(),
 }
 
 pub fn TextExtractor.new() -> TextExtractor { TextExtractor {} }
@@ -131,9 +102,9 @@ pub fn TextExtractor.finish(edit self) -> Text {
   var out = List<u8>()
   match @place {
     :reference => @end_reference(edit out)
-    :tag_name if @word.is_empty() => @write('<', edit out)
+    :tag_name if @word.is_empty() => @layout.add_text('<', edit out)
     :textarea_end => @write_word(edit out)
-    :cdata(brackets) => for _ in 0..brackets { @write(']', edit out) }
+    :cdata(brackets) => for _ in 0..brackets { @layout.add_text(']', edit out) }
     else => {}
   }
 
@@ -201,7 +172,7 @@ inline fn TextExtractor.read_text(edit self, byte: u8, edit out: List<u8>) {
       @place = :reference
       @reference.open()
     }
-    else => @write_collapsed(byte, edit out)
+    else => @layout.add_text(byte, edit out)
   }
 }
 
@@ -212,17 +183,13 @@ fn TextExtractor.read_reference(edit self, byte: u8, edit out: List<u8>) {
 }
 
 fn TextExtractor.end_reference(edit self, edit out: List<u8>) {
-  for byte in @reference.close().bytes {
-    // In a table, a tab that's written as "&#9;" would shift the columns.
-    if @region is :prose { @write(byte, edit out) } else { @write_collapsed(byte, edit out) }
-  }
-
+  @layout.add_referenced(@reference.close(), edit out)
   @place = :text
 }
 
 fn TextExtractor.read_tag_name(edit self, byte: u8, edit out: List<u8>) {
   if @word.is_empty() and not (byte.is_letter() or byte is '/' | '!' | '?') {
-    @write('<', edit out)  // It's no tag, as in "a < b".
+    @layout.add_text('<', edit out)  // It's no tag, as in "a < b".
     @read_text(byte, edit out)
   } else if byte == '[' and @word == "!" and @svg_depth > 0 {
     @place = :cdata_start("<![".size)
@@ -291,22 +258,13 @@ fn TextExtractor.end_tag(edit self, edit out: List<u8>) {
   @place = :text
   match role_of((@word.utf8() else "").trim_prefix("/")) {
     :inline => {}
-    :spaced => @widen_gap(:space)
-    :svg_text => if @svg_depth > 0 { @widen_gap(:space) }
-    :block => @widen_gap(:line)
-    :tabular(part) => @read_table_tag(part, is_start, edit out)
-    :line_break => if @region is :prose {
-      if @gap is not :line { @gap = :nothing }
-      @write('\n', edit out)
-    } else {
-      @widen_gap(:line)
-    }
-    :preformatted => @read_pre_tag(is_start)
-    :div => {
-      @widen_gap(:line)
-      @styled_divs = @count_styled(@styled_divs, is_start, is_styled)
-    }
-    :span => @styled_spans = @count_styled(@styled_spans, is_start, is_styled)
+    :spaced => @layout.widen_gap(:space)
+    :svg_text => if @svg_depth > 0 { @layout.widen_gap(:space) }
+    :block => @layout.widen_gap(:line)
+    :tabular(part) => @layout.add_table_tag(part, is_start, edit out)
+    :line_break => @layout.add_line_break(edit out)
+    :preformatted => @layout.add_pre_tag(is_start)
+    :container(container) => @layout.add_container_tag(container, is_start, is_styled)
     :textarea => @is_in_textarea = has_contents
     :hidden => if has_contents {
       @word = concat(["</", @word])
@@ -346,134 +304,19 @@ fn TextExtractor.read_textarea_end(edit self, byte: u8, edit out: List<u8>) {
 }
 
 fn TextExtractor.write_word(edit self, edit out: List<u8>) {
-  for byte in replace(edit @word, []) { @write(byte, edit out) }
+  for byte in replace(edit @word, []) { @layout.add_text(byte, edit out) }
 }
 
 fn TextExtractor.read_cdata(edit self, brackets: Size, byte: u8, edit out: List<u8>) {
   match byte {
     '>' if brackets == 2 => @place = :text
-    ']' if brackets == 2 => @write(']', edit out)
+    ']' if brackets == 2 => @layout.add_text(']', edit out)
     ']' => @place = :cdata(brackets + 1)
     else => {
-      for _ in 0..brackets { @write(']', edit out) }
+      for _ in 0..brackets { @layout.add_text(']', edit out) }
 
-      @write_collapsed(byte, edit out)
+      @layout.add_text(byte, edit out)
       @place = :cdata(0)
     }
   }
-}
-
-fn TextExtractor.widen_gap(edit self, gap: Gap) {
-  if @cursor is :mid_line and Int(gap) > Int(@gap) { @gap = gap }
-}
-
-inline fn TextExtractor.write_collapsed(edit self, byte: u8, edit out: List<u8>) {
-  if byte.is_space() and not @keeps_spaces() { @widen_gap(:space) } else { @write(byte, edit out) }
-}
-
-inline fn TextExtractor.write(edit self, byte: u8, edit out: List<u8>) {
-  if @region is :between_rows { @enter(:prose) }
-  if @gap is not :nothing {
-    out.extend(@gap.text)
-    @gap = :nothing
-  }
-
-  out.push(byte)
-  @cursor = if byte == '\n' { :line_start } else { :mid_line }
-}
-
-// ## White space that's kept
-
-fn TextExtractor.keeps_spaces(self) -> Bool {
-  if @open_pres > 0 and not @is_pre_paused { return true }
-  (@styled_divs > 0 or @styled_spans > 0) and @region is :prose and not @is_in_table_element
-}
-
-// Returns the count of divs or spans after one of their tags. Those in a table don't count, so one
-// that's left open there can't take the end tag of one around it.
-fn TextExtractor.count_styled(self, open: Size, is_start: Bool, is_styled: Bool) -> Size {
-  if @is_in_table_element or @region is :cell | :after_cell { return open }
-  if not is_start { return max(open - 1, 0) }
-  if is_styled or open > 0 { open + 1 } else { 0 }
-}
-
-fn TextExtractor.read_pre_tag(edit self, is_start: Bool) {
-  @widen_gap(:line)
-  if @open_pres == 0 { @pre_depth = @cell_depth() }
-  if @pre_depth == @cell_depth() {
-    @open_pres = if is_start { @open_pres + 1 } else { max(@open_pres - 1, 0) }
-  }
-
-  @is_pre_paused = not is_start and @region is :between_rows | :after_cell
-}
-
-// How many cells the text is inside.
-fn TextExtractor.cell_depth(self) -> Size {
-  if @region is not :cell { return 0 }
-  if @is_between_inner_cells { @inner_tables } else { @inner_tables + 1 }
-}
-
-// ## Tables
-
-fn TextExtractor.read_table_tag(edit self, part: TablePart, is_start: Bool, edit out: List<u8>) {
-  if @inner_tables > 0 or (@region is :cell and part is :whole and is_start) {
-    return @read_inner_table_tag(part, is_start)
-  }
-
-  is_in_table = @region is not :prose
-  match part {
-    :whole => {
-      @is_in_table_element = is_start
-      @end_row(if is_start { :between_rows } else { :prose })
-    }
-    :section => if is_in_table { @end_row(:between_rows) }
-    :row => @end_row(if is_start or is_in_table { :between_rows } else { :prose })
-    :cell => if is_start { @start_cell(edit out) } else { @end_cell() }
-  }
-}
-
-// A table inside a cell isn't laid out. Its tags only keep its words apart, and end its <pre>s.
-fn TextExtractor.read_inner_table_tag(edit self, part: TablePart, is_start: Bool) {
-  @widen_gap(if part is :cell { :tab } else { :line })
-  if part is :whole and is_start { @inner_tables += 1 }
-  if @pre_depth > @inner_tables { @open_pres = 0 }
-  if part is :whole and not is_start { @inner_tables -= 1 }
-  @is_between_inner_cells = match part {
-    :whole => is_start
-    :section | :row => true
-    :cell => not is_start
-  }
-}
-
-// What goes before a cell is written at once, since the cell may have no word to bring it out.
-fn TextExtractor.start_cell(edit self, edit out: List<u8>) {
-  if @region is :cell | :after_cell {
-    out.push('\t')
-  } else if @cursor is not :line_start {
-    out.push('\n')
-  }
-
-  @gap = :nothing
-  @cursor = :cell_start
-  @enter(:cell)
-}
-
-// A stray word between two cells shares the first one's column.
-fn TextExtractor.end_cell(edit self) {
-  @widen_gap(if @region is :prose { :tab } else { :space })
-  if @region is :cell { @enter(:after_cell) }
-}
-
-// A row takes a line even if its cells are all empty.
-fn TextExtractor.end_row(edit self, next: Region) {
-  if @cursor is :cell_start { @cursor = :mid_line }
-  @widen_gap(:line)
-  @enter(next)
-}
-
-// This ends any cell that's open, and so the <pre>s that began in it.
-fn TextExtractor.enter(edit self, region: Region) {
-  if @pre_depth > 0 { @open_pres = 0 }
-  @is_pre_paused = region is :between_rows | :after_cell
-  @region = region
 }
