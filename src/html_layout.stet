@@ -27,7 +27,8 @@ pub fn Layout.new() -> Layout { Layout {} }
 
 // White space only widens the gap, unless it's kept here.
 pub inline fn Layout.add_text(edit self, byte: u8, edit out: List<u8>) {
-  if byte.is_space() and not @spaces.are_kept_at(@position) {
+  // The first test is only there for speed, since most bytes fail it.
+  if byte <= ' ' and not @spaces.are_kept_at(@position) and byte.is_space() {
     @widen_gap(:space)
   } else {
     @write(byte, edit out)
@@ -48,7 +49,7 @@ pub fn Layout.widen_gap(edit self, gap: Gap) {
 inline fn Layout.write(edit self, byte: u8, edit out: List<u8>) {
   if @position.region is :between_rows { @enter(:prose) }
   if @gap is not :nothing {
-    out.extend(@gap.text)
+    out.push(@gap.text[0])  // It has just one byte, and this is quicker than `extend`.
     @gap = :nothing
   }
 

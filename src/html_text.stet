@@ -1,15 +1,13 @@
 // Extracts the text from HTML. The library's tokenizer needs the whole document, where this takes
 // it in pieces and remembers only a few bytes between them.
+//
+// This file tells text from markup. A TagReader reads each tag, and a Layout arranges the text.
 import ./html_layout { Layout }
 import ./html_reference { Reference }
 import ./html_spaces { Container }
 import ./html_tables { TablePart }
-import ./inline_style { StyleReader }
+import ./html_tag { TagReader, ends_name }
 
-// No tag or attribute that matters here has a longer name.
-const max_name_size = 40
-
-const textarea_end = "</textarea"
 const cdata_start = "<![CDATA["
 
 // What an element does to the text in and around it.
@@ -53,34 +51,27 @@ table role_of(name: Str) -> Role {
   else                                         => :inline
 }
 
-// How much of a tag's first style attribute has been read.
-type Style = absent | partial(StyleReader) | whole(keeps_spaces: Bool)
-
 type Place =
   | text
-  | reference  // after "&"
-  | tag_name   // after "<"
-  | tag        // in a tag, where an attribute may begin
-  | slash      // the same, just after a "/"
-  | attribute  // in an attribute's name
-  | after_attribute
-  | before_value  // after an attribute's "="
-  | unquoted
-  | quoted(u8)
+  | reference    // after "&"
+  | angle        // after "<"
+  | angle_slash  // after "</"
+  | angle_bang   // after "<!"
+  | angle_dash   // after "<!-"
+  | tag
   | declaration  // such as <!DOCTYPE html> or <?xml?>, in which quotes mean nothing
   | comment(dashes: Int)
-  | comment_bang           // after "--!" in a comment
-  | hidden(matched: Size)  // in a script, say, with so much of its end tag seen
-  | textarea_end           // after "<" in a textarea, where it may yet turn out to be text
+  | comment_bang                    // after "--!" in a comment
+  | hidden                          // in a script, say
+  | end_tag_or_text(matched: Size)  // after "<" in a textarea or a hidden element
   | cdata_start(matched: Size)
   | cdata(brackets: Size)  // with so many "]" held back, since they may end it
 
 pub type TextExtractor {
   place: Place = :text,
   reference: Reference = Reference.new(:text),
-  word: List<u8> = [],       // the tag name being read, such as "/p"
-  attribute: List<u8> = [],  // the start of the attribute's name
-  style: Style = :absent,
+  tag: TagReader = TagReader.new(),  // the one being read, or else the last
+  held_back: List<u8> = [],          // what a textarea has after a "<" that may begin its end tag
   is_in_textarea: Bool = false,
   svg_depth: Size = 0,
   layout: Layout = Layout.new(),
@@ -102,8 +93,8 @@ pub fn TextExtractor.finish(edit self) -> Text {
   var out = List<u8>()
   match @place {
     :reference => @end_reference(edit out)
-    :tag_name if @word.is_empty() => @layout.add_text('<', edit out)
-    :textarea_end => @write_word(edit out)
+    :angle => @layout.add_text('<', edit out)
+    :end_tag_or_text(_) if @is_in_textarea => @release_held_back(edit out)
     :cdata(brackets) => for _ in 0..brackets { @layout.add_text(']', edit out) }
     else => {}
   }
@@ -115,24 +106,9 @@ fn TextExtractor.read(edit self, byte: u8, edit out: List<u8>) {
   match @place {
     :text => @read_text(byte, edit out)
     :reference => @read_reference(byte, edit out)
-    :tag_name => @read_tag_name(byte, edit out)
-    :tag | :slash => @read_tag(byte, edit out)
-    :attribute | :after_attribute => @read_attribute(byte, edit out)
-    :before_value => match byte {
-      '"' | '\'' => @place = :quoted(byte)
-      '>' => @end_tag(edit out)
-      else => if not byte.is_space() {
-        @place = :unquoted
-        @read_value(byte)
-      }
-    }
-    :unquoted if byte.is_space() or byte == '>' => {
-      @end_value()
-      @read_tag(byte, edit out)
-    }
-    :quoted(quote) if byte == quote => @end_value()
-    :unquoted | :quoted(_) => @read_value(byte)
-    :declaration => if byte == '>' { @place = :text }
+    :angle | :angle_slash | :angle_bang | :angle_dash => @read_opening(byte, edit out)
+    :tag => @read_tag(byte, edit out)
+    :declaration => @read_declaration(byte)
     :comment(dashes) => @place = match byte {
       '>' if dashes == 2 => :text
       '!' if dashes == 2 => :comment_bang
@@ -144,30 +120,23 @@ fn TextExtractor.read(edit self, byte: u8, edit out: List<u8>) {
       '-' => :comment(1)
       else => :comment(0)
     }
-    :hidden(matched) => @read_hidden(matched, byte, edit out)
-    :textarea_end => @read_textarea_end(byte, edit out)
-    :cdata_start(matched) => @place = if byte != cdata_start[matched] {
-      if byte == '>' { :text } else { :declaration }
-    } else if matched + 1 < cdata_start.size {
-      :cdata_start(matched + 1)
+    :hidden => @read_hidden(byte)
+    :end_tag_or_text(matched) => @read_end_tag_or_text(matched, byte, edit out)
+    :cdata_start(matched) => if byte != cdata_start[matched] {
+      @read_declaration(byte)
     } else {
-      :cdata(0)
+      @place = if matched + 1 < cdata_start.size { :cdata_start(matched + 1) } else { :cdata(0) }
     }
     :cdata(brackets) => @read_cdata(brackets, byte, edit out)
   }
 }
 
+// ## Text
+
 inline fn TextExtractor.read_text(edit self, byte: u8, edit out: List<u8>) {
-  @place = :text
   match byte {
-    '<' if @is_in_textarea => {
-      @place = :textarea_end
-      @word = ['<']
-    }
-    '<' => {
-      @place = :tag_name
-      @word.clear()
-    }
+    '<' if @is_in_textarea => @place = :end_tag_or_text(0)
+    '<' => @place = :angle
     '&' => {
       @place = :reference
       @reference.open()
@@ -187,126 +156,6 @@ fn TextExtractor.end_reference(edit self, edit out: List<u8>) {
   @place = :text
 }
 
-fn TextExtractor.read_tag_name(edit self, byte: u8, edit out: List<u8>) {
-  if @word.is_empty() and not (byte.is_letter() or byte is '/' | '!' | '?') {
-    @layout.add_text('<', edit out)  // It's no tag, as in "a < b".
-    @read_text(byte, edit out)
-  } else if byte == '[' and @word == "!" and @svg_depth > 0 {
-    @place = :cdata_start("<![".size)
-  } else if starts_declaration(@word, byte) {
-    @place = if byte == '>' { :text } else { :declaration }
-  } else if ends_name(byte) and not @word.is_empty() {
-    @read_tag(byte, edit out)
-  } else if @word.size < max_name_size {
-    @word.push(byte.lower_ascii())
-    if @word == "!--" { @place = :comment(2) }
-  }
-}
-
-// Whether "<", the word and this byte begin markup that's neither a tag nor a comment.
-fn starts_declaration(word: [u8], byte: u8) -> Bool {
-  if word == "/" { return not byte.is_letter() }
-  if word.starts_with("!") { byte != '-' } else { word.is_empty() and byte == '?' }
-}
-
-fn ends_name(byte: u8) -> Bool { byte.is_space() or byte is '/' | '>' }
-
-fn TextExtractor.read_tag(edit self, byte: u8, edit out: List<u8>) {
-  match byte {
-    '>' => @end_tag(edit out)
-    '/' => @place = :slash
-    else => if byte.is_space() {
-      @place = :tag
-    } else {
-      @place = :attribute
-      @attribute.clear()
-      @attribute.push(byte.lower_ascii())
-    }
-  }
-}
-
-fn TextExtractor.read_attribute(edit self, byte: u8, edit out: List<u8>) {
-  if byte == '=' {
-    @place = :before_value
-    if @attribute == "style" and @style is :absent and (@word == "div" or @word == "span") {
-      @style = :partial(StyleReader.new())
-    }
-  } else if byte.is_space() {
-    @place = :after_attribute
-  } else if ends_name(byte) or @place is :after_attribute {
-    @read_tag(byte, edit out)
-  } else if @attribute.size < max_name_size {
-    @attribute.push(byte.lower_ascii())
-  }
-}
-
-fn TextExtractor.read_value(edit self, byte: u8) {
-  if edit @style is :partial(reader) { reader.add(byte) }
-}
-
-fn TextExtractor.end_value(edit self) {
-  @place = :tag
-  :partial(reader) = edit @style else return
-  @style = :whole(reader.finish())
-}
-
-fn TextExtractor.end_tag(edit self, edit out: List<u8>) {
-  is_start = not @word.starts_with("/")
-  has_slash = @place is :slash
-  has_contents = is_start and not (has_slash and @svg_depth > 0)  // <title/> is empty only in SVG.
-  is_styled = replace(edit @style, :absent) is :whole(true)
-  @place = :text
-  match role_of((@word.utf8() else "").trim_prefix("/")) {
-    :inline => {}
-    :spaced => @layout.widen_gap(:space)
-    :svg_text => if @svg_depth > 0 { @layout.widen_gap(:space) }
-    :block => @layout.widen_gap(:line)
-    :tabular(part) => @layout.add_table_tag(part, is_start, edit out)
-    :line_break => @layout.add_line_break(edit out)
-    :preformatted => @layout.add_pre_tag(is_start)
-    :container(container) => @layout.add_container_tag(container, is_start, is_styled)
-    :textarea => @is_in_textarea = has_contents
-    :hidden => if has_contents {
-      @word = concat(["</", @word])
-      @place = :hidden(0)
-    }
-    :svg => if not is_start {
-      @svg_depth = max(@svg_depth - 1, 0)  // An end tag may be stray.
-    } else if not has_slash {
-      @svg_depth += 1
-    }
-  }
-}
-
-// Skips to the end tag, whose start is in `word`.
-fn TextExtractor.read_hidden(edit self, matched: Size, byte: u8, edit out: List<u8>) {
-  if matched == @word.size and ends_name(byte) {
-    _ = @word.remove(0)
-    @read_tag(byte, edit out)
-  } else if @word.get(matched) == byte.lower_ascii() {
-    @place = :hidden(matched + 1)
-  } else {
-    @place = :hidden(if byte == '<' { 1 } else { 0 })
-  }
-}
-
-// Holds the text back in `word` for as long as it could be the end tag.
-fn TextExtractor.read_textarea_end(edit self, byte: u8, edit out: List<u8>) {
-  if @word.size == textarea_end.size and ends_name(byte) {
-    @word = copy textarea_end.bytes[1..]
-    @read_tag(byte, edit out)
-  } else if textarea_end.get(@word.size) == byte.lower_ascii() {
-    @word.push(byte)
-  } else {
-    @write_word(edit out)
-    @read_text(byte, edit out)
-  }
-}
-
-fn TextExtractor.write_word(edit self, edit out: List<u8>) {
-  for byte in replace(edit @word, []) { @layout.add_text(byte, edit out) }
-}
-
 fn TextExtractor.read_cdata(edit self, brackets: Size, byte: u8, edit out: List<u8>) {
   match byte {
     '>' if brackets == 2 => @place = :text
@@ -319,4 +168,99 @@ fn TextExtractor.read_cdata(edit self, brackets: Size, byte: u8, edit out: List<
       @place = :cdata(0)
     }
   }
+}
+
+// ## Markup
+
+// Finds out what a "<" begins.
+fn TextExtractor.read_opening(edit self, byte: u8, edit out: List<u8>) {
+  match (@place, byte) {
+    (:angle | :angle_slash, _) if byte.is_letter() => {
+      @tag.begin(@place is :angle)
+      @read_tag(byte, edit out)
+    }
+    (:angle, '/') => @place = :angle_slash
+    (:angle, '!') => @place = :angle_bang
+    (:angle, _) if byte != '?' => {
+      @layout.add_text('<', edit out)  // It's no tag, as in "a < b".
+      @place = :text
+      @read_text(byte, edit out)
+    }
+    (:angle_bang, '[') if @svg_depth > 0 => @place = :cdata_start("<![".size)
+    (:angle_bang, '-') => @place = :angle_dash
+    (:angle_dash, '-') => @place = :comment(2)
+    else => @read_declaration(byte)
+  }
+}
+
+fn TextExtractor.read_declaration(edit self, byte: u8) {
+  @place = if byte == '>' { :text } else { :declaration }
+}
+
+inline fn TextExtractor.read_tag(edit self, byte: u8, edit out: List<u8>) {
+  @place = :tag
+  if @tag.add(byte) { @apply_tag(edit out) }
+}
+
+// Does what a whole tag calls for, whether it starts its element or ends it.
+fn TextExtractor.apply_tag(edit self, edit out: List<u8>) {
+  is_start = @tag.is_start
+  is_empty = @tag.has_slash() and @svg_depth > 0  // <title/> is empty only in SVG.
+  @place = :text
+  match role_of(@tag.name.utf8() else "") {
+    :inline => {}
+    :spaced => @layout.widen_gap(:space)
+    :svg_text => if @svg_depth > 0 { @layout.widen_gap(:space) }
+    :block => @layout.widen_gap(:line)
+    :tabular(part) => @layout.add_table_tag(part, is_start, edit out)
+    :line_break => @layout.add_line_break(edit out)
+    :preformatted => @layout.add_pre_tag(is_start)
+    :container(container) => @layout.add_container_tag(container, is_start, @tag.is_styled())
+    :textarea => @is_in_textarea = is_start and not is_empty
+    :hidden => if is_start and not is_empty { @place = :hidden }
+    :svg => if not is_start {
+      @svg_depth = max(@svg_depth - 1, 0)  // An end tag may be stray.
+    } else if not @tag.has_slash() {
+      @svg_depth += 1
+    }
+  }
+}
+
+// ## Elements that have no markup inside
+
+fn TextExtractor.read_hidden(edit self, byte: u8) {
+  @place = if byte == '<' { :end_tag_or_text(0) } else { :hidden }
+}
+
+// The end tag has "/" and the element's name after its "<", and so many of those bytes have
+// matched.
+inline fn TextExtractor.read_end_tag_or_text(
+  edit self,
+  matched: Size,
+  byte: u8,
+  edit out: List<u8>,
+) {
+  expected = if matched == 0 { some('/') } else { @tag.name.get(matched - 1) }
+  if expected == byte.lower_ascii() {
+    @place = :end_tag_or_text(matched + 1)
+    if @is_in_textarea { @held_back.push(byte) }
+  } else if expected is none and ends_name(byte) {
+    @held_back.clear()
+    @tag.begin_matching_end()
+    @read_tag(byte, edit out)
+  } else if @is_in_textarea {
+    @release_held_back(edit out)
+    @read_text(byte, edit out)
+  } else {
+    @read_hidden(byte)
+  }
+}
+
+// It wasn't the textarea's end tag after all.
+fn TextExtractor.release_held_back(edit self, edit out: List<u8>) {
+  @layout.add_text('<', edit out)
+  for byte in @held_back { @layout.add_text(byte, edit out) }
+
+  @held_back.clear()
+  @place = :text
 }

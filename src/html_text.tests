@@ -1,3 +1,5 @@
+import ./html_tag { max_html_name_size }
+
 fn text_of(parts: [Text]) -> Text {
   var extractor = TextExtractor.new(), text = ""
   for part in parts { text.add(extractor.add(part)) }
@@ -144,7 +146,8 @@ test "a style keeps white space, but not in a table" {
 test "an endless name or reference isn't kept in memory" {
   var extractor = TextExtractor.new()
   _ = extractor.add(each("<", "&", "<p ") + "a".repeat(1000))
-  expect extractor.word.size <= max_name_size and extractor.attribute.size <= max_name_size
+  expect extractor.tag.name.size <= max_html_name_size
+    and extractor.tag.attribute.size <= max_html_name_size
   expect extractor.reference.bytes.size <= 40
 }
 
