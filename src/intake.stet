@@ -40,8 +40,6 @@ pub fn Intake.new(socket: net.ConnId, take inbox: Inbox) -> Intake {
   Intake { socket, inbox, next_check: Clock.monotonic() }
 }
 
-pub fn Intake.is_empty(self) -> Bool { @inbox.is_empty() }
-
 // Returns false if there's news for the session, or time runs out, before a request begins to
 // arrive.
 pub fn Intake.wait_for_request(
