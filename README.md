@@ -1,38 +1,96 @@
 # Large Clipboard Handover
 
-A TCP clipboard server. An application announces the formats that it can supply, and the server
-fetches them from it in checked pieces only as others paste. When the application quits, the server
-saves the set of formats that preserves the most within its memory limit.
+This is a clipboard server for a desktop, which lets even a huge paste outlive the application that
+it was copied from.
 
-    stet build
-    tmp/main --port 7070
+Applications talk to it over TCP. One that copies something is the *owner* of that *selection*. It
+only announces the formats that it can supply, and the server fetches them in checked pieces as
+others paste. When the owner quits, the server saves the set of formats that preserves the most
+within its memory limit, which is called a *rescue*.
 
-It listens on 127.0.0.1. `--memory` is how many bytes it may save (256 MiB by default), and
-`--piece-size` how many it fetches at a time (256 KiB by default, and 1 MiB at most). It sets
-memory aside for each client's pastes, so in a small process it admits fewer clients. If `--memory`
-wouldn't leave room for two, it exits with code 2.
+## Copy, quit and paste
+Build the server and start it. It runs until you press Ctrl-C.
 
-## An example
-An editor copies some HTML and quits, and then a terminal pastes it as plain text. `>` marks what a
-client sends, and `<` what it receives. No newline follows the bytes of a PIECE or a DATA.
+```sh
+stet build
+tmp/main --port 7070
+```
 
-    editor   > COPY text/html 9 2b5d94e0
-    editor   < COPIED 1
-    editor   > QUIT
-    editor   < FETCH 1 1 text/html 0 9
-    editor   > PIECE 1 9 2b5d94e0
-    editor   > <b>hi</b>
-    editor   < SAVED text/html
-    editor   < BYE
-    terminal > PASTE text/plain;charset=utf-8
-    terminal < BEGIN 1 text/plain;charset=utf-8 lossy
-    terminal < DATA 2 d8932aac
-    terminal < hi
-    terminal < END 2 d8932aac
+Then run this in another terminal. It plays an editor that copies some HTML and quits, and then a
+viewer that pastes what was saved as plain text.
+
+```sh
+python3 - <<'END'
+import socket, zlib
+
+def connect():
+    return socket.create_connection(("127.0.0.1", 7070)).makefile("rwb")
+
+def send(client, line, body=b""):
+    print(">", line)
+    client.write(line.encode() + b"\n" + body)
+    client.flush()
+
+def receive(client):
+    line = client.readline().decode().strip()
+    print("<", line)
+    return line.split()
+
+def size_and_crc(data):
+    return f"{len(data)} {zlib.crc32(data):08x}"
+
+html = b"<b>hi</b>"
+editor = connect()
+send(editor, f"COPY text/html {size_and_crc(html)}")
+receive(editor)
+send(editor, "QUIT")
+while (words := receive(editor))[0] != "BYE":
+    if words[0] == "FETCH":
+        ticket, offset, size = words[1], int(words[4]), int(words[5])
+        piece = html[offset:offset + size]
+        send(editor, f"PIECE {ticket} {size_and_crc(piece)}", piece)
+
+text = b""
+viewer = connect()
+send(viewer, "PASTE text/plain;charset=utf-8")
+while (words := receive(viewer))[0] not in ("END", "FAILED"):
+    if words[0] == "DATA":
+        text += viewer.read(int(words[1]))
+if words[0] == "END":
+    print("Pasted:", text.decode())
+END
+```
+
+With a fresh server, it prints this. `>` marks a line that a client sends, and `<` one that it
+receives.
+
+```
+> COPY text/html 9 2b5d94e0
+< COPIED 1
+> QUIT
+< FETCH 1 1 text/html 0 9
+> PIECE 1 9 2b5d94e0
+< SAVED text/html
+< BYE
+> PASTE text/plain;charset=utf-8
+< BEGIN 1 text/plain;charset=utf-8 lossy
+< DATA 2 d8932aac
+< END 2 d8932aac
+Pasted: hi
+```
+
+## Options
+The server listens on 127.0.0.1, at the port that `--port` gives. `--memory` is how many bytes it
+may save (256 MiB by default), and `--piece-size` is how many it fetches at a time (256 KiB by
+default, and 1 MiB at most).
+
+It sets memory aside for each client's pastes, so in a small process it admits fewer clients. If
+`--memory` wouldn't leave room for two, or an option is bad, it exits with code 2.
 
 ## The protocol
 A message is a line of words. Sizes are in bytes, and a `crc` is zlib's CRC-32 in hex. A format's
-`name` is up to 255 visible ASCII characters, which the server turns to lower case.
+`name` is up to 255 visible ASCII characters, which the server turns to lower case. No newline
+follows the bytes of a PIECE or a DATA.
 
 | Send | Receive |
 |-|-|
@@ -158,8 +216,9 @@ and nothing inside a table.** So text that's hidden by a style or an attribute i
 
 A format is *preserved* if it's still on offer after its owner quits, and hasn't become lossy. As
 the server saves a text, it tries that text's lossless conversions. If the text is malformed, or a
-result differs from the owner's own version of that format, then all that's derived from it counts
-as lossy. The server then chooses again, as it does if the owner fails to hand a format over.
+result differs from the owner's own version of that format, then it's *unfaithful*, and all that's
+derived from it counts as lossy. The server then chooses again, as it does if the owner fails to
+hand a format over.
 
 Of the sets that preserve the most formats, the server saves one that has the owner's own UTF-8 or
 UTF-16 text, and after that it goes by the most originals. **A set that preserves more formats still
@@ -167,49 +226,84 @@ wins, even if the text is then lossy.** With `--memory 5`, UTF-8 `5 €` is save
 `5 ?` and one other format, but not in place of that Latin-1 and two others.
 
 ## What's proved and what's tested
-Each proof is about one step of the server. The code that runs those steps in order for a connection
-(src/session.stet), and that reads and writes messages, is only tested. Contents are compared by
-size and CRC-32, so two that share both can't be told apart.
+Each rule below is sure in one of three ways.
+- A **proved** rule holds for every input to one step of the server, such as choosing a set or
+  handing out a piece. `stet prove` checks the proofs.
+- A **checked** rule is verified by the server each time, and the paste fails if it doesn't hold.
+- A **tested** rule has held in every case that `stet test --scripts` tries. Any rule that isn't
+  listed as proved or checked is at most tested.
 
-Proved, of what's on offer:
+The code that runs the steps in order, and that reads and writes messages, is only tested. Contents
+are compared by size and CRC-32, so two that share both can't be told apart.
+
+### What's on offer
+These rules are proved:
 - A COPY makes just what was announced the current selection, and nothing else changes which one is.
-  That it's then kept as announced, for as long as it's current or being pasted, is only tested.
 - FORMATS lists every format that can be had from an original that's saved or whose owner is there.
-  A paste begins exactly if its format is listed, and has the label that's listed.
-- Labels follow the table of conversions. When a format's owner is there or its original has been
-  saved, the original is chosen, and a lossy conversion is chosen only if there's no lossless one.
-  Finding out that a text's conversions have to count as lossy is only tested.
-- A format that's labeled `original` is read from the group that was announced for its name. Reading
-  the groups from a COPY's line is only tested.
+- A paste begins exactly if its format is listed, and has the label that's listed.
+- Labels follow the table of conversions, given which texts have been found to be unfaithful.
+- An original is chosen whenever its owner is there or it has been saved. A lossy conversion is
+  chosen only if there's no lossless one.
+- A format that's labeled `original` is read from the group that was announced for its name.
 - If a group wasn't saved but a conversion supplies one of its text formats, its names that aren't
-  text formats, such as `UTF8_STRING`, are listed too. They're converted and labeled like whichever
-  of its text formats has the best label. That a tie goes to the earliest, and the order of FORMATS,
-  are only tested.
-- Once the owner has left, each format on offer comes from a saved copy whose pieces, with no gap or
-  overlap, make up bytes of the announced size and crc. Noticing that it has left is only tested.
+  text formats, such as `UTF8_STRING`, are listed too. They follow whichever of its text formats has
+  the best label.
+- Once the server knows that the owner has left, each format on offer comes from a saved copy whose
+  pieces, with no gap or overlap, make up bytes of the announced size and crc.
 
-Proved, of a paste:
-- It starts on the current selection, and reads one original, which is its *source*. Nothing that
-  another client does moves it to another selection, source or place in that source.
-- While its source is saved, it's given the next bytes of the saved copy. Otherwise it's only given
-  a piece that has the right size and the ticket that it was waiting on. The rest of fetching is
-  only tested: that the FETCH names the right bytes, that only the owner can answer, that each
-  piece's crc is checked, and that no ticket or piece is used twice.
-- Looking for its next piece never times it out by the clock. The step that times fetches out only
-  fails those that are unanswered and due by the time that it's given. That the owner's input has
-  all been read up to that time, and that the step is taken at all, are only tested.
-- A paste of an original sends just the bytes that it's given, in order. The bytes that a conversion
-  makes are only tested.
+These are only tested:
+- A COPY's line is read as the right groups, and they're kept as announced for as long as their
+  selection is current or being pasted.
+- The server notices that an owner has left, and finds out which texts are unfaithful.
+- FORMATS is in order, and a name follows the earliest of two text formats that tie.
+
+### Pasting
+These rules are proved:
+- A paste starts on the current selection, and reads one group. Nothing that another client does
+  moves it to another selection, group or place in that group.
+- While its group is saved, it's given the next bytes of the saved copy. Otherwise it's only given a
+  piece that has the right size and the ticket that it was waiting on.
+- A paste of an original sends just the bytes that it's given, in order.
 - END has the size and crc of all the paste's DATA.
-- A stopped paste can be resumed if it had already read all of its source. Otherwise it can be
+
+These are checked on every paste:
+- END is sent only if what was read has the size and crc that were announced for the selection that
+  the paste began with.
+- A `lossless` paste doesn't reach END if its converter has met malformed text.
+
+These are only tested:
+- Nothing is fetched until it's needed. A FETCH names the right bytes, only the owner can answer it,
+  each piece's crc is checked, and no ticket or piece is used twice.
+- A waiting client is woken, and pastes finish while others copy, quit and crash.
+- RELEASE and BYE wait for the pastes that need the owner.
+- A conversion makes the right bytes. That includes all the rules for text from HTML, its tables and
+  its white space.
+
+### Resuming
+These rules are proved:
+- A stopped paste can be resumed if it had already read all of its group. Otherwise it can be
   resumed if both of these hold, and is `gone` if not:
   - Its selection is the current one, or someone else is still reading it.
-  - The owner is still there, or the source is saved.
-- It's resumed in the same source and selection, at the first byte that it hasn't read, and moves no
-  other paste. For an original, that's the first byte that it hasn't sent. Which failures can be
-  resumed, and keeping the paste until then, are only tested.
+  - The owner is still there, or the group is saved.
+- It's resumed in the same group and selection, at the first byte that it hasn't read, and moves no
+  other paste. For an original, that's the first byte that it hasn't sent.
 
-Proved, of a rescue:
+These are only tested:
+- The right failures can be resumed, and a stopped paste is kept until then but holds nothing up.
+- A conversion that's stopped at any byte gives the DATA and END of one that never stopped.
+
+### Timeouts
+These rules are proved:
+- Looking for its next piece never times a paste out by the clock.
+- The step that times fetches out only fails those that are unanswered, and due by the time that
+  it's given.
+
+This one is only tested:
+- A fetch times out exactly if its answer wasn't sent in time, even if the server is paused or is
+  waiting to write to the owner.
+
+### Saving
+These rules are proved:
 - The saved copies' bytes never add up to more than the memory limit.
 - Given the groups, a limit and what's known so far of their conversions, the server chooses a set
   that fits, and no other set that fits would preserve more formats. That counts every name, and
@@ -217,37 +311,20 @@ Proved, of a rescue:
 - SAVED only names whole copies, and names all of a group or none.
 - The current selection keeps its whole copies until it's replaced, unless there's no room for the
   group that its rescue is starting.
-- In making that room, a replaced selection's copy is only dropped if it wouldn't then fit. Keeping
-  it until then, for as long as it's being pasted, is only tested.
+- In making that room, a replaced selection's copy is only dropped if it wouldn't then fit.
 
-**Choosing the best set is proved, but saving it is only tested.** That includes choosing with all
-of `--memory`, keeping track of conversions and failed groups, settling the other ties, and fetching
-and storing one copy for all of a group's names.
-
-Checked on every paste: END is sent only if what was read has the size and crc that were announced
-for the selection that the paste began with. If the paste is labeled `lossless`, the converter also
-mustn't have met malformed text.
-
-Tested on generated cases, with aliases and without, against a model that tries every set:
-- A whole rescue ends with the best set, however often failures and unfaithful texts make the server
-  choose again, and all that's then on offer can be pasted.
+These are only tested. For the first two, generated rescues are compared with a model that tries
+every set.
+- **A whole rescue ends with the best set saved,** however often it has to choose again, and all
+  that's then on offer can be pasted. That includes choosing with all of `--memory`, settling the
+  other ties, and storing one copy for all of a group's names.
 - A whole copy gives way only as NOTES.md says, at whichever FETCH its owner disconnects.
+- A replaced selection's copy is kept while it's being pasted, until a rescue needs its room.
+- An owner that answers each FETCH within 3 seconds has its best set saved, however many pastes
+  others begin and abandon.
 
-Also tested on generated cases: an owner that answers each FETCH within 3 seconds has its best set
-saved, however many pastes others begin and abandon, and no text is lost between HTML's markup. A
-plain table's values keep their rows and columns, and merged or nested cells lose no word and join
-no two. What looks like markup in a `<textarea>` or in SVG's CDATA is kept, and so is white space,
-just where a `<pre>` or a style says so. A fetch times out exactly if its answer wasn't sent in
-time, whether the server is paused or waiting to write to the owner.
-
-The memory that's set aside for each client comes from measurement. It's tested by filling small
-processes with slow pastes until they admit no more, while an owner quits.
-
-RESUME is tested in generated races, where a stopped paste has to hold on to nothing. Each
-conversion is also stopped in every way at every byte of a sample, and has to give the DATA and END
-of a paste that never stopped.
-
-The rest is only tested too. That includes the protocol and its timeouts, that nothing is fetched
-until it's needed, that a waiting client is woken, that RELEASE and BYE wait for the pastes that
-need the owner, that pastes finish while others copy, quit and crash, the limit of 1,024 clients,
-and that the process can hold all of `--memory`.
+### The protocol and its limits
+All of this is only tested:
+- Messages are read and written as described above, and up to 1,024 clients are admitted.
+- The process can hold all of `--memory`, beside the slow pastes of every client that it admits. The
+  memory that's set aside for each client comes from measurement.
