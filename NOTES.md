@@ -45,9 +45,9 @@
   top of those.
 - A FETCH times out if its answer hasn't wholly reached the server's side of the connection in 30
   seconds.
-  - A paste's start when it wants the piece. They include its wait for a turn, and behind messages
-    that the owner hasn't read, so a crowd of pastes can fail though their owner is answering. A
-    rescue's start once the server has been able to write its FETCH.
+  - For a paste, they start when it wants the piece. They include its wait for a turn, and behind
+    messages that the owner hasn't read, so a crowd of pastes can fail though their owner is
+    answering. For a rescue, they start once the server has been able to write its FETCH.
   - If the server gets to their end late, it can't tell when the input arrived, so all of it counts.
     It also waits as long again, up to 2 seconds, and afresh each time the oldest FETCH is answered.
   - While the server waits to write to an owner, it takes that owner's answers ahead of its other
